@@ -1,0 +1,21 @@
+# Notes
+
+## Open questions
+- **Is "what changed" about cues or about edits?** Both are served. A cue lists the lamps that move
+  from the cue before it, and a sheet has a history of its edits.
+- **Does a restoring level stop a later carried change?** Yes. Once it's added, it's an explicit
+  level like any other, and stays until an editor removes it, even if the edit that needed it is undone.
+- **What happens to the other cues when one moves?** They keep their looks too.
+- **Does a cue that's made a barrier keep the light that it was inheriting?** No. A barrier inherits
+  nothing, so those lamps go out, unless the same edit gives them levels.
+- **Who wins when two people set the same lamp in the same cue?** The later edit, unless it says what
+  its author had seen. Then it's refused if that's out of date.
+
+## Rules that must always hold
+1. A lamp stays at its level until a cue tells it otherwise, and a barrier cue inherits nothing.
+2. A change to one cue only leaves every other cue looking exactly as it did.
+3. A carried change reaches each later cue up to the next explicit level or barrier, and no further.
+4. A cue that's moved looks as it did, and so does every other cue.
+5. My edit doesn't wipe out what somebody else set on other lamps, and once it's acknowledged, it's
+   saved and listed in the history.
+6. Only a sheet's crew can see it, and only its designer and assistants can change its cues.
