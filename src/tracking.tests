@@ -1,0 +1,35 @@
+import ./shows { barrier, sets, track }
+
+test "a carried change stops at each lamp's next explicit level, or at a barrier" {
+  var cues: List<Cue> = [sets([]), sets([]), sets([(1, 20)]), sets([]), barrier([]), sets([])]
+  replace_cue(edit cues, 0, sets([(1, 80), (2, 90)]), :carry)
+  expect track(cues, 1) == [80, 80, 20, 20, 0, 0]
+  expect track(cues, 2) == [90, 90, 90, 90, 0, 0]
+}
+
+test "an explicit level stops a carried change even if it only repeated what it inherited" {
+  var cues: List<Cue> = [sets([(1, 50)]), sets([(1, 50)])]
+  replace_cue(edit cues, 0, sets([(1, 80)]), :carry)
+  expect track(cues, 1) == [80, 50]
+}
+
+test "a change to one cue only adds just the restoring levels that the next cue needs" {
+  var cues: List<Cue> = [sets([(1, 50), (4, 10)]), sets([]), sets([(3, 30)]), sets([])]
+  replace_cue(edit cues, 1, sets([(1, 80), (2, 90), (3, 70), (4, 10)]), :cue_only)
+  expect track(cues, 1) == [50, 80, 50, 50]
+  expect cues[2] == sets([(1, 50), (2, 0), (3, 30)]) and cues[3] == sets([])
+}
+
+test "nothing is restored in a barrier, or after the last cue" {
+  var cues: List<Cue> = [sets([(1, 50)]), barrier([])]
+  replace_cue(edit cues, 0, sets([(1, 80)]), :cue_only)
+  expect cues == [sets([(1, 80)]), barrier([])]
+  replace_cue(edit cues, 1, sets([(1, 10)]), :cue_only)
+  expect cues == [sets([(1, 80)]), sets([(1, 10)])]
+}
+
+test "a blackout for one cue only brings the lamps back in the next" {
+  var cues: List<Cue> = [sets([(1, 50)]), sets([]), sets([])]
+  replace_cue(edit cues, 1, barrier([]), :cue_only)
+  expect track(cues, 1) == [50, 0, 50]
+}
