@@ -17,6 +17,25 @@ pub fn replace_cue(edit cues: List<Cue>, at: Size, cue: Cue, mode: Mode) {
   splice(edit cues, at, at + 1, [cue], mode)
 }
 
+// Adds a cue, which becomes `cues[at]`.
+pub fn insert_cue(edit cues: List<Cue>, at: Size, cue: Cue, mode: Mode) {
+  require at <= cues.size
+  claim cues.size == old cues.size + 1 and identical(cues[at], cue)
+  claim keep_their_looks(old cues, cues, 0, at, 0)
+  claim later_cues_follow(mode, old cues, cues, at, 1)
+
+  splice(edit cues, at, at, [cue], mode)
+}
+
+pub fn remove_cue(edit cues: List<Cue>, at: Size, mode: Mode) {
+  require at < cues.size
+  claim cues.size == old cues.size - 1
+  claim keep_their_looks(old cues, cues, 0, at, 0)
+  claim later_cues_follow(mode, old cues, cues, at + 1, -1)
+
+  splice(edit cues, at, at + 1, [], mode)
+}
+
 // In the rules below, `was` and `now` are the cues before and after an edit, and the cues in
 // question have moved `shift` places down the list.
 

@@ -33,3 +33,24 @@ test "a blackout for one cue only brings the lamps back in the next" {
   replace_cue(edit cues, 1, barrier([]), :cue_only)
   expect track(cues, 1) == [50, 0, 50]
 }
+
+test "a new cue's levels reach later cues only if they carry" {
+  (mode, expected) = each((Mode.carry, [50, 80, 80, 20]), (Mode.cue_only, [50, 80, 50, 20]))
+  var cues: List<Cue> = [sets([(1, 50)]), sets([]), sets([(1, 20)])]
+  insert_cue(edit cues, 1, sets([(1, 80)]), mode)
+  expect track(cues, 1) == expected
+}
+
+test "a new barrier darkens later cues only if it carries" {
+  (mode, expected) = each((Mode.carry, [50, 0, 0]), (Mode.cue_only, [50, 0, 50]))
+  var cues: List<Cue> = [sets([(1, 50)]), sets([])]
+  insert_cue(edit cues, 1, barrier([]), mode)
+  expect track(cues, 1) == expected
+}
+
+test "cutting a barrier changes later cues only if the cut carries" {
+  (mode, first, second) = each((Mode.carry, [50, 50], [0, 0]), (Mode.cue_only, [50, 0], [0, 70]))
+  var cues: List<Cue> = [sets([(1, 50)]), barrier([(2, 70)]), sets([])]
+  remove_cue(edit cues, 1, mode)
+  expect track(cues, 1) == first and track(cues, 2) == second
+}
