@@ -36,6 +36,37 @@ pub fn remove_cue(edit cues: List<Cue>, at: Size, mode: Mode) {
   splice(edit cues, at, at + 1, [], mode)
 }
 
+// Moves `cues[from]` so that it becomes `cues[to]`.
+pub fn move_cue(edit cues: List<Cue>, from: Size, to: Size) {
+  require from < cues.size, to < cues.size
+  claim cues.size == old cues.size
+
+  // Every cue goes to its new place, and looks there as it did before.
+  claim every at in 0..cues.size {
+    only_adds_levels((old cues)[at], cues[new_place(at, from, to)])
+  }
+
+  claim every at in 0..cues.size {
+    every channel: Channel {
+      level_in(cues, new_place(at, from, to), channel) == level_in(old cues, at, channel)
+    }
+  }
+
+  // Taking it out and putting it back would leave restoring levels that nothing needs.
+  if from == to { return }
+
+  (cue, inherited) = (copy cues[from], look_before(cues, from))
+  splice(edit cues, from, from + 1, [], :cue_only)
+  moved = restored(cue, inherited, look_before(cues, to))
+  splice(edit cues, to, to, [moved], :cue_only)
+}
+
+// Where the cue at `at` is, once the one at `from` has moved to `to`.
+pub spec fn new_place(at: Int, from: Int, to: Int) -> Int {
+  if at == from { return to }
+  if from < at <= to { at - 1 } else if to <= at < from { at + 1 } else { at }
+}
+
 // In the rules below, `was` and `now` are the cues before and after an edit, and the cues in
 // question have moved `shift` places down the list.
 

@@ -54,3 +54,25 @@ test "cutting a barrier changes later cues only if the cut carries" {
   remove_cue(edit cues, 1, mode)
   expect track(cues, 1) == first and track(cues, 2) == second
 }
+
+test "a cue that moves earlier takes along the light that it inherited" {
+  var cues: List<Cue> = [sets([(1, 50)]), sets([(2, 60)]), sets([(3, 70)]), sets([])]
+  move_cue(edit cues, 2, 0)
+  expect track(cues, 1) == [50, 50, 50, 50]
+  expect track(cues, 2) == [60, 0, 60, 60]
+  expect track(cues, 3) == [70, 0, 0, 70]
+}
+
+test "a barrier that moves later is still a barrier, and needs no levels" {
+  var cues: List<Cue> = [sets([(1, 50)]), barrier([]), sets([(2, 60)]), sets([])]
+  move_cue(edit cues, 1, 2)
+  expect cues == [sets([(1, 50)]), sets([(1, 0), (2, 60)]), barrier([]), sets([(2, 60)])]
+}
+
+test "a move adds no restoring level that isn't needed" {
+  var cues: List<Cue> = [sets([(1, 50)]), sets([]), sets([])]
+  move_cue(edit cues, 0, 0)
+  expect cues == [sets([(1, 50)]), sets([]), sets([])]
+  move_cue(edit cues, 1, 0)
+  expect cues == [sets([(1, 50)]), sets([(1, 50)]), sets([])]
+}
