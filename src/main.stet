@@ -8,10 +8,16 @@ import server/auth
 import server/config
 import server/http
 import server/members
+import server/private_rows
 import server/saved_state
+import ./access
 import ./accounts
 import ./sheets
 import ./state { database }
+
+// A sheet's rows can only be opened for a member of its crew. This trusts sign-in, and doesn't hide
+// the rows' keys or follow what has been read.
+claim never uses private_rows.read_as except [access.admit]
 
 fn add_routes(edit router: http.Router<Text>) {
   accounts.add_routes(edit router)

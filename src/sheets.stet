@@ -1,19 +1,46 @@
 // The routes for whole cue sheets.
 import json { Json }
 import server/http { Created, Reply, Request, Response, SignedIn }
-import server/private_rows { Private }
 import server/verbs { Verbs }
-import ./state { database, Sheet, Title }
+import ./access
+import ./state { database, Role, Title }
 
-pub fn add_routes(edit router: http.Router<Text>) { router.write("POST /sheets", create) }
+pub fn add_routes(edit router: http.Router<Text>) {
+  router.read("GET /sheets", list)
+  router.write("POST /sheets", create)
+  router.write("DELETE /sheets/:sheet_id", delete)
+}
+
+type PageSize = Int where 1 <= it <= 200
+data Page is http.Query { from: Text = "", limit: PageSize = 50 }
+data SheetSummary is Json { id: Text, title: Text, role: Role }
+data SheetList is Json { sheets: List<SheetSummary>, next: Text? }
+
+fn list(caller: SignedIn<Text>, request: Request, wanted: Page) -> SheetList {
+  database.read(request, state => {
+    places = state.crew.all_with_key(it => it.member, caller.id)
+    page = places.page(wanted.from, wanted.limit, ((id, _), role) => {
+      SheetSummary { id, title: access.admit(state, caller, id, :view).sheet(state).title, role }
+    })
+
+    SheetList { sheets: page.items, next: page.next }
+  })
+}
 
 data NewSheet is Json { title: Title }
-data SheetSummary is Json { id: Text, title: Text }
 
 fn create(caller: SignedIn<Text>, request: Request, new: NewSheet) -> Response {
   database.write(request, caller, (state, tx) => {
     id = tx.new_id()
-    state.sheets.insert(id, Private(id, Sheet { title: new.title }))
-    Created(SheetSummary { id, title: new.title }).respond()
+    state.add_sheet(id, new.title, tx.user_id)
+    Created(SheetSummary { id, title: new.title, role: :designer }).respond()
+  })
+}
+
+fn delete(caller: SignedIn<Text>, request: Request, sheet_id: Str) -> Response {
+  database.write(request, caller, (state, _) => {
+    viewer = access.admit(state, caller, sheet_id, :manage)
+    state.remove_sheet(viewer.sheet_id())
+    http.empty(204)
   })
 }

@@ -1,4 +1,5 @@
 // The stored data, and the rules that every change to it has to pass.
+import json { Json }
 import server/private_rows { Private }
 import server/saved_state { Tx }
 import server/store
@@ -8,22 +9,71 @@ pub type Title = Text where 1 <= it.char_count() <= 200
 // One production's cue sheet.
 pub data Sheet { title: Title }
 
+pub type Role = designer | assistant | operator
+pub Role is Json
+
+pub data CrewIndexes { member: store.Index<Text>, designer: store.Index<Text> }
+
+pub CrewIndexes is store.Indexes<(Text, Text), Role> {
+  fn add_keys(edit self, key: (Text, Text), role: Role) {
+    (_, member_id) = key
+    @member.add(member_id)
+    if role is :designer { @designer.add(member_id) }
+  }
+}
+
 // The owner of each `Private` row is the id of the sheet that it belongs to.
-pub type State { pub sheets: store.Table<Text, Private<Sheet>> = store.Table() }
+pub type State {
+  pub sheets: store.Table<Text, Private<Sheet>> = store.Table(),
+  // By sheet and member.
+  pub crew: store.Table<(Text, Text), Role, store.InMemory, CrewIndexes> = store.Table(),
+}
+
 pub State is store.Tables
 
 pub const database = saved_state.Database<State>.new()
+
+pub fn State.add_sheet(edit self, sheet_id: Str, title: Title, designer_id: Str) {
+  @sheets.insert(sheet_id, Private(sheet_id, Sheet { title }))
+  @crew.insert((sheet_id, designer_id), :designer)
+}
+
+pub fn State.remove_sheet(edit self, sheet_id: Str) {
+  State { sheets: _, crew: _ } = self  // A new table won't compile until it's listed here.
+  @sheets.remove(sheet_id)
+  _ = @crew.remove_range(:under(sheet_id))
+}
 
 pub State is saved_state.Stored {
   keeps_members = true
 
   fn rules(before: State, after: State, edit tx: Tx) {
     // A new table won't compile until it's listed here.
-    State { sheets } = after
+    State { sheets, crew } = after
 
     true_owner = sheets.all_changes(before.sheets, (id, _, row) => is_owned_by(row, id))
     tx.guard_rule("a row belongs to the sheet in its key", true_owner)
+
+    by_designer = sheets.all_changes(before.sheets, (id, _, _) => before.is_run_by(id, tx.user_id))
+    tx.guard_rule("only its designer can change or delete a sheet", by_designer)
+
+    crew_by_designer = crew.all_changes(before.crew, ((id, member_id), _, role) => {
+      before.is_run_by(id, tx.user_id) or (member_id == tx.user_id and role is none)
+    })
+
+    tx.guard_rule("only its designer can change a crew, though anyone can leave", crew_by_designer)
+
+    tx.guard_rule(
+      "a member designs at most 100 sheets",
+      crew.count_by(it => it.designer, tx.user_id) <= 100,
+      message: "You can have at most 100 sheets.",
+    )
   }
+}
+
+// Whoever starts a sheet runs it.
+fn State.is_run_by(self, sheet_id: Str, member_id: Str) -> Bool {
+  not @sheets.has(sheet_id) or @crew.get((sheet_id, member_id)) == :designer
 }
 
 fn is_owned_by<T>(row: Private<T>?, sheet_id: Str) -> Bool {

@@ -1,19 +1,49 @@
 // These tests break each rule in `State.rules` on purpose. The routes never do, so nothing else
 // would notice if a rule were weakened or removed.
 
-// Returns whether the rules let `user_id` make this edit to a State that has the sheet "hamlet".
+// Ann designs "hamlet", Bo assists her, and Cy runs the desk.
+fn hamlet() -> State {
+  var state = State {}
+  state.add_sheet("hamlet", "Hamlet", "ann")
+  state.crew.insert(("hamlet", "bo"), :assistant)
+  state.crew.insert(("hamlet", "cy"), :operator)
+  state
+}
+
 fn is_allowed(user_id: Str, make_edit: fn(edit State)) -> Bool {
-  var before = State {}
-  before.sheets.insert("hamlet", sheet_row("hamlet"))
+  before = hamlet()
   var after = copy before, tx = saved_state.fake_tx(user_id, Moment.epoch())
   make_edit(edit after)
   saved_state.run_rules(before, after, edit tx)
   tx.broken_rule is none
 }
 
-fn sheet_row(owner: Str) -> Private<Sheet> { Private(owner, Sheet { title: "A play" }) }
-
 test "a row belongs to the sheet in its key" {
-  expect is_allowed("ann", state => state.sheets.insert("lear", sheet_row("lear")))
-  expect not is_allowed("ann", state => state.sheets.insert("lear", sheet_row("hamlet")))
+  sheet = Sheet { title: "A play" }
+  expect is_allowed("ann", state => state.sheets.put("hamlet", Private("hamlet", sheet)))
+  expect not is_allowed("ann", state => state.sheets.put("hamlet", Private("lear", sheet)))
+}
+
+test "only its designer can change or delete a sheet" {
+  expect is_allowed("ann", state => state.remove_sheet("hamlet"))
+  expect not is_allowed("bo", state => state.sheets.remove("hamlet"))
+}
+
+test "only its designer can change a crew, though anyone can leave" {
+  expect is_allowed("ann", state => state.crew.put(("hamlet", "cy"), :assistant))
+  expect not is_allowed("cy", state => state.crew.put(("hamlet", "cy"), :assistant))
+  expect is_allowed("cy", state => state.crew.remove(("hamlet", "cy")))
+  expect not is_allowed("bo", state => state.crew.remove(("hamlet", "cy")))
+}
+
+test "a member designs at most 100 sheets" {
+  expect is_allowed("bo", state => for i in 0..100 { state.add_sheet("{i}", "A play", "bo") })
+  expect not is_allowed("bo", state => for i in 0..101 { state.add_sheet("{i}", "A play", "bo") })
+}
+
+test "removing a sheet removes all of its rows, and no others" {
+  var state = hamlet()
+  state.add_sheet("hamlet 2", "The sequel", "ann")
+  state.remove_sheet("hamlet")
+  expect state.sheets.all().keys() == ["hamlet 2"] and state.crew.size() == 1
 }
