@@ -13,6 +13,11 @@ table may(role: Role, right: Right) -> Bool {
   _          | _                     => false
 }
 
+// Anyone may take themselves off a crew.
+pub fn right_to_dismiss(caller: SignedIn<Text>, member_id: Str) -> Right {
+  if member_id == caller.id { :view } else { :manage }
+}
+
 // A member of one sheet's crew.
 pub check Viewer { reader: Reader, pub role: Role }
 

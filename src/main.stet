@@ -12,6 +12,7 @@ import server/private_rows
 import server/saved_state
 import ./access
 import ./accounts
+import ./crew
 import ./sheets
 import ./state { database }
 
@@ -22,6 +23,7 @@ claim never uses private_rows.read_as except [access.admit]
 fn add_routes(edit router: http.Router<Text>) {
   accounts.add_routes(edit router)
   sheets.add_routes(edit router)
+  crew.add_routes(edit router)
   router.health("/healthz", () => true)
 }
 
@@ -37,9 +39,12 @@ fn main() {
 
   http_config = http.Config { max_body: 65_536, logged_params: ["sheet_id"] }
 
+  // Nothing here could confirm an email address, so names are plain words.
+  store_options = saved_state.Options { members: members.Options { names: :words } }
+
   // Check the settings first, since opening the data may upgrade it, and that can't be undone.
   http_config.validate(host)
-  with saved_state.Store = database.open() {
+  with saved_state.Store = database.open(store_options) {
     // Up to four cores serve requests. They share what's provided above, and each has its own
     // copy of anything that's created inside this call.
     cores.each(config.core_count(port), _ => {

@@ -1,0 +1,76 @@
+// The routes for the people who work on a sheet.
+import error
+import json { Json }
+import server/http { Request, Response, SignedIn }
+import server/verbs { Verbs }
+import ./access
+import ./state { database, Role, State }
+
+const max_crew = 200
+
+pub fn add_routes(edit router: http.Router<Text>) {
+  router.read("GET /sheets/:sheet_id/crew", list)
+  router.write("POST /sheets/:sheet_id/crew", appoint)
+  router.write("DELETE /sheets/:sheet_id/crew/:member_id", dismiss)
+}
+
+data CrewMember is Json { id: Text, name: Text, role: Role }
+data Crew is Json { crew: List<CrewMember> }
+
+fn list(caller: SignedIn<Text>, request: Request, sheet_id: Str) -> Crew {
+  roles = database.read(request, state => {
+    viewer = access.admit(state, caller, sheet_id, :view)
+    state.crew.all().under(viewer.sheet_id()).to_list()
+  })
+
+  members = database.members()
+  crew = roles.map((((_, id), role)) => {
+    member = members.get(id) else panic("accounts are never removed")
+    CrewMember { id, name: member.name, role }
+  })
+
+  Crew { crew }
+}
+
+type HelperRole = Role where it is not :designer, "must be assistant or operator"
+data Appointment is Json { name: Text, role: HelperRole }
+
+// Adds a member to the crew, or changes their role.
+fn appoint(
+  caller: SignedIn<Text>,
+  request: Request,
+  sheet_id: Str,
+  wanted: Appointment,
+) -> Response {
+  database.write(request, caller, (state, tx) => {
+    _ = access.admit(state, caller, sheet_id, :manage)
+    member = tx.members.by_name(wanted.name)
+      else fail error.new(422, "Nobody has signed up with that name.", code: "no_such_member")
+
+    refuse_designer(state, sheet_id, member.id)
+    state.crew.put((sheet_id, member.id), wanted.role)
+    if state.crew.count_under(sheet_id) > max_crew {
+      fail error.conflict("A crew can have at most {max_crew} people.", code: "crew_full")
+    }
+
+    http.json_of(200, CrewMember { id: member.id, name: member.name, role: wanted.role })
+  })
+}
+
+fn dismiss(caller: SignedIn<Text>, request: Request, sheet_id: Str, member_id: Str) -> Response {
+  database.write(request, caller, (state, tx) => {
+    _ = access.admit(state, caller, sheet_id, access.right_to_dismiss(caller, member_id))
+    if not state.crew.has((sheet_id, member_id)) { fail error.not_found() }
+    refuse_designer(state, sheet_id, member_id)
+    state.crew.remove((sheet_id, member_id))
+    tx.withhold_stored_responses(member_id)
+    http.empty(204)
+  })
+}
+
+// Nobody could manage a sheet that had lost its designer.
+fn refuse_designer(state: State, sheet_id: Str, member_id: Str) {
+  if state.crew.get((sheet_id, member_id)) == :designer {
+    fail error.conflict("A sheet keeps its designer.", code: "is_designer")
+  }
+}
