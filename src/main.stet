@@ -13,6 +13,8 @@ import server/saved_state
 import ./access
 import ./accounts
 import ./crew
+import ./editing
+import ./reading
 import ./sheets
 import ./state { database }
 
@@ -24,6 +26,8 @@ fn add_routes(edit router: http.Router<Text>) {
   accounts.add_routes(edit router)
   sheets.add_routes(edit router)
   crew.add_routes(edit router)
+  reading.add_routes(edit router)
+  editing.add_routes(edit router)
   router.health("/healthz", () => true)
 }
 

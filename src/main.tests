@@ -68,3 +68,74 @@ test "a sheet always has its one designer" with scenarios {
     expect ann.delete("{crew}/{ann.get(crew).text_at("crew.0.id")}").status() == 409
   })
 }
+
+// Returns the path of the cues, whose ids are 1 to 5.
+fn write_show(editor: TestClient, sheet: Str) -> Text {
+  for cue in [
+    `{"mode":"carry","label":"Preset","levels":{"2":30,"1":50}}`,
+    `{"mode":"carry","label":"Ghost","levels":{"3":70}}`,
+    `{"mode":"carry","label":"Watch"}`,
+    `{"mode":"carry","label":"Dawn","levels":{"1":90}}`,
+    `{"mode":"carry","label":"Act 2","barrier":true,"levels":{"4":100}}`,
+  ] {
+    expect editor.post("{sheet}/cues", cue).status() == 201
+  }
+
+  "{sheet}/cues"
+}
+
+fn look(client: TestClient, cues: Str, id: Int) -> Text {
+  client.get("{cues}/{id}").json_at("look")
+}
+
+test "an operator gets a cue's complete state and what changed, but can't edit" with scenarios {
+  with_server(() => {
+    (ann, cy) = (sign_up("ann"), sign_up("cy"))
+    sheet = new_sheet(ann)
+    cues = write_show(ann, sheet)
+    expect cy.get(cues).status() == 404 and cy.get("{cues}/1").status() == 404
+
+    _ = appoint(ann, sheet, "cy", "operator")
+    expect cy.get(cues).json_at("cues.0")
+      == `{"id":1,"label":"Preset","barrier":false,"levels":{"1":50,"2":30}}`
+    expect look(cy, cues, 4) == `{"1":90,"2":30,"3":70}`
+    expect cy.get("{cues}/4").json_at("changes") == `[{"channel":1,"from":50,"to":90}]`
+    expect look(cy, cues, 5) == `{"4":100}` and cy.get("{cues}/5").int_at("changes.size") == 4
+    expect cy.get("{cues}/6").status() == 404
+    expect cy.post(cues, `{"mode":"carry"}`).status() == 403
+  })
+}
+
+test "a cue that's inserted for itself only leaves the later scenes alone" with scenarios {
+  with_server(() => {
+    ann = sign_up("ann")
+    cues = write_show(ann, new_sheet(ann))
+    id = ann.post(cues, `{"mode":"cue_only","before":3,"levels":{"1":0,"9":100}}`).int_at("cue")
+    expect ann.get(cues).int_at("cues.2.id") == id
+    expect look(ann, cues, id) == `{"2":30,"3":70,"9":100}`
+    expect look(ann, cues, 3) == `{"1":50,"2":30,"3":70}`
+  })
+}
+
+test "a cue that makes no sense is refused" with scenarios {
+  with_server(() => {
+    ann = sign_up("ann")
+    cues = "{new_sheet(ann)}/cues"
+    for levels in [
+      `"0":1`,
+      `"1025":1`,
+      `"01":1`,
+      `"a":1`,
+      `"1":101`,
+      `"1":-1`,
+      `"1":0.5`,
+      `"1":1,"1":2`,
+    ] {
+      expect ann.post(cues, `{"mode":"carry","levels":{` + levels + "}}").status() == 400
+    }
+
+    expect ann.post(cues, `{"levels":{"1":1}}`).status() == 400
+    expect ann.post(cues, `{"mode":"carry","before":7}`).text_at("error") == "no_such_cue"
+    expect ann.get(cues).body == `{"revision":0,"cues":[]}`
+  })
+}

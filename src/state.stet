@@ -3,6 +3,7 @@ import json { Json }
 import server/private_rows { Private }
 import server/saved_state { Tx }
 import server/store
+import ./cue_list { CueList }
 
 pub type Title = Text where 1 <= it.char_count() <= 200
 
@@ -25,6 +26,7 @@ pub CrewIndexes is store.Indexes<(Text, Text), Role> {
 // The owner of each `Private` row is the id of the sheet that it belongs to.
 pub type State {
   pub sheets: store.Table<Text, Private<Sheet>> = store.Table(),
+  pub cue_lists: store.Table<Text, Private<CueList>> = store.Table(),
   // By sheet and member.
   pub crew: store.Table<(Text, Text), Role, store.InMemory, CrewIndexes> = store.Table(),
 }
@@ -35,12 +37,15 @@ pub const database = saved_state.Database<State>.new()
 
 pub fn State.add_sheet(edit self, sheet_id: Str, title: Title, designer_id: Str) {
   @sheets.insert(sheet_id, Private(sheet_id, Sheet { title }))
+  @cue_lists.insert(sheet_id, Private(sheet_id, CueList()))
   @crew.insert((sheet_id, designer_id), :designer)
 }
 
 pub fn State.remove_sheet(edit self, sheet_id: Str) {
-  State { sheets: _, crew: _ } = self  // A new table won't compile until it's listed here.
+  // A new table won't compile until it's listed here.
+  State { sheets: _, cue_lists: _, crew: _ } = self
   @sheets.remove(sheet_id)
+  @cue_lists.remove(sheet_id)
   _ = @crew.remove_range(:under(sheet_id))
 }
 
@@ -49,13 +54,20 @@ pub State is saved_state.Stored {
 
   fn rules(before: State, after: State, edit tx: Tx) {
     // A new table won't compile until it's listed here.
-    State { sheets, crew } = after
+    State { sheets, cue_lists, crew } = after
 
     true_owner = sheets.all_changes(before.sheets, (id, _, row) => is_owned_by(row, id))
+      and cue_lists.all_changes(before.cue_lists, (id, _, row) => is_owned_by(row, id))
     tx.guard_rule("a row belongs to the sheet in its key", true_owner)
 
     by_designer = sheets.all_changes(before.sheets, (id, _, _) => before.is_run_by(id, tx.user_id))
     tx.guard_rule("only its designer can change or delete a sheet", by_designer)
+
+    by_editor = cue_lists.all_changes(before.cue_lists, (id, _, _) => {
+      before.is_run_by(id, tx.user_id) or before.crew.get((id, tx.user_id)) == :assistant
+    })
+
+    tx.guard_rule("only the designer and assistants can change cues", by_editor)
 
     crew_by_designer = crew.all_changes(before.crew, ((id, member_id), _, role) => {
       before.is_run_by(id, tx.user_id) or (member_id == tx.user_id and role is none)

@@ -29,6 +29,11 @@ test "only its designer can change or delete a sheet" {
   expect not is_allowed("bo", state => state.sheets.remove("hamlet"))
 }
 
+test "only the designer and assistants can change cues" {
+  (user_id, expected) = each(("ann", true), ("bo", true), ("cy", false), ("stranger", false))
+  expect is_allowed(user_id, state => state.cue_lists.remove("hamlet")) == expected
+}
+
 test "only its designer can change a crew, though anyone can leave" {
   expect is_allowed("ann", state => state.crew.put(("hamlet", "cy"), :assistant))
   expect not is_allowed("cy", state => state.crew.put(("hamlet", "cy"), :assistant))
@@ -46,4 +51,5 @@ test "removing a sheet removes all of its rows, and no others" {
   state.add_sheet("hamlet 2", "The sequel", "ann")
   state.remove_sheet("hamlet")
   expect state.sheets.all().keys() == ["hamlet 2"] and state.crew.size() == 1
+  expect state.cue_lists.all().keys() == ["hamlet 2"]
 }

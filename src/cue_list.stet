@@ -1,0 +1,69 @@
+// A sheet's cues, in running order. Edits name cues by id and not by position, so that each still
+// means the same after somebody else has added, cut or moved a cue.
+import error
+import server/store
+import ./cue { Channel, Cue, CueId, Label, Level, level_in }
+import ./tracking { Mode }
+
+const max_cues = 1_000
+
+pub type CueList {
+  pub readonly cues: List<Cue> = [],
+  pub readonly revision: Int = 0,  // How many edits it has had.
+  next_id: CueId = 1,
+}
+  claim @cues.size <= max_cues
+  // No id is used twice, even once its cue has been cut.
+  claim every cue in @cues { cue.id < @next_id }
+  // allow(slow-guard): there are at most 1,000 cues.
+  claim every second in 0..@cues.size {
+    every first in 0..second { @cues[first].id != @cues[second].id }
+  }
+
+pub CueList is store.Row
+pub CueList is Equal
+
+pub fn CueList.new() -> CueList { CueList {} }
+
+// The cue with this id has every lamp at the level that it had, wherever it now is.
+spec fn looks_the_same(was: [Cue], now: [Cue], id: CueId) -> Bool {
+  every from in 0..was.size {
+    every to in 0..now.size {
+      if was[from].id == id and now[to].id == id {
+        every channel: Channel { level_in(now, to, channel) == level_in(was, from, channel) }
+      }
+    }
+  }
+}
+
+pub fn CueList.position(self, id: CueId) -> Size {
+  claim if succeeds { result < @cues.size and @cues[result].id == id }
+
+  error.found(@cues.find_where(cue => cue.id == id))
+}
+
+// The gap just ahead of a cue, or with none, the end of the list.
+fn CueList.gap(self, before: CueId?) -> Size {
+  id = before else return @cues.size
+  @cues.find_where(cue => cue.id == id)
+    else fail error.conflict("There's no cue {id} to put it before.", code: "no_such_cue")
+}
+
+pub data NewCue { label: Label, is_barrier: Bool, levels: Map<Channel, Level> }
+
+pub fn CueList.add(edit self, new: NewCue, before: CueId?, mode: Mode) -> CueId {
+  claim if mode is :cue_only {
+    every id: CueId { looks_the_same(old @cues, @cues, id) }
+  }
+
+  at = @gap(before)
+  if @cues.size >= max_cues {
+    fail error.conflict("A sheet can have at most {max_cues} cues.", code: "sheet_full")
+  }
+
+  cue = Cue { id: @next_id, label: new.label, is_barrier: new.is_barrier, levels: new.levels }
+  tracking.insert_cue(edit @cues, at, cue, mode)
+  @next_id += 1
+  @revision += 1
+  cue.id
+}
