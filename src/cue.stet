@@ -66,6 +66,12 @@ pub fn Look.play(edit self, cue: Cue) {
   }
 }
 
+pub fn Look.followed_by(self, cue: Cue) -> Look {
+  var look = self
+  look.play(cue)
+  look
+}
+
 // What's on stage when `cues[at]` begins, or with `cues.size`, when the show ends.
 pub fn look_before(cues: [Cue], at: Size) -> Look {
   require at <= cues.size

@@ -2,7 +2,8 @@
 // means the same after somebody else has added, cut or moved a cue.
 import error
 import server/store
-import ./cue { Channel, Cue, CueId, Label, Level, level_in }
+import ./cue { Channel, Cue, CueId, Label, Level, level_in, look_before }
+import ./merge { Conflict, CueChange, Seen }
 import ./tracking { Mode }
 
 const max_cues = 1_000
@@ -66,4 +67,29 @@ pub fn CueList.add(edit self, new: NewCue, before: CueId?, mode: Mode) -> CueId 
   @next_id += 1
   @revision += 1
   cue.id
+}
+
+pub fn CueList.change(edit self, id: CueId, change: CueChange, seen: Seen, mode: Mode) {
+  claim if mode is :cue_only {
+    every other: CueId { other == id or looks_the_same(old @cues, @cues, other) }
+  }
+
+  at = @position(id)
+  wanted = change.applied_to(@cues[at])
+  if seen.conflict(look_before(@cues, at), @cues[at], wanted) is some(conflict) {
+    fail refusal(conflict)
+  }
+
+  tracking.replace_cue(edit @cues, at, wanted, mode)
+  @revision += 1
+}
+
+fn refusal(conflict: Conflict) -> error.Error {
+  what: error.Sentence = match conflict {
+    :label => "The label"
+    :barrier => "The barrier"
+    :lamp(channel) => "Channel {channel}"
+  }
+
+  error.conflict("{what} has changed since you saw this cue.", code: "edit_conflict")
 }

@@ -8,11 +8,13 @@ import ./access
 import ./cue { CueId, Label, Level }
 import ./cue_list { CueList, NewCue }
 import ./levels_json { ChannelKey, by_channel }
+import ./merge { CueChange, Seen }
 import ./state { database }
 import ./tracking { Mode }
 
 pub fn add_routes(edit router: http.Router<Text>) {
   router.write("POST /sheets/:sheet_id/cues", add)
+  router.write("PATCH /sheets/:sheet_id/cues/:cue_id", change)
 }
 
 data Addition is Json {
@@ -26,6 +28,41 @@ data Addition is Json {
 fn add(caller: SignedIn<Text>, request: Request, sheet_id: Str, body: Addition) -> Response {
   new = NewCue { label: body.label, is_barrier: body.barrier, levels: by_channel(body.levels) }
   save_edit(caller, request, sheet_id, 201, list => list.add(new, body.before, body.mode))
+}
+
+data Change is Json {
+  mode: Mode,
+  label: Label?,
+  barrier: Bool?,
+  levels: Map<ChannelKey, Level?> = Map(),
+  seen: SeenCue = SeenCue {},
+}
+
+data SeenCue { label: Label? = none, barrier: Bool? = none, look: Map<ChannelKey, Level>? = none }
+
+fn change(
+  caller: SignedIn<Text>,
+  request: Request,
+  sheet_id: Str,
+  cue_id: CueId,
+  body: Change,
+) -> Response {
+  wanted = CueChange {
+    label: body.label,
+    is_barrier: body.barrier,
+    levels: by_channel(body.levels),
+  }
+
+  seen = Seen {
+    label: body.seen.label,
+    is_barrier: body.seen.barrier,
+    look: body.seen.look.map(levels_json.look_from_lit),
+  }
+
+  save_edit(caller, request, sheet_id, 200, list => {
+    list.change(cue_id, wanted, seen, body.mode)
+    cue_id
+  })
 }
 
 data Saved is Json { revision: Int, cue: CueId }

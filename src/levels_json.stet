@@ -1,5 +1,5 @@
 // Levels as clients write them, in an object such as {"1": 50, "12": 100}.
-import ./cue { Channel, Level, Look, changes_between }
+import ./cue { Channel, Cue, Level, Look, changes_between }
 
 pub data ChannelKey { channel: Channel }
 
@@ -31,4 +31,8 @@ pub fn lit(look: Look) -> Map<ChannelKey, Level> {
     changes_between(Look.dark(), look),
     lamp => (ChannelKey { channel: lamp.channel }, lamp.to),
   )
+}
+
+pub fn look_from_lit(lamps: Map<ChannelKey, Level>) -> Look {
+  Look.dark().followed_by(Cue { id: 0, levels: by_channel(lamps) })
 }

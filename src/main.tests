@@ -1,5 +1,6 @@
 // These tests run the real server on a simulated network, disk and clock.
 import json
+import tasks
 import server/scenarios { Reply, TestClient, anonymous, as_user, kill, start }
 
 fn with_server(scenario: fn()) { scenarios.run(main, scenario) }
@@ -137,5 +138,65 @@ test "a cue that makes no sense is refused" with scenarios {
     expect ann.post(cues, `{"levels":{"1":1}}`).status() == 400
     expect ann.post(cues, `{"mode":"carry","before":7}`).text_at("error") == "no_such_cue"
     expect ann.get(cues).body == `{"revision":0,"cues":[]}`
+  })
+}
+
+test "a change carries forward or affects one cue, as its editor chooses" with scenarios {
+  with_server(() => {
+    ann = sign_up("ann")
+    cues = write_show(ann, new_sheet(ann))
+    expect ann.patch("{cues}/2", `{"mode":"carry","levels":{"1":10,"2":20}}`).status() == 200
+    expect look(ann, cues, 3) == `{"1":10,"2":20,"3":70}`
+    expect look(ann, cues, 4) == `{"1":90,"2":20,"3":70}`
+    expect look(ann, cues, 5) == `{"4":100}`
+
+    expect ann.patch("{cues}/2", `{"mode":"cue_only","levels":{"1":null,"3":0}}`).status() == 200
+    expect look(ann, cues, 2) == `{"1":50,"2":20}`
+    expect look(ann, cues, 3) == `{"1":10,"2":20,"3":70}`
+
+    expect ann.patch("{cues}/5", `{"mode":"carry","barrier":false,"label":"On"}`).status() == 200
+    expect look(ann, cues, 5) == `{"1":90,"2":20,"3":70,"4":100}`
+    expect ann.get("{cues}/5").text_at("cue.label") == "On"
+  })
+}
+
+// Returns the path of a show's cues, and its designer and assistant.
+fn rehearsal() -> (Text, List<TestClient>) {
+  (ann, bo) = (sign_up("ann"), sign_up("bo"))
+  sheet = new_sheet(ann)
+  _ = appoint(ann, sheet, "bo", "assistant")
+  (write_show(ann, sheet), [ann, bo])
+}
+
+test "simultaneous changes to different lamps of one cue are both kept" with scenarios {
+  with_server(() => {
+    (cues, editors) = rehearsal()
+    changes = [
+      `{"mode":"cue_only","levels":{"1":11},"seen":{"look":{"1":50,"2":30,"3":70}}}`,
+      `{"mode":"carry","levels":{"2":22},"seen":{"look":{"1":50,"2":30,"3":70}}}`,
+    ]
+
+    replies =
+      simulate(only: [], () => tasks.map_index(2, i => editors[i].patch("{cues}/2", changes[i])))
+    expect replies.all(reply => reply.status() == 200)
+    expect look(editors[0], cues, 2) == `{"1":11,"2":22,"3":70}`
+    expect look(editors[0], cues, 3) == `{"1":50,"2":22,"3":70}`
+  })
+}
+
+test "of simultaneous changes to one lamp, the one that's out of date is refused" with scenarios {
+  with_server(() => {
+    (cues, editors) = rehearsal()
+    changes = [
+      `{"mode":"carry","levels":{"4":10},"seen":{"look":{"4":100}}}`,
+      `{"mode":"carry","levels":{"4":20},"seen":{"look":{"4":100}}}`,
+    ]
+
+    replies =
+      simulate(only: [], () => tasks.map_index(2, i => editors[i].patch("{cues}/5", changes[i])))
+    winner = if replies[0].status() == 200 { 0 } else { 1 }
+    expect replies[winner].status() == 200
+      and replies[1 - winner].text_at("error") == "edit_conflict"
+    expect look(editors[0], cues, 5) == [`{"4":10}`, `{"4":20}`][winner]
   })
 }
