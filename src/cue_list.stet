@@ -84,6 +84,23 @@ pub fn CueList.change(edit self, id: CueId, change: CueChange, seen: Seen, mode:
   @revision += 1
 }
 
+pub fn CueList.remove(edit self, id: CueId, mode: Mode) {
+  claim if mode is :cue_only {
+    every other: CueId { looks_the_same(old @cues, @cues, other) }
+  }
+
+  tracking.remove_cue(edit @cues, @position(id), mode)
+  @revision += 1
+}
+
+pub fn CueList.move(edit self, id: CueId, before: CueId?) {
+  claim every each_id: CueId { looks_the_same(old @cues, @cues, each_id) }
+
+  (from, gap) = (@position(id), @gap(before))
+  tracking.move_cue(edit @cues, from, if gap > from { gap - 1 } else { gap })
+  @revision += 1
+}
+
 fn refusal(conflict: Conflict) -> error.Error {
   what: error.Sentence = match conflict {
     :label => "The label"

@@ -15,6 +15,8 @@ import ./tracking { Mode }
 pub fn add_routes(edit router: http.Router<Text>) {
   router.write("POST /sheets/:sheet_id/cues", add)
   router.write("PATCH /sheets/:sheet_id/cues/:cue_id", change)
+  router.write("DELETE /sheets/:sheet_id/cues/:cue_id", remove)
+  router.write("POST /sheets/:sheet_id/cues/:cue_id/move", move)
 }
 
 data Addition is Json {
@@ -61,6 +63,36 @@ fn change(
 
   save_edit(caller, request, sheet_id, 200, list => {
     list.change(cue_id, wanted, seen, body.mode)
+    cue_id
+  })
+}
+
+data Removal is http.Query { mode: Mode }
+
+fn remove(
+  caller: SignedIn<Text>,
+  request: Request,
+  sheet_id: Str,
+  cue_id: CueId,
+  query: Removal,
+) -> Response {
+  save_edit(caller, request, sheet_id, 200, list => {
+    list.remove(cue_id, query.mode)
+    cue_id
+  })
+}
+
+data Move is Json { before: CueId? }
+
+fn move(
+  caller: SignedIn<Text>,
+  request: Request,
+  sheet_id: Str,
+  cue_id: CueId,
+  body: Move,
+) -> Response {
+  save_edit(caller, request, sheet_id, 200, list => {
+    list.move(cue_id, body.before)
     cue_id
   })
 }

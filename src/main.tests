@@ -160,6 +160,38 @@ test "a change carries forward or affects one cue, as its editor chooses" with s
   })
 }
 
+test "a cue can move anywhere, and no look changes" with scenarios {
+  with_server(() => {
+    ann = sign_up("ann")
+    cues = write_show(ann, new_sheet(ann))
+    looks = [1, 2, 3, 4, 5].map(id => look(ann, cues, id))
+    for (body, place) in [
+      ("\{}", 4),
+      (`{"before":1}`, 0),
+      (`{"before":3}`, 0),
+      (`{"before":5}`, 3),
+    ] {
+      expect ann.post("{cues}/3/move", body).status() == 200
+      expect ann.get(cues).int_at("cues.{place}.id") == 3
+      expect [1, 2, 3, 4, 5].map(id => look(ann, cues, id)) == looks
+    }
+  })
+}
+
+test "a cue is cut in either mode, and its id never comes back" with scenarios {
+  (mode, expected) = each(("carry", `{"1":50,"2":30}`), ("cue_only", `{"1":50,"2":30,"3":70}`))
+  with_server(() => {
+    ann = sign_up("ann")
+    cues = write_show(ann, new_sheet(ann))
+    expect ann.delete("{cues}/2").status() == 400
+    for id in [2, 5] { expect ann.delete("{cues}/{id}?mode={mode}").status() == 200 }
+    expect look(ann, cues, 3) == expected
+    expect ann.post(cues, `{"mode":"carry"}`).int_at("cue") == 6
+    expect ann.patch("{cues}/5", `{"mode":"carry"}`).status() == 404
+    expect ann.post("{cues}/1/move", `{"before":2}`).status() == 409
+  })
+}
+
 // Returns the path of a show's cues, and its designer and assistant.
 fn rehearsal() -> (Text, List<TestClient>) {
   (ann, bo) = (sign_up("ann"), sign_up("bo"))
