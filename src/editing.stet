@@ -1,5 +1,6 @@
 // The routes that change cues, which are for the designer and assistants.
 import error
+import format { Flat }
 import json { Json }
 import server/http { Request, Response, SignedIn }
 import server/private_rows { Private }
@@ -7,9 +8,11 @@ import server/verbs { Verbs }
 import ./access
 import ./cue { CueId, Label, Level }
 import ./cue_list { CueList, NewCue }
+import ./effects
+import ./history { NumberedEdit }
 import ./levels_json { ChannelKey, by_channel }
 import ./merge { CueChange, Seen }
-import ./state { database }
+import ./state { database, Action, Edit }
 import ./tracking { Mode }
 
 pub fn add_routes(edit router: http.Router<Text>) {
@@ -29,7 +32,14 @@ data Addition is Json {
 
 fn add(caller: SignedIn<Text>, request: Request, sheet_id: Str, body: Addition) -> Response {
   new = NewCue { label: body.label, is_barrier: body.barrier, levels: by_channel(body.levels) }
-  save_edit(caller, request, sheet_id, 201, list => list.add(new, body.before, body.mode))
+  save_edit(
+    caller,
+    request,
+    sheet_id,
+    :add,
+    body.mode,
+    list => list.add(new, body.before, body.mode),
+  )
 }
 
 data Change is Json {
@@ -61,7 +71,7 @@ fn change(
     look: body.seen.look.map(levels_json.look_from_lit),
   }
 
-  save_edit(caller, request, sheet_id, 200, list => {
+  save_edit(caller, request, sheet_id, :change, body.mode, list => {
     list.change(cue_id, wanted, seen, body.mode)
     cue_id
   })
@@ -76,7 +86,7 @@ fn remove(
   cue_id: CueId,
   query: Removal,
 ) -> Response {
-  save_edit(caller, request, sheet_id, 200, list => {
+  save_edit(caller, request, sheet_id, :remove, query.mode, list => {
     list.remove(cue_id, query.mode)
     cue_id
   })
@@ -91,26 +101,43 @@ fn move(
   cue_id: CueId,
   body: Move,
 ) -> Response {
-  save_edit(caller, request, sheet_id, 200, list => {
+  save_edit(caller, request, sheet_id, :move, none, list => {
     list.move(cue_id, body.before)
     cue_id
   })
 }
 
-data Saved is Json { revision: Int, cue: CueId }
-
 // Makes an edit to the latest cues, in one transaction, so that edits which overlap in time merge.
+// `make_edit` returns the cue that it edited. The response is the edit's entry in the history.
 fn save_edit(
   caller: SignedIn<Text>,
   request: Request,
   sheet_id: Str,
-  status: u16,
+  action: Action,
+  mode: Mode?,
   make_edit: fn(edit CueList) -> CueId fails error.Error,
 ) -> Response {
-  database.write(request, caller, (state, _) => {
-    var list = access.admit(state, caller, sheet_id, :change_cues).cue_list(state)
-    cue = make_edit(edit list)
-    state.cue_lists.put(sheet_id, Private(sheet_id, list))
-    http.json_of(status, Saved { revision: list.revision, cue })
+  database.write(request, caller, (state, tx) => {
+    was = access.admit(state, caller, sheet_id, :change_cues).cue_list(state)
+    var now = was
+    cue = make_edit(edit now)
+
+    editor = tx.members.get(caller.id) else panic("accounts are never removed")
+    details = Edit {
+      at: tx.now,
+      by: editor.name,
+      action,
+      mode,
+      cue,
+      effects: effects.of_edit(was.cues, now.cues, cue),
+    }
+
+    revision = now.revision
+    state.cue_lists.put(sheet_id, Private(sheet_id, now))
+    history.record(edit state, sheet_id, revision, details)
+    http.json_of(if action is :add { 201 } else { 200 }, NumberedEdit {
+      revision,
+      details: Flat(details),
+    })
   })
 }

@@ -14,6 +14,7 @@ import ./access
 import ./accounts
 import ./crew
 import ./editing
+import ./history
 import ./reading
 import ./sheets
 import ./state { database }
@@ -28,6 +29,7 @@ fn add_routes(edit router: http.Router<Text>) {
   crew.add_routes(edit router)
   reading.add_routes(edit router)
   editing.add_routes(edit router)
+  history.add_routes(edit router)
   router.health("/healthz", () => true)
 }
 

@@ -232,3 +232,22 @@ test "of simultaneous changes to one lamp, the one that's out of date is refused
     expect look(editors[0], cues, 5) == [`{"4":10}`, `{"4":20}`][winner]
   })
 }
+
+test "the history says who changed what, a page at a time" with scenarios {
+  with_server(() => {
+    (cues, editors) = rehearsal()
+    (ann, bo, path) = (editors[0], editors[1], cues.replace("/cues", "/history"))
+    saved = bo.patch("{cues}/2", `{"mode":"cue_only","levels":{"3":40}}`)
+    expect saved.text_at("by") == "bo" and saved.text_at("action") == "change"
+    expect saved.json_at("effects.levels") == `[{"channel":3,"from":70,"to":40}]`
+    expect saved.json_at("effects.restored") == `[{"cue":3,"channel":3,"level":70}]`
+    expect bo.patch("{cues}/9", `{"mode":"carry"}`).status() == 404
+    expect ann.patch("{cues}/1", `{"mode":"carry","levels":{"1":5}}`).status() == 200
+
+    first = ann.get("{path}?since=5&limit=1")
+    expect first.json_at("edits") == "[{saved.body}]"
+    last = ann.get("{path}?since={first.int_at("next")}&limit=1")
+    expect last.int_at("edits.0.revision") == 7 and not last.body.contains("next")
+    expect last.json_at("edits.0.effects.carried_to") == "[2,3]"
+  })
+}

@@ -3,7 +3,10 @@ import json { Json }
 import server/private_rows { Private }
 import server/saved_state { Tx }
 import server/store
+import ./cue { CueId }
 import ./cue_list { CueList }
+import ./effects { Effects }
+import ./tracking { Mode }
 
 pub type Title = Text where 1 <= it.char_count() <= 200
 
@@ -23,12 +26,20 @@ pub CrewIndexes is store.Indexes<(Text, Text), Role> {
   }
 }
 
+pub type Action = add | change | remove | move
+
+// One entry in a sheet's history. `by` is its editor's name, and a move has no mode.
+pub data Edit { at: Moment, by: Text, action: Action, mode: Mode?, cue: CueId, effects: Effects }
+pub Edit is Json  // All of it is for the crew to read.
+
 // The owner of each `Private` row is the id of the sheet that it belongs to.
 pub type State {
   pub sheets: store.Table<Text, Private<Sheet>> = store.Table(),
   pub cue_lists: store.Table<Text, Private<CueList>> = store.Table(),
   // By sheet and member.
   pub crew: store.Table<(Text, Text), Role, store.InMemory, CrewIndexes> = store.Table(),
+  // By sheet and revision.
+  pub history: store.Table<(Text, Int), Private<Edit>> = store.Table(),
 }
 
 pub State is store.Tables
@@ -43,10 +54,11 @@ pub fn State.add_sheet(edit self, sheet_id: Str, title: Title, designer_id: Str)
 
 pub fn State.remove_sheet(edit self, sheet_id: Str) {
   // A new table won't compile until it's listed here.
-  State { sheets: _, cue_lists: _, crew: _ } = self
+  State { sheets: _, cue_lists: _, crew: _, history: _ } = self
   @sheets.remove(sheet_id)
   @cue_lists.remove(sheet_id)
   _ = @crew.remove_range(:under(sheet_id))
+  _ = @history.remove_range(:under(sheet_id))
 }
 
 pub State is saved_state.Stored {
@@ -54,10 +66,11 @@ pub State is saved_state.Stored {
 
   fn rules(before: State, after: State, edit tx: Tx) {
     // A new table won't compile until it's listed here.
-    State { sheets, cue_lists, crew } = after
+    State { sheets, cue_lists, crew, history } = after
 
     true_owner = sheets.all_changes(before.sheets, (id, _, row) => is_owned_by(row, id))
       and cue_lists.all_changes(before.cue_lists, (id, _, row) => is_owned_by(row, id))
+      and history.all_changes(before.history, ((id, _), _, row) => is_owned_by(row, id))
     tx.guard_rule("a row belongs to the sheet in its key", true_owner)
 
     by_designer = sheets.all_changes(before.sheets, (id, _, _) => before.is_run_by(id, tx.user_id))
@@ -68,6 +81,15 @@ pub State is saved_state.Stored {
     })
 
     tx.guard_rule("only the designer and assistants can change cues", by_editor)
+
+    is_recorded = cue_lists.all_changes(before.cue_lists, (id, was, now) => {
+      was is none or now is none or after.last_recorded(id) == before.last_recorded(id) + 1
+    })
+
+    tx.guard_rule("every edit to cues is added to the history", is_recorded)
+
+    is_fixed = history.all_changes(before.history, (_, was, now) => was is none or now is none)
+    tx.guard_rule("the history is never rewritten", is_fixed)
 
     crew_by_designer = crew.all_changes(before.crew, ((id, member_id), _, role) => {
       before.is_run_by(id, tx.user_id) or (member_id == tx.user_id and role is none)
@@ -86,6 +108,11 @@ pub State is saved_state.Stored {
 // Whoever starts a sheet runs it.
 fn State.is_run_by(self, sheet_id: Str, member_id: Str) -> Bool {
   not @sheets.has(sheet_id) or @crew.get((sheet_id, member_id)) == :designer
+}
+
+fn State.last_recorded(self, sheet_id: Str) -> Int {
+  [(_, revision)] = @history.all().under(sheet_id).reversed().limit(1).keys() else return 0
+  revision
 }
 
 fn is_owned_by<T>(row: Private<T>?, sheet_id: Str) -> Bool {

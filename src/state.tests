@@ -1,13 +1,29 @@
 // These tests break each rule in `State.rules` on purpose. The routes never do, so nothing else
 // would notice if a rule were weakened or removed.
 
+import ./cue_list { NewCue }
+import ./effects
+
 // Ann designs "hamlet", Bo assists her, and Cy runs the desk.
 fn hamlet() -> State {
   var state = State {}
   state.add_sheet("hamlet", "Hamlet", "ann")
   state.crew.insert(("hamlet", "bo"), :assistant)
   state.crew.insert(("hamlet", "cy"), :operator)
+  state.history.insert(("hamlet", 1), edit_by("ann"))
   state
+}
+
+fn edit_by(name: Str) -> Private<Edit> {
+  nothing = effects.of_edit([], [], 1)
+  Private("hamlet", Edit {
+    at: Moment.epoch(),
+    by: name,
+    action: :move,
+    mode: none,
+    cue: 1,
+    effects: nothing,
+  })
 }
 
 fn is_allowed(user_id: Str, make_edit: fn(edit State)) -> Bool {
@@ -34,6 +50,20 @@ test "only the designer and assistants can change cues" {
   expect is_allowed(user_id, state => state.cue_lists.remove("hamlet")) == expected
 }
 
+test "every edit to cues is added to the history" {
+  var list = CueList()
+  _ = list.add(NewCue { label: "", is_barrier: false, levels: Map() }, none, :carry)
+  is_recorded = each(true, false)
+  expect is_recorded == is_allowed("bo", state => {
+    state.cue_lists.put("hamlet", Private("hamlet", list))
+    if is_recorded { state.history.insert(("hamlet", 2), edit_by("bo")) }
+  })
+}
+
+test "the history is never rewritten" {
+  expect not is_allowed("ann", state => state.history.put(("hamlet", 1), edit_by("bo")))
+}
+
 test "only its designer can change a crew, though anyone can leave" {
   expect is_allowed("ann", state => state.crew.put(("hamlet", "cy"), :assistant))
   expect not is_allowed("cy", state => state.crew.put(("hamlet", "cy"), :assistant))
@@ -51,5 +81,5 @@ test "removing a sheet removes all of its rows, and no others" {
   state.add_sheet("hamlet 2", "The sequel", "ann")
   state.remove_sheet("hamlet")
   expect state.sheets.all().keys() == ["hamlet 2"] and state.crew.size() == 1
-  expect state.cue_lists.all().keys() == ["hamlet 2"]
+  expect state.cue_lists.all().keys() == ["hamlet 2"] and state.history.size() == 0
 }

@@ -1,0 +1,55 @@
+// The record of a sheet's edits, and the route that lists it.
+import error
+import format { Flat }
+import json { Json }
+import server/http { Request, SignedIn }
+import server/private_rows { Private }
+import server/verbs { Verbs }
+import ./access
+import ./state { database, Edit, State }
+
+const edits_kept = 5_000
+
+pub fn add_routes(edit router: http.Router<Text>) {
+  router.read("GET /sheets/:sheet_id/history", list)
+}
+
+pub data NumberedEdit is Json { revision: Int, details: Flat<Edit> }
+
+// A long history forgets its oldest edit, since refusing a new one would stop a rehearsal.
+pub fn record(edit state: State, sheet_id: Str, revision: Int, details: Edit) {
+  state.history.insert((sheet_id, revision), Private(sheet_id, details))
+  state.history.remove((sheet_id, revision - edits_kept))
+}
+
+type Revision = Int where it >= 0
+type PageSize = Int where 1 <= it <= 100
+data Page is http.Query { since: Revision?, limit: PageSize = 50 }
+
+// While there are more edits, `next` is the `since` of the following page.
+data History is Json { edits: List<NumberedEdit>, next: Int? }
+
+fn list(caller: SignedIn<Text>, request: Request, sheet_id: Str, wanted: Page) -> History {
+  database.read(request, state => {
+    viewer = access.admit(state, caller, sheet_id, :view)
+    revisions = revisions_on(state, sheet_id, wanted)
+    edits = revisions.map(revision => {
+      row = state.history.get((sheet_id, revision)) else panic("it was just listed")
+      NumberedEdit { revision, details: Flat(viewer.open(row)) }
+    })
+
+    has_more = revisions.last() is some(last) and state.history.has((sheet_id, last + 1))
+    History { edits, next: if has_more { revisions.last() } else { none } }
+  })
+}
+
+// Fails if the page would skip edits that are no longer kept.
+fn revisions_on(state: State, sheet_id: Str, page: Page) -> List<Int> {
+  rows = state.history.all().under(sheet_id).after((sheet_id, page.since else 0)).limit(page.limit)
+  revisions = rows.keys().map(((_, revision)) => revision)
+  if page.since is some(since) and revisions.first() is some(first) and first - 1 != since {
+    fail error.new(410, "The history now begins at revision {first}.", code: "history_gone")
+  }
+
+  revisions
+}
