@@ -1,7 +1,9 @@
 // These tests run the real server on a simulated network, disk and clock.
 import json
 import tasks
-import server/scenarios { Reply, TestClient, anonymous, as_user, kill, start }
+import server/access_test { Customer }
+import server/request_search
+import server/scenarios { Reply, TestClient, anonymous, as_user }
 
 fn with_server(scenario: fn()) { scenarios.run(main, scenario) }
 
@@ -250,4 +252,69 @@ test "the history says who changed what, a page at a time" with scenarios {
     expect last.int_at("edits.0.revision") == 7 and not last.body.contains("next")
     expect last.json_at("edits.0.effects.carried_to") == "[2,3]"
   })
+}
+
+fn flash(editor: TestClient, cues: Str, i: Int) -> Reply {
+  body = [`{"mode":"cue_only","levels":{"1":100}}`, `{"mode":"cue_only","levels":{"2":100}}`][i]
+  editor.with_header("idempotency-key", "flash-{i}").patch("{cues}/2", body)
+}
+
+// Each run has a different fault, such as a crash, a power loss, a full disk or a failed sync.
+test "whatever fails, an acknowledged edit is kept and a retry doesn't repeat it" with scenarios {
+  set_time_limit(5m)
+  with_server(() => {
+    (cues, editors) = rehearsal()
+    replies = simulate(() => tasks.map_index(2, i => flash(editors[i], cues, i)))
+    for i, reply in replies {
+      if reply.end is :status(200) {
+        expect editors[i].get("{cues}/2").int_at("look.{i + 1}") == 100
+      }
+    }
+
+    expect look(editors[0], cues, 3) == `{"1":50,"2":30,"3":70}`
+
+    for i in 0..2 { expect flash(editors[i], cues, i).status() == 200 }
+    expect look(editors[0], cues, 2) == `{"1":100,"2":100,"3":70}`
+    expect editors[0].get(cues.replace("/cues", "/history?since=5")).int_at("edits.size") == 2
+  })
+}
+
+// A production with a person in each role, and a spare assistant who can be dismissed.
+fn set_up_production(name: Str) -> Customer {
+  designer = sign_up(name)
+  (assistant, operator, spare) =
+    (sign_up("{name}_assistant"), sign_up("{name}_operator"), sign_up("{name}_spare"))
+  sheet = "/sheets/{designer.post("/sheets", json.object().put("title", "A play by {name}").finish()).text_at("id")}"
+  _ = appoint(designer, sheet, "{name}_assistant", "assistant")
+  _ = appoint(designer, sheet, "{name}_operator", "operator")
+  spare_place = appoint(designer, sheet, "{name}_spare", "assistant")
+  cues = write_show(designer, sheet)
+  _ = designer.patch("{cues}/2", `{"mode":"cue_only","levels":{"1":10,"2":20}}`)
+  _ = assistant.patch(
+    "{cues}/1",
+    json.object().put("mode", "carry").put("label", "A cue by {name}").finish(),
+  )
+  Customer {
+    people: [designer, assistant, operator],
+    leavers: [(spare, designer.new_request("DELETE", spare_place, ""))],
+    refused: [
+      (operator, "POST PATCH DELETE /sheets/:sheet_id/*"),
+      (assistant, "POST DELETE /sheets/:sheet_id/crew/*"),
+      (assistant, "DELETE /sheets/:sheet_id"),
+    ],
+  }
+}
+
+test "each route keeps productions apart, and each role to its rights" with scenarios {
+  set_time_limit(5m)
+
+  // People work on several productions, so a designer may name any member.
+  access_test.run(with_server, set_up_production, [
+    :shared_input("POST /sheets/:sheet_id/crew", "name"),
+  ])
+}
+
+test "no sequence of requests breaks a rule or gets a 500" (seed: request_search.Seed)
+    with scenarios {
+  request_search.run(with_server, seed, set_up_production)
 }
