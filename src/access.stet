@@ -2,7 +2,6 @@
 import error
 import server/http { SignedIn }
 import server/private_rows { Private, Reader }
-import ./cue_list { CueList }
 import ./state { Role, Sheet, State }
 
 pub type Right = view | change_cues | manage
@@ -40,10 +39,6 @@ pub fn Viewer.sheet_id(self) -> Str { @reader.owner }
 
 pub fn Viewer.sheet(self, state: State) -> Sheet {
   @open(state.sheets.get(@sheet_id()) else panic("a crew has a sheet"))
-}
-
-pub fn Viewer.cue_list(self, state: State) -> CueList {
-  @open(state.cue_lists.get(@sheet_id()) else panic("a sheet has a cue list"))
 }
 
 pub fn Viewer.open<T: Copy>(self, row: Private<T>) -> T {

@@ -1,7 +1,6 @@
 // A sheet's cues, in running order. Edits name cues by id and not by position, so that each still
 // means the same after somebody else has added, cut or moved a cue.
 import error
-import server/store
 import ./cue { Channel, Cue, CueId, Label, Level, level_in, look_before }
 import ./merge { Conflict, CueChange, Seen }
 import ./tracking { Mode }
@@ -9,22 +8,28 @@ import ./tracking { Mode }
 const max_cues = 1_000
 
 pub type CueList {
-  pub readonly cues: List<Cue> = [],
-  pub readonly revision: Int = 0,  // How many edits it has had.
-  next_id: CueId = 1,
+  pub readonly cues: List<Cue>,
+  pub readonly revision: Int,  // How many edits it has had.
+  pub readonly next_id: CueId,
 }
   claim @cues.size <= max_cues
   // No id is used twice, even once its cue has been cut.
   claim every cue in @cues { cue.id < @next_id }
-  // allow(slow-guard): there are at most 1,000 cues.
   claim every second in 0..@cues.size {
     every first in 0..second { @cues[first].id != @cues[second].id }
   }
 
-pub CueList is store.Row
-pub CueList is Equal
+pub fn CueList.from_saved(take cues: List<Cue>, revision: Int, next_id: CueId) -> CueList {
+  require cues.size <= max_cues
+  require every cue in cues { cue.id < next_id }
 
-pub fn CueList.new() -> CueList { CueList {} }
+  // allow(slow-guard): there are at most 1,000 cues.
+  require every second in 0..cues.size {
+    every first in 0..second { cues[first].id != cues[second].id }
+  }
+
+  CueList { cues, revision, next_id }
+}
 
 // The cue with this id has every lamp at the level that it had, wherever it now is.
 spec fn looks_the_same(was: [Cue], now: [Cue], id: CueId) -> Bool {

@@ -92,7 +92,7 @@ fn take_step(edit list: CueList, edit scenes: List<Scene>, step: Step) {
 }
 
 test "any run of edits gives the model's order, looks and explicit levels" (steps: List<Step>) {
-  var list = CueList(), scenes = List<Scene>()
+  var list = CueList.from_saved([], 0, 1), scenes = List<Scene>()
   for step in steps {
     take_step(edit list, edit scenes, step)
     expect list.cues.map(cue => cue.id) == scenes.map(scene => scene.id)

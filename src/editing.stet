@@ -3,11 +3,11 @@ import error
 import format { Flat }
 import json { Json }
 import server/http { Request, Response, SignedIn }
-import server/private_rows { Private }
 import server/verbs { Verbs }
 import ./access
 import ./cue { CueId, Label, Level }
 import ./cue_list { CueList, NewCue }
+import ./cue_rows
 import ./effects
 import ./history { NumberedEdit }
 import ./levels_json { ChannelKey, by_channel }
@@ -118,8 +118,9 @@ fn save_edit(
   make_edit: fn(edit CueList) -> CueId fails error.Error,
 ) -> Response {
   database.write(request, caller, (state, tx) => {
-    was = access.admit(state, caller, sheet_id, :change_cues).cue_list(state)
-    var now = was
+    viewer = access.admit(state, caller, sheet_id, :change_cues)
+    was = cue_rows.load(state, viewer)
+    var now = copy was
     cue = make_edit(edit now)
 
     editor = tx.members.get(caller.id) else panic("accounts are never removed")
@@ -133,11 +134,9 @@ fn save_edit(
     }
 
     revision = now.revision
-    state.cue_lists.put(sheet_id, Private(sheet_id, now))
+    cue_rows.save(edit state, viewer, now)
     history.record(edit state, sheet_id, revision, details)
-    http.json_of(if action is :add { 201 } else { 200 }, NumberedEdit {
-      revision,
-      details: Flat(details),
-    })
+    status: u16 = if action is :add { 201 } else { 200 }
+    http.json_of(status, NumberedEdit { revision, details: Flat(details) })
   })
 }

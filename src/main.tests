@@ -3,7 +3,7 @@ import json
 import tasks
 import server/access_test { Customer }
 import server/request_search
-import server/scenarios { Reply, TestClient, anonymous, as_user }
+import server/scenarios { Reply, TestClient, anonymous, as_user, stored_rows }
 
 fn with_server(scenario: fn()) { scenarios.run(main, scenario) }
 
@@ -187,7 +187,7 @@ test "a cue is cut in either mode, and its id never comes back" with scenarios {
     cues = write_show(ann, new_sheet(ann))
     expect ann.delete("{cues}/2").status() == 400
     for id in [2, 5] { expect ann.delete("{cues}/{id}?mode={mode}").status() == 200 }
-    expect look(ann, cues, 3) == expected
+    expect look(ann, cues, 3) == expected and stored_rows("cues").size == 3
     expect ann.post(cues, `{"mode":"carry"}`).int_at("cue") == 6
     expect ann.patch("{cues}/5", `{"mode":"carry"}`).status() == 404
     expect ann.post("{cues}/1/move", `{"before":2}`).status() == 409

@@ -4,6 +4,7 @@ import server/http { Request, SignedIn }
 import server/verbs { Verbs }
 import ./access
 import ./cue { Cue, CueId, Level, LevelChange, changes_between, look_before, look_of }
+import ./cue_rows
 import ./levels_json { ChannelKey }
 import ./state { database }
 
@@ -23,12 +24,12 @@ fn as_written(cue: Cue) -> WrittenCue {
   }
 }
 
-data RunningOrder is Json { revision: Int, cues: List<WrittenCue> }
+data WrittenCues is Json { revision: Int, cues: List<WrittenCue> }
 
-fn list(caller: SignedIn<Text>, request: Request, sheet_id: Str) -> RunningOrder {
+fn list(caller: SignedIn<Text>, request: Request, sheet_id: Str) -> WrittenCues {
   database.read(request, state => {
-    cue_list = access.admit(state, caller, sheet_id, :view).cue_list(state)
-    RunningOrder { revision: cue_list.revision, cues: cue_list.cues.map(as_written) }
+    cue_list = cue_rows.load(state, access.admit(state, caller, sheet_id, :view))
+    WrittenCues { revision: cue_list.revision, cues: cue_list.cues.map(as_written) }
   })
 }
 
@@ -41,7 +42,7 @@ data CueState is Json {
 
 fn show(caller: SignedIn<Text>, request: Request, sheet_id: Str, cue_id: CueId) -> CueState {
   database.read(request, state => {
-    cue_list = access.admit(state, caller, sheet_id, :view).cue_list(state)
+    cue_list = cue_rows.load(state, access.admit(state, caller, sheet_id, :view))
     at = cue_list.position(cue_id)
     look = look_of(cue_list.cues, at)
     CueState {

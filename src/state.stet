@@ -3,8 +3,7 @@ import json { Json }
 import server/private_rows { Private }
 import server/saved_state { Tx }
 import server/store
-import ./cue { CueId }
-import ./cue_list { CueList }
+import ./cue { Cue, CueId }
 import ./effects { Effects }
 import ./tracking { Mode }
 
@@ -12,6 +11,8 @@ pub type Title = Text where 1 <= it.char_count() <= 200
 
 // One production's cue sheet.
 pub data Sheet { title: Title }
+
+pub data RunningOrder { ids: List<CueId> = [], revision: Int = 0, next_id: CueId = 1 }
 
 pub type Role = designer | assistant | operator
 pub Role is Json
@@ -35,7 +36,9 @@ pub Edit is Json  // All of it is for the crew to read.
 // The owner of each `Private` row is the id of the sheet that it belongs to.
 pub type State {
   pub sheets: store.Table<Text, Private<Sheet>> = store.Table(),
-  pub cue_lists: store.Table<Text, Private<CueList>> = store.Table(),
+  pub orders: store.Table<Text, Private<RunningOrder>> = store.Table(),
+  // By sheet and cue.
+  pub cues: store.Table<(Text, CueId), Private<Cue>> = store.Table(),
   // By sheet and member.
   pub crew: store.Table<(Text, Text), Role, store.InMemory, CrewIndexes> = store.Table(),
   // By sheet and revision.
@@ -48,15 +51,16 @@ pub const database = saved_state.Database<State>.new()
 
 pub fn State.add_sheet(edit self, sheet_id: Str, title: Title, designer_id: Str) {
   @sheets.insert(sheet_id, Private(sheet_id, Sheet { title }))
-  @cue_lists.insert(sheet_id, Private(sheet_id, CueList()))
+  @orders.insert(sheet_id, Private(sheet_id, RunningOrder {}))
   @crew.insert((sheet_id, designer_id), :designer)
 }
 
 pub fn State.remove_sheet(edit self, sheet_id: Str) {
   // A new table won't compile until it's listed here.
-  State { sheets: _, cue_lists: _, crew: _, history: _ } = self
+  State { sheets: _, orders: _, cues: _, crew: _, history: _ } = self
   @sheets.remove(sheet_id)
-  @cue_lists.remove(sheet_id)
+  @orders.remove(sheet_id)
+  _ = @cues.remove_range(:under(sheet_id))
   _ = @crew.remove_range(:under(sheet_id))
   _ = @history.remove_range(:under(sheet_id))
 }
@@ -66,24 +70,26 @@ pub State is saved_state.Stored {
 
   fn rules(before: State, after: State, edit tx: Tx) {
     // A new table won't compile until it's listed here.
-    State { sheets, cue_lists, crew, history } = after
+    State { sheets, orders, cues, crew, history } = after
 
     true_owner = sheets.all_changes(before.sheets, (id, _, row) => is_owned_by(row, id))
-      and cue_lists.all_changes(before.cue_lists, (id, _, row) => is_owned_by(row, id))
+      and orders.all_changes(before.orders, (id, _, row) => is_owned_by(row, id))
+      and cues.all_changes(before.cues, ((id, _), _, row) => is_owned_by(row, id))
       and history.all_changes(before.history, ((id, _), _, row) => is_owned_by(row, id))
     tx.guard_rule("a row belongs to the sheet in its key", true_owner)
 
     by_designer = sheets.all_changes(before.sheets, (id, _, _) => before.is_run_by(id, tx.user_id))
     tx.guard_rule("only its designer can change or delete a sheet", by_designer)
 
-    by_editor = cue_lists.all_changes(before.cue_lists, (id, _, _) => {
+    by_editor = each_edited_sheet(before, after, id => {
       before.is_run_by(id, tx.user_id) or before.crew.get((id, tx.user_id)) == :assistant
     })
 
     tx.guard_rule("only the designer and assistants can change cues", by_editor)
 
-    is_recorded = cue_lists.all_changes(before.cue_lists, (id, was, now) => {
-      was is none or now is none or after.last_recorded(id) == before.last_recorded(id) + 1
+    is_recorded = each_edited_sheet(before, after, id => {
+      is_new_or_deleted = not before.sheets.has(id) or not sheets.has(id)
+      is_new_or_deleted or after.last_recorded(id) == before.last_recorded(id) + 1
     })
 
     tx.guard_rule("every edit to cues is added to the history", is_recorded)
@@ -103,6 +109,12 @@ pub State is saved_state.Stored {
       message: "You can have at most 100 sheets.",
     )
   }
+}
+
+// Tests each sheet whose cues or running order have changed.
+fn each_edited_sheet(before: State, after: State, rule: fn(Text) -> Bool) -> Bool {
+  after.orders.all_changes(before.orders, (id, _, _) => rule(id))
+    and after.cues.all_changes(before.cues, ((id, _), _, _) => rule(id))
 }
 
 // Whoever starts a sheet runs it.

@@ -1,7 +1,6 @@
 // These tests break each rule in `State.rules` on purpose. The routes never do, so nothing else
 // would notice if a rule were weakened or removed.
 
-import ./cue_list { NewCue }
 import ./effects
 
 // Ann designs "hamlet", Bo assists her, and Cy runs the desk.
@@ -10,6 +9,7 @@ fn hamlet() -> State {
   state.add_sheet("hamlet", "Hamlet", "ann")
   state.crew.insert(("hamlet", "bo"), :assistant)
   state.crew.insert(("hamlet", "cy"), :operator)
+  state.cues.insert(("hamlet", 1), Private("hamlet", Cue { id: 1 }))
   state.history.insert(("hamlet", 1), edit_by("ann"))
   state
 }
@@ -25,6 +25,8 @@ fn edit_by(name: Str) -> Private<Edit> {
     effects: nothing,
   })
 }
+
+fn record(edit state: State) { state.history.insert(("hamlet", 2), edit_by("bo")) }
 
 fn is_allowed(user_id: Str, make_edit: fn(edit State)) -> Bool {
   before = hamlet()
@@ -47,16 +49,18 @@ test "only its designer can change or delete a sheet" {
 
 test "only the designer and assistants can change cues" {
   (user_id, expected) = each(("ann", true), ("bo", true), ("cy", false), ("stranger", false))
-  expect is_allowed(user_id, state => state.cue_lists.remove("hamlet")) == expected
+  changes_order = each(true, false)
+  expect expected == is_allowed(user_id, state => {
+    if changes_order { state.orders.remove("hamlet") } else { state.cues.remove(("hamlet", 1)) }
+    record(edit state)
+  })
 }
 
 test "every edit to cues is added to the history" {
-  var list = CueList()
-  _ = list.add(NewCue { label: "", is_barrier: false, levels: Map() }, none, :carry)
   is_recorded = each(true, false)
   expect is_recorded == is_allowed("bo", state => {
-    state.cue_lists.put("hamlet", Private("hamlet", list))
-    if is_recorded { state.history.insert(("hamlet", 2), edit_by("bo")) }
+    state.cues.remove(("hamlet", 1))
+    if is_recorded { record(edit state) }
   })
 }
 
@@ -81,5 +85,6 @@ test "removing a sheet removes all of its rows, and no others" {
   state.add_sheet("hamlet 2", "The sequel", "ann")
   state.remove_sheet("hamlet")
   expect state.sheets.all().keys() == ["hamlet 2"] and state.crew.size() == 1
-  expect state.cue_lists.all().keys() == ["hamlet 2"] and state.history.size() == 0
+  expect state.orders.all().keys() == ["hamlet 2"]
+  expect state.cues.size() == 0 and state.history.size() == 0
 }
