@@ -72,6 +72,18 @@ test "a sheet always has its one designer" with scenarios {
   })
 }
 
+test "a crew has at most 200 people, whose roles can still change" with scenarios {
+  with_server(() => {
+    ann = sign_up("ann")
+    sheet = new_sheet(ann)
+    for number in 1..=200 { _ = sign_up("hand{number}") }
+    for number in 1..200 { _ = appoint(ann, sheet, "hand{number}", "operator") }
+    expect ann.post("{sheet}/crew", `{"name":"hand200","role":"operator"}`).status() == 409
+    expect ann.post("{sheet}/crew", `{"name":"hand1","role":"assistant"}`).status() == 200
+    expect ann.get("{sheet}/crew").int_at("crew.size") == 200
+  })
+}
+
 // Returns the path of the cues, whose ids are 1 to 5.
 fn write_show(editor: TestClient, sheet: Str) -> Text {
   for cue in [

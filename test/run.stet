@@ -8,6 +8,11 @@ import web
 data Login is Json { name: Text, password: Text }
 data Joined is Json { token: Text }
 data Sheet is Json { id: Text }
+data CueEdit is Json { mode: Text, levels: Map<Text, Int?> }
+data CueState is Json { look: Map<Text, Int> }
+
+const max_cues = 1_000
+const max_channel = 1_024
 
 // Starts the server, and waits until it says that it's ready.
 fn start() -> exec.Child {
@@ -18,13 +23,55 @@ fn start() -> exec.Child {
   server
 }
 
+fn every_lamp<T: Copy>(level: T) -> Map<Text, T> {
+  Map.of_pairs(List.filled_by(max_channel, index => ("{index + 1}", level)))
+}
+
+// Fails unless the server responds with a 2xx status.
+fn send(api: web.Client, method: Str, path: Url, body: Str) {
+  _ = api.request(path, web.Request { method, body: :bytes("application/json", body) })
+}
+
+// Sets every lamp in every cue. A cue's level is its id, modulo 101.
+fn fill_sheet(api: web.Client, sheet: Str) {
+  for id in 1..=max_cues {
+    cue = CueEdit { mode: "carry", levels: every_lamp(some(id % 101)) }
+    send(api, "POST", "/sheets/{sheet}/cues", json.encode(cue))
+  }
+
+  one_more = web.Request { method: "POST", body: :json(`{"mode":"carry"}`) }
+  status = api.send("/sheets/{sheet}/cues", one_more).status()
+  if status != 409 { panic("a full sheet didn't refuse another cue") }
+}
+
+fn check_look(api: web.Client, sheet: Str, cue: Int, level: Int) {
+  state = api.get_json<CueState>("/sheets/{sheet}/cues/{cue}")
+  if state.look != every_lamp(level) { panic("cue {cue} isn't at {level}") }
+}
+
 fn main() {
   url = settings.url("URL") else panic("URL isn't set")
   var api = web.Client { site: web.site(url) }, server = start()
   login = Login { name: "ann", password: "a long password" }
   token = api.post_json<Joined>("/join", json.encode(login)).token
   api.auth = web.bearer_from_secret(copy token, url)
-  _ = api.post_json<Sheet>("/sheets", `{"title":"Hamlet"}`)
+  sheet = api.post_json<Sheet>("/sheets", `{"title":"Hamlet"}`).id
+
+  fill_sheet(api, sheet)
+  clear_levels = CueEdit { mode: "cue_only", levels: every_lamp<Int?>(none) }
+  send(api, "PATCH", "/sheets/{sheet}/cues/2", json.encode(clear_levels))
+  send(api, "POST", "/sheets/{sheet}/cues/1/move", `{"before":1000}`)
+  _ = api.request("/sheets/{sheet}/cues/3?mode=carry", web.Request { method: "DELETE" })
+
+  _ = exec.stop(server, :kill, 0s)
+  server = start()
+  for (cue, level) in [(1, 1), (2, 1), (max_cues, max_cues % 101)] {
+    check_look(api, sheet, cue, level)
+  }
+
+  _ = api.request("/sheets/{sheet}/cues", web.Request {})
+  _ = api.request("/sheets/{sheet}/history?limit=100", web.Request {})
+  _ = api.request("/sheets/{sheet}", web.Request { method: "DELETE" })
 
   if exec.stop(server, :term, 10s) is not :exited(0) { panic("the server didn't stop cleanly") }
 }
