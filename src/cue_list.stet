@@ -3,7 +3,7 @@
 import error
 import ./cue { Channel, Cue, CueId, Label, Level, level_in, look_before }
 import ./merge { Conflict, CueChange, Seen }
-import ./tracking { Mode }
+import ./tracking { Mode, keep_their_looks, later_cues_follow }
 
 const max_cues = 1_000
 
@@ -62,6 +62,15 @@ pub fn CueList.add(edit self, new: NewCue, before: CueId?, mode: Mode) -> CueId 
     every id: CueId { looks_the_same(old @cues, @cues, id) }
   }
 
+  claim if succeeds {
+    any at in 0..@cues.size {
+      @cues[at].id == result
+        and @cues[at].levels == new.levels
+        and keep_their_looks(old @cues, @cues, 0, at, 0)
+        and later_cues_follow(mode, old @cues, @cues, at, 1)
+    }
+  }
+
   at = @gap(before)
   if @cues.size >= max_cues {
     fail error.conflict("A sheet can have at most {max_cues} cues.", code: "sheet_full")
@@ -79,6 +88,14 @@ pub fn CueList.change(edit self, id: CueId, change: CueChange, seen: Seen, mode:
     every other: CueId { other == id or looks_the_same(old @cues, @cues, other) }
   }
 
+  claim every at, cue in old @cues {
+    if succeeds and cue.id == id {
+      identical(@cues[at], change.applied_to(cue))
+        and keep_their_looks(old @cues, @cues, 0, at, 0)
+        and later_cues_follow(mode, old @cues, @cues, at + 1, 0)
+    }
+  }
+
   at = @position(id)
   wanted = change.applied_to(@cues[at])
   if seen.conflict(look_before(@cues, at), @cues[at], wanted) is some(conflict) {
@@ -92,6 +109,14 @@ pub fn CueList.change(edit self, id: CueId, change: CueChange, seen: Seen, mode:
 pub fn CueList.remove(edit self, id: CueId, mode: Mode) {
   claim if mode is :cue_only {
     every other: CueId { looks_the_same(old @cues, @cues, other) }
+  }
+
+  claim every at, cue in old @cues {
+    if cue.id == id {
+      succeeds
+        and keep_their_looks(old @cues, @cues, 0, at, 0)
+        and later_cues_follow(mode, old @cues, @cues, at + 1, -1)
+    }
   }
 
   tracking.remove_cue(edit @cues, @position(id), mode)
