@@ -78,11 +78,7 @@ pub fn look_before(cues: [Cue], at: Size) -> Look {
   claim every channel: Channel { result.level(channel) == level_after(cues, at, channel) }
 
   var look = Look.dark()
-  for index in 0..at {
-    invariant every channel: Channel { look.level(channel) == level_after(cues, index, channel) }
-
-    look.play(cues[index])
-  }
+  for index in 0..at { look.play(cues[index]) }
 
   look
 }

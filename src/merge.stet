@@ -19,11 +19,6 @@ pub fn CueChange.applied_to(self, cue: Cue) -> Cue {
 
   var levels = cue.levels
   for channel, wanted in @levels {
-    invariant every other: Channel {
-      is_done = @levels.has(other) and not _rest.has(other)
-      levels.get(other) == if is_done { @levels[other] } else { cue.levels.get(other) }
-    }
-
     if wanted is some(level) { levels[channel] = level } else { levels.swap_remove(channel) }
   }
 

@@ -124,16 +124,11 @@ fn splice(edit cues: List<Cue>, from: Size, to: Size, added: [Cue], mode: Mode) 
   next = from + added.size
   if mode is :cue_only and to < cues.size {
     // Once the next cue looks as it did, so do all that follow it.
-    spec spliced = edited
     edited[next] = restored(cues[to], look_before(cues, to), look_before(edited, next))
-    proof same_start(spliced, edited, next)
     proof same_rest(cues, edited, to + 1, shift)
   }
 
-  proof same_start(cues, edited, from)
-  prove if mode is :carry { carry_until_stopped(cues, edited, to, shift) } by {
-    carried_rest(cues, edited, to, shift)
-  }
+  prove if mode is :carry { carry_until_stopped(cues, edited, to, shift) }
 
   cues = edited
 }
