@@ -19,3 +19,17 @@
 5. My edit doesn't wipe out what somebody else set on other lamps, and once it's acknowledged, it's
    saved and listed in the history.
 6. Only a sheet's crew can see it, and only its designer and assistants can change its cues.
+
+## Other rules
+- The stage is dark before the first cue.
+- An explicit level stops a carried change even if it's 0, or only repeats what the cue would inherit.
+- Cue ids count up from 1 in each sheet and are never reused. The number that a stage manager calls goes in the label.
+- `seen` compares resulting levels in the edited cue alone. Adding, cutting and moving don't take it.
+- Editing a cue that has been cut gets 404, and placing a cue before it gets 409.
+- An edit that changes nothing still gets a revision and an entry in the history.
+- A sheet's history keeps its latest 5,000 edits. Asking `since` an earlier revision gets 410.
+- Anyone who can reach the server can sign up. Accounts can't be deleted, and passwords can't be reset.
+- A designer can add any member by name without asking them, and they can leave. The designer can't leave or be replaced.
+- Someone who isn't on a sheet's crew gets 404, and someone whose role is too low gets 403.
+- A member designs at most 100 sheets, each with at most 1,000 cues and 200 crew. Going over gets 409.
+- A title or a label has at most 200 characters. A page has 50 items, or up to 200 sheets or 100 edits.
