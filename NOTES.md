@@ -29,6 +29,7 @@
 - An edit that changes nothing still gets a revision and an entry in the history.
 - A sheet's history keeps its latest 5,000 edits. Asking `since` an earlier revision gets 410.
 - Anyone who can reach the server can sign up. Accounts can't be deleted, and passwords can't be reset.
+- A name belongs to whoever signed up with it first. It isn't verified, even if it looks like an email address.
 - A designer can add any member by name without asking them, and they can leave. The designer can't leave or be replaced.
 - Someone who isn't on a sheet's crew gets 404, and someone whose role is too low gets 403.
 - A member designs at most 100 sheets, each with at most 1,000 cues and 200 crew. Going over gets 409.

@@ -44,7 +44,10 @@ fn appoint(
 ) -> Response {
   database.write(request, caller, (state, tx) => {
     _ = access.admit(state, caller, sheet_id, :manage)
-    member = tx.members.by_name(wanted.name)
+
+    // Nothing here confirms a name, so one that looks like an email address is a name like any
+    // other.
+    member = tx.members.any_by_name(wanted.name)
       else fail error.new(422, "Nobody has signed up with that name.", code: "no_such_member")
 
     refuse_designer(state, sheet_id, member.id)

@@ -45,12 +45,9 @@ fn main() {
 
   http_config = http.Config { max_body: 65_536, logged_params: ["sheet_id"] }
 
-  // Nothing here could confirm an email address, so names are plain words.
-  store_options = saved_state.Options { members: members.Options { names: :words } }
-
   // Check the settings first, since opening the data may upgrade it, and that can't be undone.
   http_config.validate(host)
-  with saved_state.Store = database.open(store_options) {
+  with saved_state.Store = database.open() {
     // Up to four cores serve requests. They share what's provided above, and each has its own
     // copy of anything that's created inside this call.
     cores.each(config.core_count(port), _ => {

@@ -62,6 +62,15 @@ test "the designer chooses the crew, and the others can only leave" with scenari
   })
 }
 
+test "a member whose name looks like an email address can be on a crew" with scenarios {
+  with_server(() => {
+    (ann, bo) = (sign_up("ann"), sign_up("bo@example.com"))
+    crew = "{new_sheet(ann)}/crew"
+    expect ann.post(crew, `{"name":"bo@example.com","role":"operator"}`).status() == 200
+    expect bo.get(crew).status() == 200
+  })
+}
+
 test "a sheet always has its one designer" with scenarios {
   with_server(() => {
     (ann, _) = (sign_up("ann"), sign_up("bo"))
