@@ -74,15 +74,14 @@ Proved, for every list of cues:
 - With `carry`, earlier cues keep their looks. Later ones take each lamp's new level up to its next
   explicit level or a barrier, and from there on keep the level that they had.
 - Moving a cue changes no cue's look, including its own.
-- A change leaves alone the cue's explicit levels that it doesn't name, and no edit alters or
-  removes an explicit level in another cue.
+- A change leaves alone the cue's explicit levels that it doesn't name.
 - A sheet's title, cues and history can only be opened for someone on its crew. This trusts the
   library's sign-in and store.
 
 Checked before every save: only the designer and assistants change cues, only the designer deletes
 a sheet or chooses its crew, and each edit to cues adds to the history, whose entries never change.
 
-Only tested: that a valid edit is accepted and puts a cue where it was asked to, that it adds no
-needless restoring levels, refusing an edit that's out of date, what the history says, loading and
-saving, JSON, simultaneous editors, crashes and disk faults. test/run.stet fills the largest sheet
-on the built server.
+Only tested: that a valid edit is accepted and puts a cue where it was asked to, that other cues
+keep their explicit levels and gain no needless ones, refusing an edit that's out of date, what the
+history says, loading and saving, JSON, simultaneous editors, crashes and disk faults.
+test/run.stet fills the largest sheet on the built server.
