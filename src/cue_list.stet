@@ -3,7 +3,7 @@
 import error
 import ./cue { Channel, Cue, CueId, Label, Level, level_in, look_before }
 import ./merge { Conflict, CueChange, Seen }
-import ./tracking { Mode, keep_their_looks, later_cues_follow }
+import ./tracking { Mode, keep_their_looks, later_cues_follow, new_place }
 
 const max_cues = 1_000
 
@@ -18,6 +18,7 @@ pub type CueList {
   claim every second in 0..@cues.size {
     every first in 0..second { @cues[first].id != @cues[second].id }
   }
+  claim every method { @next_id >= old @next_id }
 
 pub fn CueList.from_saved(take cues: List<Cue>, revision: Int, next_id: CueId) -> CueList {
   require cues.size <= max_cues
@@ -42,7 +43,19 @@ spec fn looks_the_same(was: [Cue], now: [Cue], id: CueId) -> Bool {
   }
 }
 
+spec fn has_cue(cues: [Cue], id: CueId) -> Bool {
+  any cue in cues { cue.id == id }
+}
+
+spec fn has_gap(cues: [Cue], before: CueId?) -> Bool {
+  if before is some(id) { has_cue(cues, id) } else { true }
+}
+
+// `cues[at]` is just ahead of the cue `before`, or with none, it's the last.
+spec fn is_placed(cues: [Cue], at: Int, before: CueId?) -> Bool { cues.get(at + 1)?.id == before }
+
 pub fn CueList.position(self, id: CueId) -> Size {
+  claim succeeds == has_cue(@cues, id)
   claim if succeeds { result < @cues.size and @cues[result].id == id }
 
   error.found(@cues.find_where(cue => cue.id == id))
@@ -58,6 +71,9 @@ fn CueList.gap(self, before: CueId?) -> Size {
 pub data NewCue { label: Label, is_barrier: Bool, levels: Map<Channel, Level> }
 
 pub fn CueList.add(edit self, new: NewCue, before: CueId?, mode: Mode) -> CueId {
+  claim succeeds == (has_gap(old @cues, before) and old @cues.size < max_cues)
+  claim if fails { identical(self, old self) } else { @revision == old @revision + 1 }
+  claim if succeeds { result == old @next_id and @cues.size == old @cues.size + 1 }
   claim if mode is :cue_only {
     every id: CueId { looks_the_same(old @cues, @cues, id) }
   }
@@ -65,7 +81,10 @@ pub fn CueList.add(edit self, new: NewCue, before: CueId?, mode: Mode) -> CueId 
   claim if succeeds {
     any at in 0..@cues.size {
       @cues[at].id == result
+        and @cues[at].label == new.label
+        and @cues[at].is_barrier == new.is_barrier
         and @cues[at].levels == new.levels
+        and is_placed(@cues, at, before)
         and keep_their_looks(old @cues, @cues, 0, at, 0)
         and later_cues_follow(mode, old @cues, @cues, at, 1)
     }
@@ -84,6 +103,9 @@ pub fn CueList.add(edit self, new: NewCue, before: CueId?, mode: Mode) -> CueId 
 }
 
 pub fn CueList.change(edit self, id: CueId, change: CueChange, seen: Seen, mode: Mode) {
+  claim if not has_cue(old @cues, id) { fails }
+  claim if fails { identical(self, old self) } else { @revision == old @revision + 1 }
+  claim @cues.size == old @cues.size
   claim if mode is :cue_only {
     every other: CueId { other == id or looks_the_same(old @cues, @cues, other) }
   }
@@ -107,6 +129,9 @@ pub fn CueList.change(edit self, id: CueId, change: CueChange, seen: Seen, mode:
 }
 
 pub fn CueList.remove(edit self, id: CueId, mode: Mode) {
+  claim succeeds == has_cue(old @cues, id)
+  claim if fails { identical(self, old self) } else { @revision == old @revision + 1 }
+  claim if succeeds { not has_cue(@cues, id) and @cues.size == old @cues.size - 1 }
   claim if mode is :cue_only {
     every other: CueId { looks_the_same(old @cues, @cues, other) }
   }
@@ -124,7 +149,21 @@ pub fn CueList.remove(edit self, id: CueId, mode: Mode) {
 }
 
 pub fn CueList.move(edit self, id: CueId, before: CueId?) {
+  claim succeeds == (has_cue(old @cues, id) and has_gap(old @cues, before))
+  claim if fails { identical(self, old self) } else { @revision == old @revision + 1 }
+  claim @cues.size == old @cues.size
   claim every each_id: CueId { looks_the_same(old @cues, @cues, each_id) }
+
+  // It goes where it was asked to, and the other cues stay in order. Put before itself, it stays.
+  claim every from, cue in old @cues {
+    if succeeds and cue.id == id {
+      any to in 0..@cues.size {
+        @cues[to].id == id
+          and (if before == id { to == from } else { is_placed(@cues, to, before) })
+          and every at, other in old @cues { @cues[new_place(at, from, to)].id == other.id }
+      }
+    }
+  }
 
   (from, gap) = (@position(id), @gap(before))
   tracking.move_cue(edit @cues, from, if gap > from { gap - 1 } else { gap })
