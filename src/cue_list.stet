@@ -3,7 +3,9 @@
 import error
 import ./cue { Channel, Cue, CueId, Label, Level, level_in, look_before }
 import ./merge { Conflict, CueChange, Seen }
-import ./tracking { Mode, keep_their_looks, later_cues_follow, new_place }
+import ./tracking {
+  Mode, is_only_restored, keep_their_looks, later_cues_follow, new_place, others_stay_as_written,
+}
 
 const max_cues = 1_000
 
@@ -87,6 +89,7 @@ pub fn CueList.add(edit self, new: NewCue, before: CueId?, mode: Mode) -> CueId 
         and is_placed(@cues, at, before)
         and keep_their_looks(old @cues, @cues, 0, at, 0)
         and later_cues_follow(mode, old @cues, @cues, at, 1)
+        and others_stay_as_written(mode, old @cues, @cues, at, at, 1)
     }
   }
 
@@ -115,6 +118,7 @@ pub fn CueList.change(edit self, id: CueId, change: CueChange, seen: Seen, mode:
       identical(@cues[at], change.applied_to(cue))
         and keep_their_looks(old @cues, @cues, 0, at, 0)
         and later_cues_follow(mode, old @cues, @cues, at + 1, 0)
+        and others_stay_as_written(mode, old @cues, @cues, at, at + 1, 0)
     }
   }
 
@@ -141,6 +145,7 @@ pub fn CueList.remove(edit self, id: CueId, mode: Mode) {
       succeeds
         and keep_their_looks(old @cues, @cues, 0, at, 0)
         and later_cues_follow(mode, old @cues, @cues, at + 1, -1)
+        and others_stay_as_written(mode, old @cues, @cues, at, at + 1, -1)
     }
   }
 
@@ -160,7 +165,9 @@ pub fn CueList.move(edit self, id: CueId, before: CueId?) {
       any to in 0..@cues.size {
         @cues[to].id == id
           and (if before == id { to == from } else { is_placed(@cues, to, before) })
-          and every at, other in old @cues { @cues[new_place(at, from, to)].id == other.id }
+          and every at in 0..@cues.size {
+            is_only_restored(old @cues, at, @cues, new_place(at, from, to))
+          }
       }
     }
   }

@@ -13,6 +13,7 @@ pub fn replace_cue(edit cues: List<Cue>, at: Size, cue: Cue, mode: Mode) {
   claim cues.size == old cues.size and identical(cues[at], cue)
   claim keep_their_looks(old cues, cues, 0, at, 0)
   claim later_cues_follow(mode, old cues, cues, at + 1, 0)
+  claim others_stay_as_written(mode, old cues, cues, at, at + 1, 0)
 
   splice(edit cues, at, at + 1, [cue], mode)
 }
@@ -23,6 +24,7 @@ pub fn insert_cue(edit cues: List<Cue>, at: Size, cue: Cue, mode: Mode) {
   claim cues.size == old cues.size + 1 and identical(cues[at], cue)
   claim keep_their_looks(old cues, cues, 0, at, 0)
   claim later_cues_follow(mode, old cues, cues, at, 1)
+  claim others_stay_as_written(mode, old cues, cues, at, at, 1)
 
   splice(edit cues, at, at, [cue], mode)
 }
@@ -32,6 +34,7 @@ pub fn remove_cue(edit cues: List<Cue>, at: Size, mode: Mode) {
   claim cues.size == old cues.size - 1
   claim keep_their_looks(old cues, cues, 0, at, 0)
   claim later_cues_follow(mode, old cues, cues, at + 1, -1)
+  claim others_stay_as_written(mode, old cues, cues, at, at + 1, -1)
 
   splice(edit cues, at, at + 1, [], mode)
 }
@@ -43,7 +46,7 @@ pub fn move_cue(edit cues: List<Cue>, from: Size, to: Size) {
 
   // Every cue goes to its new place, and looks there as it did before.
   claim every at in 0..cues.size {
-    only_adds_levels((old cues)[at], cues[new_place(at, from, to)])
+    is_only_restored(old cues, at, cues, new_place(at, from, to))
   }
 
   claim every at in 0..cues.size {
@@ -107,6 +110,36 @@ pub spec fn later_cues_follow(mode: Mode, was: [Cue], now: [Cue], from: Int, shi
   }
 }
 
+// The cues outside `was[from..to]` are untouched, except that with `cue_only`, the next one may be
+// given restoring levels.
+pub spec fn others_stay_as_written(
+  mode: Mode,
+  was: [Cue],
+  now: [Cue],
+  from: Int,
+  to: Int,
+  shift: Int,
+) -> Bool {
+  (every at in 0..from { identical(now[at], was[at]) }) and every at in to..was.size {
+    if mode is :cue_only and at == to {
+      is_only_restored(was, at, now, at + shift)
+    } else {
+      identical(now[at + shift], was[at])
+    }
+  }
+}
+
+// `now[place]` has all that was written in `was[at]`, and has gained no level that it could do
+// without and still look as it did.
+pub spec fn is_only_restored(was: [Cue], at: Int, now: [Cue], place: Int) -> Bool {
+  only_adds_levels(was[at], now[place]) and every channel: Channel {
+    if level_over(was[at], level_after(now, place, channel), channel)
+        == level_in(was, at, channel) {
+      now[place].levels.get(channel) == was[at].levels.get(channel)
+    }
+  }
+}
+
 // Puts `added` in place of `cues[from..to]`. Every edit goes through here.
 fn splice(edit cues: List<Cue>, from: Size, to: Size, added: [Cue], mode: Mode) {
   require from <= to <= cues.size
@@ -115,10 +148,7 @@ fn splice(edit cues: List<Cue>, from: Size, to: Size, added: [Cue], mode: Mode) 
   claim every at in 0..added.size { identical(cues[from + at], added[at]) }
   claim keep_their_looks(old cues, cues, 0, from, 0)
   claim later_cues_follow(mode, old cues, cues, to, shift)
-
-  // No other cue loses anything that was written in it.
-  claim every at in 0..from { identical(cues[at], (old cues)[at]) }
-  claim every at in to..old cues.size { only_adds_levels((old cues)[at], cues[at + shift]) }
+  claim others_stay_as_written(mode, old cues, cues, from, to, shift)
 
   var edited = cues[..from] + added + cues[to..]
   next = from + added.size
