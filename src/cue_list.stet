@@ -113,6 +113,13 @@ pub fn CueList.change(edit self, id: CueId, change: CueChange, seen: Seen, mode:
     every other: CueId { other == id or looks_the_same(old @cues, @cues, other) }
   }
 
+  // It's refused just when it would overwrite something that its author hasn't seen.
+  claim every at, cue in old @cues {
+    if cue.id == id {
+      fails == seen.is_out_of_date(old @cues, at, change.applied_to(cue))
+    }
+  }
+
   claim every at, cue in old @cues {
     if succeeds and cue.id == id {
       identical(@cues[at], change.applied_to(cue))

@@ -256,6 +256,36 @@ test "of simultaneous changes to one lamp, the one that's out of date is refused
   })
 }
 
+test "a label or a barrier that has changed since it was seen isn't overwritten" with scenarios {
+  with_server(() => {
+    (cues, editors) = rehearsal()
+    (ann, bo, ghost) = (editors[0], editors[1], "{cues}/2")
+    expect ann.patch(ghost, `{"mode":"carry","label":"Storm","barrier":true}`).status() == 200
+    after_ann = bo.get(cues).body
+
+    for stale in [
+      `{"mode":"carry","label":"Rain","levels":{"9":10},"seen":{"label":"Ghost"}}`,
+      `{"mode":"carry","barrier":false,"levels":{"9":10},"seen":{"barrier":false}}`,
+    ] {
+      refused = bo.patch(ghost, stale)
+      expect refused.status() == 409 and refused.text_at("error") == "edit_conflict"
+      expect bo.get(cues).body == after_ann
+    }
+
+    // The first leaves Ann's work alone, the second agrees with it, and the third has seen it.
+    for fair in [
+      `{"mode":"carry","levels":{"9":10},"seen":{"label":"Ghost","barrier":false}}`,
+      `{"mode":"carry","label":"Storm","barrier":true,"seen":{"label":"Ghost","barrier":false}}`,
+      `{"mode":"carry","label":"Rain","barrier":false,"seen":{"label":"Storm","barrier":true}}`,
+    ] {
+      expect bo.patch(ghost, fair).status() == 200
+    }
+
+    expect ann.get(ghost).json_at("cue")
+      == `{"id":2,"label":"Rain","barrier":false,"levels":{"3":70,"9":10}}`
+  })
+}
+
 test "the history says who changed what, a page at a time" with scenarios {
   with_server(() => {
     (cues, editors) = rehearsal()

@@ -1,5 +1,5 @@
 // Merging one person's change into a cue that others may have changed since they looked at it.
-import ./cue { Channel, Cue, Label, Level, Look, changes_between, level_over }
+import ./cue { Channel, Cue, Label, Level, Look, changes_between, level_after, level_over }
 
 // Whatever it doesn't name stays as it is.
 pub data CueChange {
@@ -38,14 +38,20 @@ pub type Conflict = label | barrier | lamp(Channel)
 // Finds something that `wanted` would overwrite in `current`, and that its author hasn't seen. Two
 // people who make the same change don't conflict.
 pub fn Seen.conflict(self, inherited: Look, current: Cue, wanted: Cue) -> Conflict? {
-  claim if result is none and @look is some(look) {
-    every channel: Channel {
-      not overwrites_unseen(look, inherited, current, wanted, channel)
-    }
+  claim if result is none {
+    not @misses_label(current, wanted)
+      and not @misses_barrier(current, wanted)
+      and every channel: Channel {
+        not @misses_level(inherited.level(channel), current, wanted, channel)
+      }
   }
 
-  claim if result is some(:lamp(channel)) {
-    @look is some(look) and overwrites_unseen(look, inherited, current, wanted, channel)
+  claim if result is some(conflict) {
+    match conflict {
+      :label => @misses_label(current, wanted)
+      :barrier => @misses_barrier(current, wanted)
+      :lamp(channel) => @misses_level(inherited.level(channel), current, wanted, channel)
+    }
   }
 
   if @label is some(seen) and seen != current.label and wanted.label != current.label {
@@ -64,13 +70,32 @@ pub fn Seen.conflict(self, inherited: Look, current: Cue, wanted: Cue) -> Confli
   :lamp(unseen.channel)
 }
 
-spec fn overwrites_unseen(
-  seen: Look,
-  inherited: Look,
+// Putting `wanted` in place of `cues[at]` would alter something that's no longer as it was seen.
+pub spec fn Seen.is_out_of_date(self, cues: [Cue], at: Int, wanted: Cue) -> Bool {
+  @misses_label(cues[at], wanted) or @misses_barrier(cues[at], wanted) or any channel: Channel {
+    @misses_level(level_after(cues, at, channel), cues[at], wanted, channel)
+  }
+}
+
+spec fn Seen.misses_label(self, current: Cue, wanted: Cue) -> Bool {
+  @label is some(seen) and current.label != seen and current.label != wanted.label
+}
+
+spec fn Seen.misses_barrier(self, current: Cue, wanted: Cue) -> Bool {
+  @is_barrier is some(seen)
+    and current.is_barrier != seen
+    and current.is_barrier != wanted.is_barrier
+}
+
+spec fn Seen.misses_level(
+  self,
+  inherited: Int,
   current: Cue,
   wanted: Cue,
   channel: Channel,
 ) -> Bool {
-  level = level_over(current, inherited.level(channel), channel)
-  level != seen.level(channel) and level != level_over(wanted, inherited.level(channel), channel)
+  level = level_over(current, inherited, channel)
+  @look is some(seen)
+    and level != seen.level(channel)
+    and level != level_over(wanted, inherited, channel)
 }
