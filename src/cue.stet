@@ -20,6 +20,12 @@ pub data Cue {
   levels: Map<Channel, Level> = Map(),  // Its explicit levels.
 }
 
+pub spec fn has_unique_ids(cues: [Cue]) -> Bool {
+  every second in 0..cues.size {
+    every first in 0..second { cues[first].id != cues[second].id }
+  }
+}
+
 // A lamp's level in a cue, if it's at `inherited` when the cue begins.
 pub spec fn level_over(cue: Cue, inherited: Int, channel: Channel) -> Int {
   if cue.levels.get(channel) is some(level) { return level }

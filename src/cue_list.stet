@@ -1,7 +1,7 @@
 // A sheet's cues, in running order. Edits name cues by id and not by position, so that each still
 // means the same after somebody else has added, cut or moved a cue.
 import error
-import ./cue { Channel, Cue, CueId, Label, Level, level_in, look_before }
+import ./cue { Channel, Cue, CueId, Label, Level, has_unique_ids, level_in, look_before }
 import ./merge { Conflict, CueChange, Seen }
 import ./tracking {
   Mode, is_only_restored, keep_their_looks, later_cues_follow, new_place, others_stay_as_written,
@@ -17,9 +17,7 @@ pub type CueList {
   claim @cues.size <= max_cues
   // No id is used twice, even once its cue has been cut.
   claim every cue in @cues { cue.id < @next_id }
-  claim every second in 0..@cues.size {
-    every first in 0..second { @cues[first].id != @cues[second].id }
-  }
+  claim has_unique_ids(@cues)
   claim every method { @next_id >= old @next_id }
 
 pub fn CueList.from_saved(take cues: List<Cue>, revision: Int, next_id: CueId) -> CueList {

@@ -1,6 +1,7 @@
 // What an edit did. This compares the cues before and after it, so it reports what really happened
 // and not what was asked for.
-import ./cue { Channel, Cue, CueId, Level, Look }
+import ./cue { Channel, Cue, CueId, Level, Look, has_unique_ids, level_after, level_in }
+import ./tracking { new_place }
 
 pub data Effects {
   was: Heading?,                   // None for a cue that was added.
@@ -16,11 +17,46 @@ pub data Heading { position: Int, label: Text, barrier: Bool }
 pub data LevelEdit { channel: Channel, from: Level?, to: Level? }
 pub data RestoringLevel { cue: CueId, channel: Channel, level: Level }
 
-// The lists have to have the same cues in the same order, apart from the one that was edited.
 pub fn of_edit(was: [Cue], now: [Cue], edited: CueId) -> Effects {
+  proved require others_line_up(was, now, edited)
+  claim is_heading(result.was, was, edited) and is_heading(result.now, now, edited)
+  claim every level: LevelEdit {
+    result.levels.has(level)
+      == (level.from == explicit_level(was, edited, level.channel)
+        and level.to == explicit_level(now, edited, level.channel)
+        and level.from != level.to)
+  }
+
+  claim every level: RestoringLevel {
+    result.restored.has(level) == (level.cue != edited and was_gained(was, now, level))
+  }
+
+  claim every id: CueId {
+    result.carried_to.has(id) == (id != edited and looks_different(was, now, id))
+  }
+
   var restored = List<RestoringLevel>(), carried_to = List<CueId>()
   var old_look = Look.dark(), new_look = Look.dark(), old_at = 0
-  for cue in now {
+  for at, cue in now {
+    spec others = if at > place_of(now, edited) { at - 1 } else { at }
+
+    invariant old_at == if others > place_of(was, edited) { others + 1 } else { others }
+    invariant old_at <= was.size
+    invariant every channel: Channel { new_look.level(channel) == level_after(now, at, channel) }
+    invariant every channel: Channel {
+      old_look.level(channel) == level_after(was, old_at, channel)
+    }
+
+    invariant every id: CueId {
+      carried_to.has(id)
+        == (id != edited and place_of(now, id) < at and looks_different(was, now, id))
+    }
+
+    invariant every level: RestoringLevel {
+      restored.has(level)
+        == (level.cue != edited and place_of(now, level.cue) < at and was_gained(was, now, level))
+    }
+
     new_look.play(cue)
     if cue.id == edited { continue }
     if was[old_at].id == edited {
@@ -43,6 +79,44 @@ pub fn of_edit(was: [Cue], now: [Cue], edited: CueId) -> Effects {
   }
 }
 
+// The lists have the same cues in the same order, apart from the one that was edited.
+pub spec fn others_line_up(was: [Cue], now: [Cue], edited: CueId) -> Bool {
+  (from, to) = (place_of(was, edited), place_of(now, edited))
+  has_unique_ids(was) and has_unique_ids(now) and every at in 0..now.size {
+    at == to or was.get(new_place(at, to, from))?.id == now[at].id
+  }
+}
+
+// It's `cues.size` if there's no such cue.
+spec fn place_of(cues: [Cue], id: CueId) -> Int {
+  cues.find_where(cue => cue.id == id) else cues.size
+}
+
+spec fn explicit_level(cues: [Cue], id: CueId, channel: Channel) -> Level? {
+  cue = try cues.get(place_of(cues, id))
+  cue.levels.get(channel)
+}
+
+spec fn was_gained(was: [Cue], now: [Cue], gained: RestoringLevel) -> Bool {
+  explicit_level(was, gained.cue, gained.channel) is none
+    and explicit_level(now, gained.cue, gained.channel) == gained.level
+}
+
+spec fn looks_different(was: [Cue], now: [Cue], id: CueId) -> Bool {
+  (from, to) = (place_of(was, id), place_of(now, id))
+  to < now.size
+    and any channel: Channel { level_in(now, to, channel) != level_in(was, from, channel) }
+}
+
+spec fn is_heading(heading: Heading?, cues: [Cue], id: CueId) -> Bool {
+  at = place_of(cues, id)
+  cue = cues.get(at) else return heading is none
+  heading is some(shown)
+    and shown.position == at + 1
+    and shown.label == cue.label
+    and shown.barrier == cue.is_barrier
+}
+
 fn heading(cues: [Cue], id: CueId) -> Heading? {
   at = try cues.find_where(cue => cue.id == id)
   Heading { position: at + 1, label: cues[at].label, barrier: cues[at].is_barrier }
@@ -54,13 +128,39 @@ fn levels_of(cues: [Cue], id: CueId) -> Map<Channel, Level> {
 }
 
 fn level_edits(was: Map<Channel, Level>, now: Map<Channel, Level>) -> List<LevelEdit> {
+  claim every level: LevelEdit {
+    result.has(level)
+      == (level.from == was.get(level.channel)
+        and level.to == now.get(level.channel)
+        and level.from != level.to)
+  }
+
   channels = Set.of(was.keys() + now.keys()).keys().sorted()
+  prove every channel: Channel {
+    if was.has(channel) or now.has(channel) { (was.keys() + now.keys()).has(channel) }
+  }
+
+  prove every channel: Channel {
+    if was.has(channel) or now.has(channel) { channels.has(channel) }
+  }
+
   channels
     .map(channel => LevelEdit { channel, from: was.get(channel), to: now.get(channel) })
     .filter(level => level.from != level.to)
 }
 
 fn added_levels(was: Cue, now: Cue) -> List<RestoringLevel> {
+  claim every added: RestoringLevel {
+    result.has(added)
+      == (added.cue == now.id
+        and not was.levels.has(added.channel)
+        and now.levels.get(added.channel) == added.level)
+  }
+
   channels = now.levels.keys().filter(channel => not was.levels.has(channel)).sorted()
+  prove every channel: Channel {
+    channels.has(channel) == (now.levels.has(channel) and not was.levels.has(channel))
+  }
+
   channels.map(channel => RestoringLevel { cue: now.id, channel, level: now.levels[channel] })
 }
