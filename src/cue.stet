@@ -112,6 +112,8 @@ pub fn changes_between(before: Look, after: Look) -> List<LevelChange> {
     }
   }
 
+  claim every at in 1..result.size { result[at - 1].channel < result[at].channel }
+
   var changes = List<LevelChange>()
   for channel in 1..max_channel + 1 {
     (from, to) = (before.level(channel), after.level(channel))
