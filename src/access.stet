@@ -44,3 +44,8 @@ pub fn Viewer.sheet(self, state: State) -> Sheet {
 pub fn Viewer.open<T: Copy>(self, row: Private<T>) -> T {
   row.read(@reader) else panic("the row belongs to the viewer's sheet")
 }
+
+// The row is there, and opening it gives `value`.
+pub spec fn Viewer.finds<T: Copy + Equal>(self, row: Private<T>?, value: T) -> Bool {
+  row is some(stored) and stored.read(@reader) is some(found) and found == value
+}
