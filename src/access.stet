@@ -2,6 +2,7 @@
 import error
 import server/http { SignedIn }
 import server/private_rows { Private, Reader }
+import server/saved_state { Tx }
 import ./state { Role, Sheet, State }
 
 pub type Right = view | change_cues | manage
@@ -14,20 +15,45 @@ table may(role: Role, right: Right) -> Bool {
 }
 
 // Anyone may take themselves off a crew.
-pub fn right_to_dismiss(caller: SignedIn<Text>, member_id: Str) -> Right {
-  if member_id == caller.id { :view } else { :manage }
+pub fn right_to_dismiss(tx: Tx, member_id: Str) -> Right {
+  if member_id == tx.user_id { :view } else { :manage }
 }
 
 // A member of one sheet's crew.
 pub check Viewer { reader: Reader, pub role: Role }
 
-// Someone who isn't on the crew gets 404, as if the sheet didn't exist.
 pub fn admit(state: State, caller: SignedIn<Text>, sheet_id: Str, right: Right) -> Viewer {
+  claim succeeds == has_right(state, caller.id, sheet_id, right)
   claim if succeeds {
     result.reader.owner == sheet_id and state.crew.get((sheet_id, caller.id)) == result.role
   }
 
-  role = error.found(state.crew.get((sheet_id, caller.id)))
+  admit_member(state, caller.id, sheet_id, right)
+}
+
+// A write admits the user of its transaction, since that's whom `State.rules` is proved for.
+pub fn admit_writer(state: State, tx: Tx, sheet_id: Str, right: Right) -> Viewer {
+  claim succeeds == has_right(state, tx.user_id, sheet_id, right)
+  claim if succeeds {
+    result.reader.owner == sheet_id and state.crew.get((sheet_id, tx.user_id)) == result.role
+  }
+
+  admit_member(state, tx.user_id, sheet_id, right)
+}
+
+// This doesn't call `may`, or a slip in that table would change the claims too.
+spec fn has_right(state: State, member_id: Str, sheet_id: Str, right: Right) -> Bool {
+  role = state.crew.row((sheet_id, member_id)) else return false
+  match right {
+    :view => true
+    :change_cues => role is :designer | :assistant
+    :manage => role is :designer
+  }
+}
+
+// Someone who isn't on the crew gets 404, as if the sheet didn't exist.
+fn admit_member(state: State, member_id: Str, sheet_id: Str, right: Right) -> Viewer {
+  role = error.found(state.crew.get((sheet_id, member_id)))
   if not may(role, right) {
     fail error.forbidden("Your role doesn't allow that.", code: "not_allowed")
   }

@@ -43,7 +43,7 @@ fn appoint(
   wanted: Appointment,
 ) -> Response {
   database.write(request, caller, (state, tx) => {
-    _ = access.admit(state, caller, sheet_id, :manage)
+    _ = access.admit_writer(state, tx, sheet_id, :manage)
 
     // Nothing here confirms a name, so one that looks like an email address is a name like any
     // other.
@@ -62,7 +62,7 @@ fn appoint(
 
 fn dismiss(caller: SignedIn<Text>, request: Request, sheet_id: Str, member_id: Str) -> Response {
   database.write(request, caller, (state, tx) => {
-    _ = access.admit(state, caller, sheet_id, access.right_to_dismiss(caller, member_id))
+    _ = access.admit_writer(state, tx, sheet_id, access.right_to_dismiss(tx, member_id))
     if not state.crew.has((sheet_id, member_id)) { fail error.not_found() }
     refuse_designer(state, sheet_id, member_id)
     state.crew.remove((sheet_id, member_id))

@@ -21,6 +21,11 @@ pub fn load(state: State, viewer: Viewer) -> CueList {
 
 pub fn save(edit state: State, viewer: Viewer, list: CueList) {
   claim is_stored(state, viewer, list)
+  claim every key: (Text, CueId) {
+    if state.cues.row(key) is some(row) {
+      row.owner == key.0 or identical(some(row), (old state).cues.row(key))
+    }
+  }
 
   // Every other sheet's cues are left alone.
   claim state.orders.differs_only_at(old state.orders, viewer.sheet_id())

@@ -118,7 +118,7 @@ fn save_edit(
   make_edit: fn(edit CueList) -> CueId fails error.Error,
 ) -> Response {
   database.write(request, caller, (state, tx) => {
-    viewer = access.admit(state, caller, sheet_id, :change_cues)
+    viewer = access.admit_writer(state, tx, sheet_id, :change_cues)
     was = cue_rows.load(state, viewer)
     var now = copy was
     cue = make_edit(edit now)

@@ -21,7 +21,7 @@ import ./state { database }
 
 // A sheet's rows can only be opened for a member of its crew. This trusts sign-in, and doesn't hide
 // the rows' keys or follow what has been read.
-claim never uses private_rows.read_as except [access.admit]
+claim never uses private_rows.read_as except [access.admit, access.admit_writer]
 
 fn add_routes(edit router: http.Router<Text>) {
   accounts.add_routes(edit router)

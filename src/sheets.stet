@@ -38,8 +38,8 @@ fn create(caller: SignedIn<Text>, request: Request, new: NewSheet) -> Response {
 }
 
 fn delete(caller: SignedIn<Text>, request: Request, sheet_id: Str) -> Response {
-  database.write(request, caller, (state, _) => {
-    viewer = access.admit(state, caller, sheet_id, :manage)
+  database.write(request, caller, (state, tx) => {
+    viewer = access.admit_writer(state, tx, sheet_id, :manage)
     state.remove_sheet(viewer.sheet_id())
     http.empty(204)
   })

@@ -76,16 +76,19 @@ pub State is saved_state.Stored {
       and orders.all_changes(before.orders, (id, _, row) => is_owned_by(row, id))
       and cues.all_changes(before.cues, ((id, _), _, row) => is_owned_by(row, id))
       and history.all_changes(before.history, ((id, _), _, row) => is_owned_by(row, id))
-    tx.guard_rule("a row belongs to the sheet in its key", true_owner)
+    kept_true_owner = tx.keeps_rule("a row belongs to the sheet in its key", true_owner)
+    proved require kept_true_owner
 
     by_designer = sheets.all_changes(before.sheets, (id, _, _) => before.is_run_by(id, tx.user_id))
-    tx.guard_rule("only its designer can change or delete a sheet", by_designer)
+    kept_by_designer = tx.keeps_rule("only its designer can change or delete a sheet", by_designer)
+    proved require kept_by_designer
 
     by_editor = each_edited_sheet(before, after, id => {
       before.is_run_by(id, tx.user_id) or before.crew.get((id, tx.user_id)) == :assistant
     })
 
-    tx.guard_rule("only the designer and assistants can change cues", by_editor)
+    kept_by_editor = tx.keeps_rule("only the designer and assistants can change cues", by_editor)
+    proved require kept_by_editor
 
     is_recorded = each_edited_sheet(before, after, id => {
       is_new_or_deleted = not before.sheets.has(id) or not sheets.has(id)
@@ -95,13 +98,18 @@ pub State is saved_state.Stored {
     tx.guard_rule("every edit to cues is added to the history", is_recorded)
 
     is_fixed = history.all_changes(before.history, (_, was, now) => was is none or now is none)
-    tx.guard_rule("the history is never rewritten", is_fixed)
+    kept_is_fixed = tx.keeps_rule("the history is never rewritten", is_fixed)
+    proved require kept_is_fixed
 
     crew_by_designer = crew.all_changes(before.crew, ((id, member_id), _, role) => {
       before.is_run_by(id, tx.user_id) or (member_id == tx.user_id and role is none)
     })
 
-    tx.guard_rule("only its designer can change a crew, though anyone can leave", crew_by_designer)
+    kept_crew_by_designer = tx.keeps_rule(
+      "only its designer can change a crew, though anyone can leave",
+      crew_by_designer,
+    )
+    proved require kept_crew_by_designer
 
     tx.guard_rule(
       "a member designs at most 100 sheets",

@@ -14,9 +14,9 @@ fn hamlet() -> State {
   state
 }
 
-fn edit_by(name: Str) -> Private<Edit> {
+fn edit_by(name: Str, sheet_id: Str = "hamlet") -> Private<Edit> {
   nothing = effects.of_edit([], [], 1)
-  Private("hamlet", Edit {
+  Private(sheet_id, Edit {
     at: Moment.epoch(),
     by: name,
     action: :move,
@@ -40,6 +40,16 @@ test "a row belongs to the sheet in its key" {
   sheet = Sheet { title: "A play" }
   expect is_allowed("ann", state => state.sheets.put("hamlet", Private("hamlet", sheet)))
   expect not is_allowed("ann", state => state.sheets.put("hamlet", Private("lear", sheet)))
+}
+
+test "so does each row that an edit writes" {
+  (order, cue, entry) = (each("hamlet", "lear"), each("hamlet", "lear"), each("hamlet", "lear"))
+  expected = [order, cue, entry].all(owner => owner == "hamlet")
+  expect expected == is_allowed("ann", state => {
+    state.orders.put("hamlet", Private(order, RunningOrder { revision: 2 }))
+    state.cues.put(("hamlet", 2), Private(cue, Cue { id: 2 }))
+    state.history.put(("hamlet", 2), edit_by("ann", entry))
+  })
 }
 
 test "only its designer can change or delete a sheet" {
