@@ -6,9 +6,7 @@ import server/http { Request, SignedIn }
 import server/private_rows { Private }
 import server/verbs { Verbs }
 import ./access
-import ./state { database, Edit, State }
-
-const edits_kept = 5_000
+import ./state { database, Edit, State, edits_kept }
 
 pub fn add_routes(edit router: http.Router<Text>) {
   router.read("GET /sheets/:sheet_id/history", list)

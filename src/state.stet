@@ -27,6 +27,8 @@ pub CrewIndexes is store.Indexes<(Text, Text), Role> {
   }
 }
 
+pub const edits_kept = 5_000  // In each sheet's history.
+
 pub type Action = add | change | remove | move
 
 // One entry in a sheet's history. `by` is its editor's name, and a move has no mode.
@@ -100,6 +102,23 @@ pub State is saved_state.Stored {
     is_fixed = history.all_changes(before.history, (_, was, now) => was is none or now is none)
     kept_is_fixed = tx.keeps_rule("the history is never rewritten", is_fixed)
     proved require kept_is_fixed
+
+    keeps_latest = history.all_changes(before.history, ((id, revision), _, now) => {
+      now is not none or not sheets.has(id) or history.has((id, revision + edits_kept))
+    })
+
+    kept_latest = tx.keeps_rule(
+      "only a full history's oldest entry, or a deleted sheet's, is removed",
+      keeps_latest,
+    )
+    proved require kept_latest
+
+    // Otherwise an entry that's far ahead could make the history seem full.
+    is_in_order = history.all_changes(before.history, ((id, revision), was, _) => {
+      was is not none or revision == before.last_recorded(id) + 1
+    })
+
+    tx.guard_rule("a new entry follows the history's last", is_in_order)
 
     crew_by_designer = crew.all_changes(before.crew, ((id, member_id), _, role) => {
       before.is_run_by(id, tx.user_id) or (member_id == tx.user_id and role is none)

@@ -29,7 +29,10 @@ fn edit_by(name: Str, sheet_id: Str = "hamlet") -> Private<Edit> {
 fn record(edit state: State) { state.history.insert(("hamlet", 2), edit_by("bo")) }
 
 fn is_allowed(user_id: Str, make_edit: fn(edit State)) -> Bool {
-  before = hamlet()
+  is_allowed_from(hamlet(), user_id, make_edit)
+}
+
+fn is_allowed_from(before: State, user_id: Str, make_edit: fn(edit State)) -> Bool {
   var after = copy before, tx = saved_state.fake_tx(user_id, Moment.epoch())
   make_edit(edit after)
   saved_state.run_rules(before, after, edit tx)
@@ -76,6 +79,25 @@ test "every edit to cues is added to the history" {
 
 test "the history is never rewritten" {
   expect not is_allowed("ann", state => state.history.put(("hamlet", 1), edit_by("bo")))
+}
+
+test "only a full history's oldest entry is removed, to make room for a new one" {
+  (size, removed, adds_one) = (each(4_999, 5_000), each(1, 2, 4_999), each(true, false))
+  var before = hamlet()
+  entry = edit_by("ann")
+  for revision in 2..=size { before.history.insert(("hamlet", revision), entry) }
+
+  expected = size == 5_000 and removed == 1 and adds_one
+  expect expected == is_allowed_from(before, "ann", state => {
+    state.history.remove(("hamlet", removed))
+    if adds_one { state.history.insert(("hamlet", size + 1), entry) }
+  })
+}
+
+test "a new entry follows the history's last" {
+  revision = each(0, 2, 3, 5_001)
+  expect (revision == 2)
+    == is_allowed("ann", state => state.history.insert(("hamlet", revision), edit_by("ann")))
 }
 
 test "only its designer can change a crew, though anyone can leave" {
