@@ -1,6 +1,6 @@
 // The stored data, and the rules that every change to it has to pass.
 import json { Json }
-import server/private_rows { Private }
+import server/private_rows { Private, Reader }
 import server/saved_state { Tx }
 import server/store
 import ./cue { Cue, CueId }
@@ -135,7 +135,45 @@ pub State is saved_state.Stored {
       crew.count_by(it => it.designer, tx.user_id) <= 100,
       message: "You can have at most 100 sheets.",
     )
+
+    // Only the tests skip proofs.
+    if not tx.skips_proof {
+      proved require if before.has_whole_histories() { after.has_whole_histories() }
+      proved require counts_each_edit(before, after)
+    }
   }
+}
+
+// Each sheet's history has an entry for each of its latest 5,000 revisions, and no others.
+spec fn State.has_whole_histories(self) -> Bool {
+  every sheet: Reader {
+    every revision: Int {
+      (@history.row((sheet.owner, revision)) is not none)
+        == (max(@revision(sheet) - 5_000, 0) < revision <= @revision(sheet))
+    } and @revision(sheet) >= 0
+  }
+}
+
+pub proof fn histories_start_whole() { claim State {}.has_whole_histories() }
+
+// A change to any of a sheet's cues adds 1 to its revision, unless it deletes the sheet.
+spec fn counts_each_edit(before: State, after: State) -> Bool {
+  every sheet: Reader {
+    id = sheet.owner
+    is_unedited = identical(after.orders.row(id), before.orders.row(id)) and every cue: CueId {
+      identical(after.cues.row((id, cue)), before.cues.row((id, cue)))
+    }
+
+    is_unedited
+      or before.sheets.row(id) is none
+      or after.sheets.row(id) is none
+      or after.revision(sheet) == before.revision(sheet) + 1
+  }
+}
+
+spec fn State.revision(self, sheet: Reader) -> Int {
+  row = @orders.row(sheet.owner) else return 0
+  row.read(sheet)?.revision else 0
 }
 
 // Tests each sheet whose cues or running order have changed.
