@@ -3,7 +3,9 @@ import json
 import tasks
 import server/access_test { Customer }
 import server/request_search
-import server/scenarios { Reply, TestClient, anonymous, as_user, stored_rows }
+import server/scenarios { Reply, TestClient, anonymous, as_user, power_loss, start, stored_rows }
+import ./model { Model, Step, Writing }
+import ./model_json { Entry, expected_cue, expected_entry, expected_list }
 
 fn with_server(scenario: fn()) { scenarios.run(main, scenario) }
 
@@ -302,6 +304,53 @@ test "the history says who changed what, a page at a time" with scenarios {
     last = ann.get("{path}?since={first.int_at("next")}&limit=1")
     expect last.int_at("edits.0.revision") == 7 and not last.body.contains("next")
     expect last.json_at("edits.0.effects.carried_to") == "[2,3]"
+  })
+}
+
+type Editor = ann | bo
+data Turn { editor: Editor, step: Step }
+type Turns = List<Turn> where it.size <= 20
+type Revision = Int where 1 <= it <= 24
+
+test "any run of edits is answered, shown to an operator and recorded as the model says" (
+  opening: [Writing; 4],
+  turns: Turns,
+  power_loss_at: Revision,
+) with scenarios {
+  set_time_limit(5m)
+  with_server(() => {
+    (editors, operator) = ([sign_up("ann"), sign_up("bo")], sign_up("cy"))
+    path = new_sheet(editors[0])
+    _ = appoint(editors[0], path, "bo", "assistant")
+    _ = appoint(editors[0], path, "cy", "operator")
+
+    // Random steps cut as often as they add, so they start from a show that has some cues.
+    first_turns = opening.map(writing => Turn { editor: :ann, step: :add(0, writing, :carry) })
+    var sheet = Model {}, entries = List<Text>()
+    for turn in first_turns + turns {
+      was = copy sheet.scenes
+      call = sheet.take_step(turn.step) else continue
+      reply = model_json.send(editors[Int(turn.editor)], "{path}/cues", call)
+      entries.push(reply.body)
+      revision = entries.size
+      expect reply.status() == if call is :add(..) { 201 } else { 200 }
+      expect json.decode<Entry>(reply.body)
+        == expected_entry(was, sheet.scenes, call, turn.editor.name, revision)
+
+      if revision == power_loss_at {
+        power_loss()
+        start([])
+      }
+
+      expect operator.get("{path}/cues").body == expected_list(sheet.scenes, revision)
+      for at, scene in sheet.scenes {
+        expect operator.get("{path}/cues/{scene.id}").body
+          == expected_cue(sheet.scenes, at, revision)
+      }
+    }
+
+    expect operator.get("{path}/history").json_at("edits") == "[{entries.join(",")}]"
+    expect stored_rows("cues").size == sheet.scenes.size
   })
 }
 

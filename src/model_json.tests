@@ -1,0 +1,141 @@
+// The model's calls as requests, and the replies that it expects. These are written from README.md,
+// and use none of the server's own types.
+import json { Json }
+import server/scenarios { Reply, TestClient }
+import ./model { Call, Scene, Writing, channels }
+
+data Body is Json {
+  mode: Text,
+  before: Int?,
+  label: Text?,
+  barrier: Bool?,
+  levels: Map<Text, Int?>,
+}
+
+data Destination is Json { before: Int? }
+
+fn body(writing: Writing, mode: Str, before: Int?) -> Text {
+  var levels = Map<Text, Int?>()
+  for lamp, setting in reverse writing.settings {
+    if setting is not :unnamed { levels["{channels[lamp]}"] = setting.level }
+  }
+
+  json.encode(Body {
+    mode,
+    before,
+    label: writing.label?.name,
+    barrier: writing.is_barrier,
+    levels,
+  })
+}
+
+pub fn send(editor: TestClient, cues: Str, call: Call) -> Reply {
+  match call {
+    :add(_, before, writing, mode) => {
+      // A new cue has no level to remove, so it takes no null.
+      var new = writing
+      for edit setting in new.settings {
+        if setting is :inherit { setting = :unnamed }
+      }
+
+      editor.post(cues, body(new, mode.name, before))
+    }
+    :change(id, writing, mode) => editor.patch("{cues}/{id}", body(writing, mode.name, none))
+    :remove(id, mode) => editor.delete("{cues}/{id}?mode={mode.name}")
+    :move(id, before) => editor.post("{cues}/{id}/move", json.encode(Destination { before }))
+  }
+}
+
+data Written { id: Int, label: Text, barrier: Bool, levels: Map<Text, Int> }
+data Listing is Json { revision: Int, cues: List<Written> }
+pub data Fade { channel: Int, from: Int?, to: Int? }
+data Stage is Json { revision: Int, cue: Written, look: Map<Text, Int>, changes: List<Fade> }
+
+fn explicit_level(scene: Scene?, lamp: Int) -> Int? {
+  found = try scene
+  if found.is_explicit[lamp] { found.levels[lamp] } else { none }
+}
+
+fn written(scene: Scene) -> Written {
+  var levels = Map<Text, Int>()
+  for lamp, channel in channels {
+    if explicit_level(scene, lamp) is some(level) { levels["{channel}"] = level }
+  }
+
+  Written { id: scene.id, label: scene.label, barrier: scene.is_barrier, levels }
+}
+
+pub fn expected_list(scenes: [Scene], revision: Int) -> Text {
+  json.encode(Listing { revision, cues: scenes.map(written) })
+}
+
+pub fn expected_cue(scenes: [Scene], at: Int, revision: Int) -> Text {
+  var look = Map<Text, Int>(), changes = List<Fade>()
+  for lamp, channel in channels {
+    (from, to) = (if at == 0 { 0 } else { scenes[at - 1].levels[lamp] }, scenes[at].levels[lamp])
+    if to > 0 { look["{channel}"] = to }
+    if from != to { changes.push(Fade { channel, from, to }) }
+  }
+
+  json.encode(Stage { revision, cue: written(scenes[at]), look, changes })
+}
+
+pub data Heading { position: Int, label: Text, barrier: Bool }
+pub data Restored { cue: Int, channel: Int, level: Int }
+
+pub data Effects {
+  was: Heading?,
+  now: Heading?,
+  levels: List<Fade>,
+  restored: List<Restored>,
+  carried_to: List<Int>,
+}
+
+// An entry in the history, without its time.
+pub data Entry is Json {
+  revision: Int,
+  by: Text,
+  action: Text,
+  mode: Text?,
+  cue: Int,
+  effects: Effects,
+}
+
+pub fn expected_entry(was: [Scene], now: [Scene], call: Call, by: Str, revision: Int) -> Entry {
+  asked: (Str, Int, Str?) = match call {
+    :add(id, _, _, how) => ("add", id, how.name)
+    :change(id, _, how) => ("change", id, how.name)
+    :remove(id, how) => ("remove", id, how.name)
+    :move(id, _) => ("move", id, none)
+  }
+
+  (action, cue, mode) = asked
+  Entry { revision, by, action, mode, cue, effects: effects(was, now, cue) }
+}
+
+fn effects(was: [Scene], now: [Scene], id: Int) -> Effects {
+  var levels = List<Fade>(), restored = List<Restored>(), carried_to = List<Int>()
+  for lamp, channel in channels {
+    (from, to) = (explicit_level(find(was, id), lamp), explicit_level(find(now, id), lamp))
+    if from != to { levels.push(Fade { channel, from, to }) }
+  }
+
+  for scene in now.filter(other => other.id != id) {
+    earlier = find(was, scene.id) else panic("only the edited cue is new")
+    if scene.levels != earlier.levels { carried_to.push(scene.id) }
+    for lamp, channel in channels {
+      if scene.is_explicit[lamp] and not earlier.is_explicit[lamp] {
+        restored.push(Restored { cue: scene.id, channel, level: scene.levels[lamp] })
+      }
+    }
+  }
+
+  Effects { was: heading(was, id), now: heading(now, id), levels, restored, carried_to }
+}
+
+fn find(scenes: [Scene], id: Int) -> Scene? { scenes.first_where(scene => scene.id == id) }
+
+fn heading(scenes: [Scene], id: Int) -> Heading? {
+  at = try scenes.find_where(scene => scene.id == id)
+  Heading { position: at + 1, label: scenes[at].label, barrier: scenes[at].is_barrier }
+}
