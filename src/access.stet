@@ -24,6 +24,7 @@ pub check Viewer { reader: Reader, pub role: Role }
 
 pub fn admit(state: State, caller: SignedIn<Text>, sheet_id: Str, right: Right) -> Viewer {
   claim succeeds == has_right(state, caller.id, sheet_id, right)
+  claim if not state.crew.has((sheet_id, caller.id)) { fails error.Error { status: 404, .. } }
   claim if succeeds {
     result.reader.owner == sheet_id and state.crew.get((sheet_id, caller.id)) == result.role
   }
@@ -34,6 +35,7 @@ pub fn admit(state: State, caller: SignedIn<Text>, sheet_id: Str, right: Right) 
 // A write admits the user of its transaction, since that's whom `State.rules` is proved for.
 pub fn admit_writer(state: State, tx: Tx, sheet_id: Str, right: Right) -> Viewer {
   claim succeeds == has_right(state, tx.user_id, sheet_id, right)
+  claim if not state.crew.has((sheet_id, tx.user_id)) { fails error.Error { status: 404, .. } }
   claim if succeeds {
     result.reader.owner == sheet_id and state.crew.get((sheet_id, tx.user_id)) == result.role
   }

@@ -4,6 +4,7 @@ import tasks
 import server/access_test { Customer }
 import server/request_search
 import server/scenarios { Reply, TestClient, anonymous, as_user, power_loss, start, stored_rows }
+import server/two_worlds
 import ./model { Model, Step, Writing }
 import ./model_json { Entry, expected_cue, expected_entry, expected_list }
 
@@ -412,6 +413,38 @@ test "each route keeps productions apart, and each role to its rights" with scen
   access_test.run(with_server, set_up_production, [
     :shared_input("POST /sheets/:sheet_id/crew", "name"),
   ])
+}
+
+test "someone who isn't on a sheet's crew can't tell that it exists" with scenarios {
+  set_time_limit(5m)
+  two_worlds.run(with_server, worlds => {
+    (ann, bo) = (sign_up("ann"), sign_up("bo"))
+    _ = write_show(bo, new_sheet(bo))
+    _ = worlds.secretly(owner: ann, outsiders: [bo, anonymous()], () => {
+      created = ann.post("/sheets", `{"title":"Lear"}`)
+      _ = write_show(ann, "/sheets/{created.text_at("id")}")
+      created
+    })
+
+    _ = write_show(bo, new_sheet(bo))
+    worlds.also_get(["/sheets?limit=1"])
+  })
+}
+
+test "someone who has been dismissed can't tell that the sheet has changed since" with scenarios {
+  set_time_limit(5m)
+  two_worlds.run(with_server, worlds => {
+    (ann, bo, _) = (sign_up("ann"), sign_up("bo"), sign_up("cy"))
+    sheet = new_sheet(ann)
+    place = appoint(ann, sheet, "bo", "assistant")
+    cues = write_show(bo, sheet)
+    expect ann.delete(place).status() == 204
+    _ = worlds.secretly(owner: ann, outsiders: [bo], () => {
+      _ = appoint(ann, sheet, "cy", "operator")
+      expect ann.delete("{cues}/1?mode=cue_only").status() == 200
+      ann.post(cues, `{"mode":"carry","label":"Surprise"}`)
+    })
+  })
 }
 
 test "no sequence of requests breaks a rule or gets a 500" (seed: request_search.Seed)
