@@ -42,6 +42,39 @@ test "members list and delete only their own sheets" with scenarios {
   })
 }
 
+test "a token stops working once its member logs out" with scenarios {
+  with_server(() => {
+    ann = sign_up("ann")
+    cues = "{new_sheet(ann)}/cues"
+    expect ann.post("/logout", "").status() == 204 and ann.get(cues).status() == 401
+    expect anonymous().post("/login", "name=ann&password=wrong+password", :form).status() == 401
+    login = anonymous().post("/login", "name=ann&password=ann+password", :form)
+    expect as_user("ann").with_login(login).get(cues).status() == 200
+  })
+}
+
+test "titles, labels, pages and a designer's sheets may reach their limits, but not pass them"
+    with scenarios {
+  with_server(() => {
+    ann = sign_up("ann")
+    sheet = new_sheet(ann)
+    for (size, status) in [(200, 201), (201, 400)] {
+      text = "é".repeat(size)
+      expect ann.post("/sheets", json.object().put("title", text).finish()).status() == status
+      cue = json.object().put("mode", "carry").put("label", text).finish()
+      expect ann.post("{sheet}/cues", cue).status() == status
+    }
+
+    for (over, status) in [(0, 200), (1, 400)] {
+      expect ann.get("/sheets?limit={200 + over}").status() == status
+      expect ann.get("{sheet}/history?limit={100 + over}").status() == status
+    }
+
+    for _ in 2..100 { _ = new_sheet(ann) }
+    expect ann.post("/sheets", `{"title":"One more"}`).status() == 409
+  })
+}
+
 // Returns the member's path in the crew.
 fn appoint(designer: TestClient, sheet: Str, name: Str, role: Str) -> Text {
   body = json.object().put("name", name).put("role", role).finish()
@@ -377,6 +410,18 @@ test "whatever fails, an acknowledged edit is kept and a retry doesn't repeat it
     for i in 0..2 { expect flash(editors[i], cues, i).status() == 200 }
     expect look(editors[0], cues, 2) == `{"1":100,"2":100,"3":70}`
     expect editors[0].get(cues.replace("/cues", "/history?since=5")).int_at("edits.size") == 2
+  })
+}
+
+test "a retry doesn't show an edit again to someone who has been dismissed" with scenarios {
+  with_server(() => {
+    (ann, bo) = (sign_up("ann"), sign_up("bo"))
+    sheet = new_sheet(ann)
+    (place, cues) = (appoint(ann, sheet, "bo", "assistant"), write_show(ann, sheet))
+    expect flash(bo, cues, 0).contains("restored")
+    expect ann.delete(place).status() == 204
+    expect not flash(bo, cues, 0).contains("restored")
+    expect ann.get(cues).int_at("revision") == 6
   })
 }
 
