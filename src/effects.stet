@@ -137,10 +137,6 @@ fn level_edits(was: Map<Channel, Level>, now: Map<Channel, Level>) -> List<Level
 
   channels = Set.of(was.keys() + now.keys()).keys().sorted()
   prove every channel: Channel {
-    if was.has(channel) or now.has(channel) { (was.keys() + now.keys()).has(channel) }
-  }
-
-  prove every channel: Channel {
     if was.has(channel) or now.has(channel) { channels.has(channel) }
   }
 
