@@ -19,6 +19,8 @@
 5. My edit doesn't wipe out what somebody else set on other lamps, and once it's acknowledged, it's
    saved and listed in the history.
 6. Only a sheet's crew can see it, and only its designer and assistants can change its cues.
+7. An entry in a history never changes, and is removed only as the oldest of a full history, or with
+   its sheet.
 
 ## Other rules
 - The stage is dark before the first cue.

@@ -74,14 +74,39 @@ Proved, for every list of cues:
 - With `carry`, earlier cues keep their looks. Later ones take each lamp's new level up to its next
   explicit level or a barrier, and from there on keep the level that they had.
 - Moving a cue changes no cue's look, including its own.
-- A change leaves alone the cue's explicit levels that it doesn't name.
-- A sheet's title, cues and history can only be opened for someone on its crew. This trusts the
-  library's sign-in and store.
+- An edit is accepted unless it names a cue that isn't there, adds to a full sheet, or would alter a
+  lamp, label or barrier that's no longer as `seen`. Those are refused, and change nothing.
+- An added or moved cue goes where it was asked to, a cut cue is gone, and the others stay in order.
+  A new cue has what was written for it and an id that was never used.
+- A change sets what it names, and leaves the rest of its cue alone.
+- Other cues keep their explicit levels, labels and barriers. They gain only the restoring levels
+  that they need to look as they did, and none with `carry`.
+- An edit's `effects` give its cue's place, label and barrier before and after, and list just the
+  levels that changed in it, those that other cues gained, and the cues that now look different.
+- The replies that show cues have each one as it's written. A cue's `look` lists exactly its lit
+  lamps, and its `changes` exactly those that move.
+- Cues that are saved load back the same for any of the crew, and other sheets' cues are left alone.
 
-Checked before every save: only the designer and assistants change cues, only the designer deletes
-a sheet or chooses its crew, and each edit to cues adds to the history, whose entries never change.
+Proved, for every route:
+- A sheet's title, cues and history can only be opened for someone on its crew. The check that lets
+  them in passes just when their role has the right that the route asks for, and gives outsiders 404.
+- Only the designer and assistants change cues. Only the designer deletes a sheet or chooses its
+  crew, though others can leave.
+- Each edit to a sheet's cues adds 1 to its revision, and its history has an entry for just the
+  latest 5,000 revisions. That's for a store that began empty: data that's already saved isn't checked.
+- An entry never changes. It's removed only as the oldest of a full history, or with its sheet.
 
-Only tested: that a valid edit is accepted and puts a cue where it was asked to, that other cues
-keep their explicit levels and gain no needless ones, refusing an edit that's out of date, what the
-history says, loading and saving, JSON, simultaneous editors, crashes and disk faults.
-test/run.stet fills the largest sheet on the built server.
+The proofs trust the library's sign-in and store, and don't rule out a panic, which fails one request
+and saves nothing. Those about cues stop at the functions that the handlers call: that a handler passes
+on what was sent, and saves and sends what comes back, is only tested.
+
+Checked before every save: the rules above on who changes what and on changing or removing an entry,
+that each edit adds the history's next entry, and that a member designs at most 100 sheets.
+
+Only tested:
+- The handlers, JSON, most status codes, an entry's author, action and mode, and that the lists in
+  `effects` are in order with no repeats. Random runs of edits go through the routes, and the replies,
+  an operator's view of every cue and the history have to match a plain model (src/model.tests).
+- That no reply tells an outsider that a sheet exists or has changed. Timing isn't compared.
+- Accounts, paging, the size limits, that a sheet keeps its one designer, simultaneous editors,
+  retries, crashes and disk faults. test/run.stet fills the largest sheet on the built server.
