@@ -425,6 +425,17 @@ test "a retry doesn't show an edit again to someone who has been dismissed" with
   })
 }
 
+test "a stranger can't spoil a retry by adding its author to a crew and dismissing them"
+    with scenarios {
+  with_server(() => {
+    (ann, mal) = (sign_up("ann"), sign_up("mal"))
+    cues = write_show(ann, new_sheet(ann))
+    first = flash(ann, cues, 0)
+    expect mal.delete(appoint(mal, new_sheet(mal), "ann", "operator")).status() == 204
+    expect flash(ann, cues, 0).body == first.body
+  })
+}
+
 // A production with a person in each role, and a spare assistant who can be dismissed.
 fn set_up_production(name: Str) -> Customer {
   designer = sign_up(name)
