@@ -7,6 +7,7 @@ import server/scenarios { Reply, TestClient, anonymous, as_user, power_loss, sta
 import server/two_worlds
 import ./model { Model, Step, Writing }
 import ./model_json { Entry, expected_cue, expected_entry, expected_list }
+import ./state { Action }
 
 fn with_server(scenario: fn()) { scenarios.run(main, scenario) }
 
@@ -433,6 +434,60 @@ test "a stranger can't spoil a retry by adding its author to a crew and dismissi
     first = flash(ann, cues, 0)
     expect mal.delete(appoint(mal, new_sheet(mal), "ann", "operator")).status() == 204
     expect flash(ann, cues, 0).body == first.body
+  })
+}
+
+type Production = edited | other
+type Upheaval = made_assistant | made_operator | dismissed | leaves | sheet_deleted
+type Upheavals = List<(Production, Upheaval)> where it.size <= 6
+
+fn keyed_edit(editor: TestClient, cues: Str, action: Action) -> Reply {
+  keyed = editor.with_header("idempotency-key", "edit")
+  match action {
+    :add => keyed.post(cues, `{"mode":"carry"}`)
+    :change => keyed.patch("{cues}/2", `{"mode":"cue_only","levels":{"1":100}}`)
+    :remove => keyed.delete("{cues}/2?mode=cue_only")
+    :move => keyed.post("{cues}/2/move", `{"before":1}`)
+  }
+}
+
+test "a retry gets the first reply just while its author is on that sheet's crew" (
+  action: Action,
+  upheavals: Upheavals,
+) with scenarios {
+  set_time_limit(5m)
+  with_server(() => {
+    (designers, bo) = ([sign_up("ann"), sign_up("mal")], sign_up("bo"))
+    paths = designers.map(designer => new_sheet(designer))
+    places = [0, 1].map(i => appoint(designers[i], paths[i], "bo", "assistant"))
+    cues = write_show(bo, paths[0])
+    first = keyed_edit(bo, cues, action)
+    expect first.int_at("revision") == 6
+
+    var is_on_crew = true, is_deleted = false
+    for (production, upheaval) in upheavals {
+      i = Int(production)
+      _ = match upheaval {
+        :made_assistant => designers[i].post("{paths[i]}/crew", `{"name":"bo","role":"assistant"}`)
+        :made_operator => designers[i].post("{paths[i]}/crew", `{"name":"bo","role":"operator"}`)
+        :dismissed => designers[i].delete(places[i])
+        :leaves => bo.delete(places[i])
+        :sheet_deleted => designers[i].delete(paths[i])
+      }
+
+      if production is :edited {
+        is_on_crew = upheaval is :made_assistant | :made_operator
+        is_deleted = is_deleted or upheaval is :sheet_deleted
+      }
+
+      retry = keyed_edit(bo, cues, action)
+      if is_on_crew and not is_deleted {
+        expect retry.status() == first.status() and retry.body == first.body
+        expect bo.get(cues).int_at("revision") == 6
+      } else {
+        expect retry.status() == 404
+      }
+    }
   })
 }
 
