@@ -28,6 +28,8 @@
 - Cue ids count up from 1 in each sheet and are never reused. The number that a stage manager calls goes in the label.
 - `seen` compares resulting levels in the edited cue alone. Adding, cutting and moving don't take it.
 - Editing a cue that has been cut gets 404, and placing a cue before it gets 409.
+- For a day, a retry of an edit gets its first reply while its author is on the sheet's crew, and
+  otherwise 404. If memory was over half full, a reply of over 2,000 bytes becomes 409 `already_done`.
 - An edit that changes nothing still gets a revision and an entry in the history.
 - A sheet's history keeps its latest 5,000 edits. Asking `since` an earlier revision gets 410.
 - Anyone who can reach the server can sign up. Accounts can't be deleted, and passwords can't be reset.

@@ -66,7 +66,6 @@ fn dismiss(caller: SignedIn<Text>, request: Request, sheet_id: Str, member_id: S
     if not state.crew.has((sheet_id, member_id)) { fail error.not_found() }
     refuse_designer(state, sheet_id, member_id)
     state.crew.remove((sheet_id, member_id))
-    tx.withhold_stored_responses(member_id)
     http.empty(204)
   })
 }

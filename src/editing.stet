@@ -117,6 +117,9 @@ fn save_edit(
   mode: Mode?,
   make_edit: fn(edit CueList) -> CueId fails error.Error,
 ) -> Response {
+  // A retry gets the stored response, and skips the transaction and the check that's inside it.
+  _ = access.admit(database.state(), caller, sheet_id, :view)
+
   database.write(request, caller, (state, tx) => {
     viewer = access.admit_writer(state, tx, sheet_id, :change_cues)
     was = cue_rows.load(state, viewer)
