@@ -59,6 +59,28 @@ fn fill_history(api: web.Client, sheet: Str) {
   }
 }
 
+// A Map that has just doubled in size wastes the most memory.
+fn fill_cues(api: web.Client, sheet: Str) {
+  for _ in 0..100 { send(api, "POST", "/sheets/{sheet}/cues", cue_setting(513)) }
+}
+
+// An edit that changes nothing still adds its cue's label to the history, twice.
+fn fill_labels(api: web.Client, sheet: Str) {
+  cue = json.object().put("mode", "carry").put("label", "💡".repeat(200)).finish()
+  send(api, "POST", "/sheets/{sheet}/cues", cue)
+  for _ in 1..5_000 { send(api, "PATCH", "/sheets/{sheet}/cues/1", cue_setting(0)) }
+}
+
+// Each entry lists the 513 cues that its change was carried to.
+fn fill_carried(api: web.Client, sheet: Str) {
+  for _ in 0..=513 { send(api, "POST", "/sheets/{sheet}/cues", cue_setting(0)) }
+
+  for revision in 514..5_000 {
+    change = CueEdit { mode: "carry", levels: Map.of_pairs([("1", revision % 2)]) }
+    send(api, "PATCH", "/sheets/{sheet}/cues/1", json.encode(change))
+  }
+}
+
 fn check_others_have_room(name: Setting, fill: fn(web.Client, Str) fails Refused) {
   server = start(name)
   (hoarder, other) = (join("mal"), join("ann"))
@@ -78,4 +100,13 @@ fn check_others_have_room(name: Setting, fill: fn(web.Client, Str) fails Refused
   if exec.stop(server, :term, 30s) is not :exited(0) { panic("the server didn't stop cleanly") }
 }
 
-fn main() { check_others_have_room("history", fill_history) }
+fn main() {
+  check_others_have_room("cues", fill_cues)
+  check_others_have_room("history", fill_history)
+
+  // These take minutes, so they're left to slow/hoarder.sh.
+  if Env.get("SLOW") is not none {
+    check_others_have_room("labels", fill_labels)
+    check_others_have_room("carried", fill_carried)
+  }
+}
