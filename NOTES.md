@@ -21,6 +21,7 @@
 6. Only a sheet's crew can see it, and only its designer and assistants can change its cues.
 7. An entry in a history never changes, and is removed only as the oldest of a full history, or with
    its sheet.
+8. One designer's sheets can't grow past about 250 MB of memory.
 
 ## Other rules
 - The stage is dark before the first cue.
@@ -37,4 +38,6 @@
 - A designer can add any member by name without asking them, and they can leave. The designer can't leave or be replaced.
 - Someone who isn't on a sheet's crew gets 404, and someone whose role is too low gets 403.
 - A member designs at most 100 sheets, each with at most 1,000 cues and 200 crew. Going over gets 409.
+- An edit that would grow a designer's sheets past 250 MB gets 409, whoever makes it, until the designer
+  deletes a sheet. That's room for 1,000 full cues and 5,000 history entries of 1,024 levels each.
 - A title or a label has at most 200 characters. A page has 50 items, or up to 200 sheets or 100 edits.

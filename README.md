@@ -11,7 +11,8 @@ sets, so a lamp stays at its level until told otherwise. A barrier cue inherits 
     stet build
     tmp/main
 
-It listens on `HOST`:`PORT` (127.0.0.1:8080), and saves to the folder `DATA` (data/). In another shell:
+It listens on `HOST`:`PORT` (127.0.0.1:8080), and saves to the folder `DATA` (data/). Give it at
+least 512 MB of memory, so that one designer can't fill it. In another shell:
 
 ```sh
 field() { python3 -c "import json, sys; print(json.load(sys.stdin)['$1'])"; }
@@ -101,7 +102,8 @@ and saves nothing. Those about cues stop at the functions that the handlers call
 on what was sent, and saves and sends what comes back, is only tested.
 
 Checked before every save: the rules above on who changes what and on changing or removing an entry,
-that each edit adds the history's next entry, and that a member designs at most 100 sheets.
+that each edit adds the history's next entry, and that a member designs at most 100 sheets, which
+can't grow past an estimated 250 MB.
 
 Only tested:
 - The handlers, JSON, most status codes, an entry's author, action and mode, and that the lists in
@@ -110,3 +112,5 @@ Only tested:
 - That no reply tells an outsider that a sheet exists or has changed. Timing isn't compared.
 - Accounts, paging, the size limits, that a sheet keeps its one designer, simultaneous editors,
   retries, crashes and disk faults. test/run.stet fills the largest sheet on the built server.
+- That the estimate is near enough for one designer to leave the others room, in test/hoarder.stet.
+  slow/hoarder.sh runs its slow cases too.

@@ -5,6 +5,7 @@ import server/saved_state { Tx }
 import server/store
 import ./cue { Cue, CueId }
 import ./effects { Effects }
+import ./footprint { CueIndexes, HistoryIndexes }
 import ./tracking { Mode }
 
 pub type Title = Text where 1 <= it.char_count() <= 200
@@ -27,7 +28,8 @@ pub CrewIndexes is store.Indexes<(Text, Text), Role> {
   }
 }
 
-pub const edits_kept = 5_000  // In each sheet's history.
+pub const edits_kept = 5_000            // In each sheet's history.
+const max_designer_bytes = 250_000_000  // For all the sheets that one member designs.
 
 pub type Action = add | change | remove | move
 
@@ -40,11 +42,12 @@ pub type State {
   pub sheets: store.Table<Text, Private<Sheet>> = store.Table(),
   pub orders: store.Table<Text, Private<RunningOrder>> = store.Table(),
   // By sheet and cue.
-  pub cues: store.Table<(Text, CueId), Private<Cue>> = store.Table(),
+  pub cues: store.Table<(Text, CueId), Private<Cue>, store.InMemory, CueIndexes> = store.Table(),
   // By sheet and member.
   pub crew: store.Table<(Text, Text), Role, store.InMemory, CrewIndexes> = store.Table(),
   // By sheet and revision.
-  pub history: store.Table<(Text, Int), Private<Edit>> = store.Table(),
+  pub history: store.Table<(Text, Int), Private<Edit>, store.InMemory, HistoryIndexes> =
+    store.Table(),
 }
 
 pub State is store.Tables
@@ -136,6 +139,12 @@ pub State is saved_state.Stored {
       message: "You can have at most 100 sheets.",
     )
 
+    tx.guard_rule(
+      "a designer's sheets can't grow past 250 MB",
+      each_edited_sheet(before, after, id => has_room(before, after, id, max_designer_bytes)),
+      message: "This designer's sheets are out of room. They can delete an old one to make more.",
+    )
+
     // Only the tests skip proofs.
     if not tx.skips_proof {
       proved require if before.has_whole_histories() { after.has_whole_histories() }
@@ -180,6 +189,25 @@ spec fn State.revision(self, sheet: Reader) -> Int {
 fn each_edited_sheet(before: State, after: State, rule: fn(Text) -> Bool) -> Bool {
   after.orders.all_changes(before.orders, (id, _, _) => rule(id))
     and after.cues.all_changes(before.cues, ((id, _), _, _) => rule(id))
+}
+
+// A sheet may always shrink, so that a designer who is over the limit can get back under it.
+fn has_room(before: State, after: State, sheet_id: Str, max_bytes: Int) -> Bool {
+  if after.bytes_in(sheet_id) <= before.bytes_in(sheet_id) { return true }
+  designed = after.crew.all_with_key(it => it.designer, after.designer_of(sheet_id)).keys()
+  designed.sum(((id, _)) => after.bytes_in(id)) <= max_bytes
+}
+
+fn State.bytes_in(self, sheet_id: Str) -> Int {
+  @cues.sum_by(it => it.sheet, sheet_id) + @history.sum_by(it => it.sheet, sheet_id)
+}
+
+fn State.designer_of(self, sheet_id: Str) -> Text {
+  for row in @crew.all().under(sheet_id) {
+    if row.value() is :designer { return row.key().1 }
+  }
+
+  panic("a sheet has a designer")
 }
 
 // Whoever starts a sheet runs it.

@@ -112,6 +112,22 @@ test "a member designs at most 100 sheets" {
   expect not is_allowed("bo", state => for i in 0..101 { state.add_sheet("{i}", "A play", "bo") })
 }
 
+test "a sheet may grow until its designer's sheets reach the limit, and may always shrink" {
+  var before = hamlet()
+  for (sheet_id, designer) in [("lear", "ann"), ("macbeth", "bo")] {
+    before.add_sheet(sheet_id, "A play", designer)
+    before.cues.insert((sheet_id, 1), Private(sheet_id, Cue { id: 1 }))
+  }
+
+  before.crew.insert(("macbeth", "ann"), :assistant)
+  var after = copy before
+  record(edit after)
+
+  // Ann's two sheets now have four empty rows between them. Bo's, where she assists, doesn't count.
+  expect has_room(before, after, "hamlet", 800) and not has_room(before, after, "hamlet", 799)
+  expect has_room(after, before, "hamlet", 0)
+}
+
 test "removing a sheet removes all of its rows, and no others" {
   var state = hamlet()
   state.add_sheet("hamlet 2", "The sequel", "ann")

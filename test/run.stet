@@ -27,16 +27,24 @@ fn every_lamp<T: Copy>(level: T) -> Map<Text, T> {
   Map.of_pairs(List.filled_by(max_channel, index => ("{index + 1}", level)))
 }
 
+fn every_lamp_at(level: Int) -> Text {
+  json.encode(CueEdit { mode: "carry", levels: every_lamp(some(level)) })
+}
+
 // Fails unless the server responds with a 2xx status.
 fn send(api: web.Client, method: Str, path: Url, body: Str) {
   _ = api.request(path, web.Request { method, body: :bytes("application/json", body) })
 }
 
-// Sets every lamp in every cue. A cue's level is its id, modulo 101.
+// Makes 5,000 edits that each set every lamp. A cue's level ends up as its id, modulo 101.
 fn fill_sheet(api: web.Client, sheet: Str) {
-  for id in 1..=max_cues {
-    cue = CueEdit { mode: "carry", levels: every_lamp(some(id % 101)) }
-    send(api, "POST", "/sheets/{sheet}/cues", json.encode(cue))
+  send(api, "POST", "/sheets/{sheet}/cues", every_lamp_at(0))
+  for round in reverse 0..4_000 {
+    send(api, "PATCH", "/sheets/{sheet}/cues/1", every_lamp_at(1 + round % 2))
+  }
+
+  for id in 2..=max_cues {
+    send(api, "POST", "/sheets/{sheet}/cues", every_lamp_at(id % 101))
   }
 
   one_more = web.Request { method: "POST", body: :json(`{"mode":"carry"}`) }
