@@ -3,7 +3,9 @@ import json
 import tasks
 import server/access_test { Customer }
 import server/request_search
-import server/scenarios { Reply, TestClient, anonymous, as_user, power_loss, start, stored_rows }
+import server/scenarios {
+  Reply, TestClient, anonymous, as_user, power_loss, start, stored_rows, wait,
+}
 import server/two_worlds
 import ./model { Model, Step, Writing }
 import ./model_json { Entry, expected_cue, expected_entry, expected_list }
@@ -293,6 +295,17 @@ test "of simultaneous changes to one lamp, the one that's out of date is refused
   })
 }
 
+test "a cue that was seen dark is out of date once somebody lights it" with scenarios {
+  with_server(() => {
+    (cues, editors) = rehearsal()
+    (ann, bo, blackout) = (editors[0], editors[1], "{cues}/6")
+    expect ann.post(cues, `{"mode":"carry","barrier":true}`).status() == 201
+    expect ann.patch(blackout, `{"mode":"carry","levels":{"1":10}}`).status() == 200
+    stale = bo.patch(blackout, `{"mode":"carry","levels":{"1":20},"seen":{"look":{}}}`)
+    expect stale.text_at("error") == "edit_conflict" and look(bo, cues, 6) == `{"1":10}`
+  })
+}
+
 test "a label or a barrier that has changed since it was seen isn't overwritten" with scenarios {
   with_server(() => {
     (cues, editors) = rehearsal()
@@ -327,7 +340,9 @@ test "the history says who changed what, a page at a time" with scenarios {
   with_server(() => {
     (cues, editors) = rehearsal()
     (ann, bo, path) = (editors[0], editors[1], cues.replace("/cues", "/history"))
+    wait(1h)
     saved = bo.patch("{cues}/2", `{"mode":"cue_only","levels":{"3":40}}`)
+    expect saved.text_at("at").starts_with("2027-03-01T10:00:")  // A scene starts at 09:00.
     expect saved.text_at("by") == "bo" and saved.text_at("action") == "change"
     expect saved.json_at("effects.levels") == `[{"channel":3,"from":70,"to":40}]`
     expect saved.json_at("effects.restored") == `[{"cue":3,"channel":3,"level":70}]`
@@ -488,6 +503,21 @@ test "a retry gets the first reply just while its author is on that sheet's crew
         expect retry.status() == 404
       }
     }
+  })
+}
+
+test "a change of role applies to the very next edit" with scenarios {
+  action = each(Action.all)
+  with_server(() => {
+    (ann, bo) = (sign_up("ann"), sign_up("bo"))
+    sheet = new_sheet(ann)
+    _ = appoint(ann, sheet, "bo", "assistant")
+    cues = write_show(bo, sheet)
+
+    _ = appoint(ann, sheet, "bo", "operator")
+    expect keyed_edit(bo, cues, action).status() == 403 and bo.get(cues).int_at("revision") == 5
+    _ = appoint(ann, sheet, "bo", "assistant")
+    expect keyed_edit(bo, cues, action).int_at("revision") == 6
   })
 }
 
