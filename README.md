@@ -92,7 +92,7 @@ Proved, for every route:
 - A sheet's title, cues and history can only be opened for someone on its crew. The check that lets
   them in passes just when their role has the right that the route asks for, and gives outsiders 404.
 - Only the designer and assistants change cues. Only the designer deletes a sheet or chooses its
-  crew, though others can leave.
+  crew, though others can leave. Whoever starts a sheet stays its only designer.
 - Each edit to a sheet's cues adds 1 to its revision, and its history has an entry for just the
   latest 5,000 revisions. That's for a store that began empty: data that's already saved isn't checked.
 - An entry never changes. It's removed only as the oldest of a full history, or with its sheet.
@@ -110,7 +110,7 @@ Only tested:
   `effects` are in order with no repeats. Random runs of edits go through the routes, and the replies,
   an operator's view of every cue and the history have to match a plain model (src/model.tests).
 - That no reply tells an outsider that a sheet exists or has changed. Timing isn't compared.
-- Accounts, paging, the size limits, that a sheet keeps its one designer, simultaneous editors,
-  retries, crashes and disk faults. test/run.stet fills the largest sheet on the built server.
+- Accounts, paging, the size limits, simultaneous editors, retries, crashes and disk faults.
+  test/run.stet fills the largest sheet on the built server.
 - That the estimate is near enough for one designer to leave the others room, in test/hoarder.stet.
   slow/hoarder.sh runs its slow cases too.

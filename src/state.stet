@@ -133,6 +133,21 @@ pub State is saved_state.Stored {
     )
     proved require kept_crew_by_designer
 
+    same_designer = crew.all_changes(before.crew, ((id, member_id), was, now) => {
+      started_it = if before.sheets.has(id) { was == :designer } else { member_id == tx.user_id }
+      not sheets.has(id) or (now == :designer) == started_it
+    })
+
+    has_designer = sheets.all_changes(before.sheets, (id, was, _) => {
+      was is not none or crew.get((id, tx.user_id)) == :designer
+    })
+
+    kept_designer = tx.keeps_rule(
+      "whoever starts a sheet stays its only designer",
+      same_designer and has_designer,
+    )
+    proved require kept_designer
+
     tx.guard_rule(
       "a member designs at most 100 sheets",
       crew.count_by(it => it.designer, tx.user_id) <= 100,

@@ -107,6 +107,16 @@ test "only its designer can change a crew, though anyone can leave" {
   expect not is_allowed("bo", state => state.crew.remove(("hamlet", "cy")))
 }
 
+test "whoever starts a sheet stays its only designer" {
+  expect not is_allowed("ann", state => state.crew.remove(("hamlet", "ann")))
+  expect not is_allowed("ann", state => state.crew.put(("hamlet", "ann"), :assistant))
+  expect not is_allowed("ann", state => state.crew.put(("hamlet", "bo"), :designer))
+  expect not is_allowed("ann", state => state.add_sheet("lear", "Lear", "bo"))
+  expect not is_allowed("ann", state => {
+    state.sheets.insert("lear", Private("lear", Sheet { title: "Lear" }))
+  })
+}
+
 test "a member designs at most 100 sheets" {
   expect is_allowed("bo", state => for i in 0..100 { state.add_sheet("{i}", "A play", "bo") })
   expect not is_allowed("bo", state => for i in 0..101 { state.add_sheet("{i}", "A play", "bo") })
