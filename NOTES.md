@@ -1,15 +1,30 @@
 # Notes
 
 ## Open questions
+- **Should anyone be able to sign up?** They can, and each account may store 250 MB. So a stranger with
+  a few accounts can fill the server, and then everyone's edits get 507. They can also take a name that
+  a designer expects to be a colleague's. Invitations, or a private network, would stop both.
+- **Is 250 MB right for one designer?** At that limit, edits that add data are refused on all of their
+  sheets, even if an assistant on just one of them used it up. The alternative is to forget history early.
+- **What if a designer leaves, or forgets their password?** Nobody can then change that sheet's crew.
+  The alternative is to let a sheet be handed over.
 - **Is "what changed" about cues or about edits?** Both are served. A cue lists the lamps that move
   from the cue before it, and a sheet has a history of its edits.
 - **Does a restoring level stop a later carried change?** Yes. Once it's added, it's an explicit
   level like any other, and stays until an editor removes it, even if the edit that needed it is undone.
-- **What happens to the other cues when one moves?** They keep their looks too.
+- **What happens to the other cues when one moves?** They keep their looks too. Moving it back leaves
+  the restoring levels, so a change that used to carry from it may now stop at the next cue.
+- **Should a cue that's added later inherit a change to one cue only?** It does, if it's put straight
+  after that cue. The alternative is to remember which levels were meant for one cue.
 - **Does a cue that's made a barrier keep the light that it was inheriting?** No. A barrier inherits
   nothing, so those lamps go out, unless the same edit gives them levels.
 - **Who wins when two people set the same lamp in the same cue?** The later edit, unless it says what
   its author had seen. Then it's refused if that's out of date.
+- **Should `seen` protect more?** A cut can discard an edit that its author never saw, and a `null` can
+  remove a level that somebody has just fixed at its inherited value. The alternative is to send a
+  revision with any edit, and be refused if the cue has changed since.
+- **Does the history have to show who did damage?** An assistant can push their own edit out of it
+  with 5,000 more, which takes a script a second or two. The alternative is to keep it all, on disk.
 
 ## Rules that must always hold
 1. A lamp stays at its level until a cue tells it otherwise, and a barrier cue inherits nothing.

@@ -76,7 +76,8 @@ Proved, for every list of cues:
   explicit level or a barrier, and from there on keep the level that they had.
 - Moving a cue changes no cue's look, including its own.
 - An edit is accepted unless it names a cue that isn't there, adds to a full sheet, or would alter a
-  lamp, label or barrier that's no longer as `seen`. Those are refused, and change nothing.
+  lamp, label or barrier that's no longer as `seen`. Those are refused, and change nothing. Saving
+  an accepted edit can still fail, as when its designer is out of room.
 - An added or moved cue goes where it was asked to, a cut cue is gone, and the others stay in order.
   A new cue has what was written for it and an id that was never used.
 - A change sets what it names, and leaves the rest of its cue alone.
@@ -109,7 +110,9 @@ Only tested:
 - The handlers, JSON, most status codes, an entry's author, action and mode, and that the lists in
   `effects` are in order with no repeats. Random runs of edits go through the routes, and the replies,
   an operator's view of every cue and the history have to match a plain model (src/model.tests).
-- That no reply tells an outsider that a sheet exists or has changed. Timing isn't compared.
+- That no reply tells an outsider that a sheet exists or has changed. Timing isn't compared, and an
+  assistant who reaches a designer's 250 MB can work out how much that designer's other sheets take.
+- That only a sheet's crew can list the crew, or get an edit's reply again by retrying it.
 - Accounts, paging, the size limits, simultaneous editors, retries, crashes and disk faults.
   test/run.stet fills the largest sheet on the built server.
 - That the estimate is near enough for one designer to leave the others room, in test/hoarder.stet.
