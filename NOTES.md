@@ -4,27 +4,9 @@
 - **Should anyone be able to sign up?** They can, and each account may store 250 MB. So a stranger with
   a few accounts can fill the server, and then everyone's edits get 507. They can also take a name that
   a designer expects to be a colleague's. Invitations, or a private network, would stop both.
-- **Is 250 MB right for one designer?** At that limit, edits that add data are refused on all of their
-  sheets, even if an assistant on just one of them used it up. The alternative is to forget history early.
-- **What if a designer leaves, or forgets their password?** Nobody can then change that sheet's crew.
-  The alternative is to let a sheet be handed over.
-- **Is "what changed" about cues or about edits?** Both are served. A cue lists the lamps that move
-  from the cue before it, and a sheet has a history of its edits.
-- **Does a restoring level stop a later carried change?** Yes. Once it's added, it's an explicit
-  level like any other, and stays until an editor removes it, even if the edit that needed it is undone.
-- **What happens to the other cues when one moves?** They keep their looks too. Moving it back leaves
-  the restoring levels, so a change that used to carry from it may now stop at the next cue.
-- **Should a cue that's added later inherit a change to one cue only?** It does, if it's put straight
-  after that cue. The alternative is to remember which levels were meant for one cue.
-- **Does a cue that's made a barrier keep the light that it was inheriting?** No. A barrier inherits
-  nothing, so those lamps go out, unless the same edit gives them levels.
-- **Who wins when two people set the same lamp in the same cue?** The later edit, unless it says what
-  its author had seen. Then it's refused if that's out of date.
 - **Should `seen` protect more?** A cut can discard an edit that its author never saw, and a `null` can
   remove a level that somebody has just fixed at its inherited value. The alternative is to send a
   revision with any edit, and be refused if the cue has changed since.
-- **Does the history have to show who did damage?** An assistant can push their own edit out of it
-  with 5,000 more, which takes a script a second or two. The alternative is to keep it all, on disk.
 
 ## Rules that must always hold
 1. A lamp stays at its level until a cue tells it otherwise, and a barrier cue inherits nothing.
@@ -41,16 +23,24 @@
 ## Other rules
 - The stage is dark before the first cue.
 - An explicit level stops a carried change even if it's 0, or only repeats what the cue would inherit.
+- A restoring level is an explicit level like any other. It stays until an editor removes it, even if
+  the edit that needed it is undone, as when a cue is moved away and back.
+- A new cue inherits whatever comes before it, even a change that was made to that one cue only.
+- A cue that's made a barrier loses the light that it was inheriting, unless the same edit sets those lamps.
+- "What changed" has two answers: a cue lists the lamps that move from the cue before it, and a sheet lists its edits.
+- When two people set the same lamp in the same cue, the later edit wins, unless its `seen` is out of date.
 - Cue ids count up from 1 in each sheet and are never reused. The number that a stage manager calls goes in the label.
 - `seen` compares resulting levels in the edited cue alone. Adding, cutting and moving don't take it.
 - Editing a cue that has been cut gets 404, and placing a cue before it gets 409.
 - For a day, a retry of an edit gets its first reply while its author is on the sheet's crew, and
   otherwise 404. If memory was over half full, a reply of over 2,000 bytes becomes 409 `already_done`.
 - An edit that changes nothing still gets a revision and an entry in the history.
-- A sheet's history keeps its latest 5,000 edits. Asking `since` an earlier revision gets 410.
+- A sheet's history keeps its latest 5,000 edits, so an editor can push one out with 5,000 more.
+  Asking `since` an earlier revision gets 410.
 - Anyone who can reach the server can sign up. Accounts can't be deleted, and passwords can't be reset.
 - A name belongs to whoever signed up with it first. It isn't verified, even if it looks like an email address.
-- A designer can add any member by name without asking them, and they can leave. The designer can't leave or be replaced.
+- A designer can add any member by name without asking them, and they can leave.
+- A sheet is never handed over. Its designer can't leave or be replaced, even if they forget their password.
 - Someone who isn't on a sheet's crew gets 404, and someone whose role is too low gets 403.
 - A member designs at most 100 sheets, each with at most 1,000 cues and 200 crew. Going over gets 409.
 - An edit that would grow a designer's sheets past 250 MB gets 409, whoever makes it, until the designer

@@ -38,6 +38,7 @@ The Ghost cue has been given a restoring level, and looks as it did:
 
 Whoever starts a sheet is its designer, and chooses its crew. Assistants edit cues too, and
 operators only read. Channels are 1 to 1024, and levels are 0 to 100. `?` marks an optional field.
+A field with no value, such as `was` or `from`, is left out of a reply.
 
 | Route | Takes | Does |
 |-|-|-|
