@@ -56,6 +56,45 @@ test "a token stops working once its member logs out" with scenarios {
   })
 }
 
+const stage_door_key = "stage-door-key-2027"
+
+fn with_join_code(scenario: fn()) {
+  scenarios.run(main, settings: ["JOIN_CODE={stage_door_key}"], scenario)
+}
+
+data Applicant is json.Json { name: Text, password: Text = "a long password", code: Text? }
+
+fn join(name: Str, code: Str?) -> Reply {
+  anonymous().post("/join", json.encode(Applicant { name, code }))
+}
+
+test "while a join code is set, joining needs it and logging in doesn't" with scenarios {
+  with_join_code(() => {
+    refused = join("ann", none)
+    expect refused.status() == 403 and refused.text_at("error") == "wrong_join_code"
+    expect join("ann", "Stage-door-key-2027").status() == 403
+    expect as_user("ann").with_login(join("ann", stage_door_key)).get("/sheets").status() == 200
+
+    taken = join("ann", "Stage-door-key-2027")
+    expect taken.status() == 403 and taken.body == refused.body
+    expect join("ann", stage_door_key).status() == 409
+
+    start(["JOIN_CODE=a-new-key-for-the-tour"])
+    login = anonymous().post("/login", `{"name":"ann","password":"a long password"}`)
+    expect as_user("ann").with_login(login).get("/sheets").status() == 200
+    expect join("bo", stage_door_key).status() == 403
+    expect join("bo", "a-new-key-for-the-tour").status() == 200
+  })
+}
+
+test "with no join code set, anyone can join and a code is ignored" with scenarios {
+  with_server(() => {
+    expect join("ann", none).status() == 200 and join("bo", "anything").status() == 200
+    not_text = `{"name":"cy","password":"a long password","code":7}`
+    expect anonymous().post("/join", not_text).status() == 200
+  })
+}
+
 test "titles, labels, pages and a designer's sheets may reach their limits, but not pass them"
     with scenarios {
   with_server(() => {
