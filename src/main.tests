@@ -87,6 +87,48 @@ test "while a join code is set, joining needs it and logging in doesn't" with sc
   })
 }
 
+type KeyPlace = Int where 0 <= it <= 19
+
+// This puts `typed` in place of part of the code, so it draws near misses as well as wild guesses.
+test "any other code gets the same refusal whatever the name, and saves nothing" (
+  from: KeyPlace,
+  to: KeyPlace,
+  typed: Text,
+) with scenarios {
+  guess = stage_door_key[..from] + typed + stage_door_key[to..]
+  if guess == stage_door_key { return }
+  with_join_code(() => {
+    expect join("ann", stage_door_key).status() == 200
+    (rows, refused) = (stored_rows(), join("ann", none))
+    for name in ["bo", "ann", ""] {
+      form = "name={name}&password=a+long+password&code={guess.percent_encode()}"
+      for reply in [join(name, guess), anonymous().post("/join", form, :form)] {
+        expect reply.status() == 403 and reply.body == refused.body
+      }
+    }
+
+    expect stored_rows() == rows
+  })
+}
+
+test "a join code that's empty, padded or unreadable is a wrong one" with scenarios {
+  with_join_code(() => {
+    for code in [
+      `""`,
+      `"stage-door-key-2027 "`,
+      `"stage-door-key-2027\u0000"`,
+      `["stage-door-key-2027"]`,
+      `"stage-door-key-2027`,
+      "null",
+      "true",
+    ] {
+      body = `{"name":"ann","password":"a long password","code":` + code + "}"
+      refused = anonymous().post("/join", body)
+      expect refused.status() == 403 and refused.text_at("error") == "wrong_join_code"
+    }
+  })
+}
+
 test "with no join code set, anyone can join and a code is ignored" with scenarios {
   with_server(() => {
     expect join("ann", none).status() == 200 and join("bo", "anything").status() == 200
