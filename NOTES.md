@@ -1,9 +1,6 @@
 # Notes
 
 ## Open questions
-- **Should anyone be able to sign up?** They can, and each account may store 250 MB. So a stranger with
-  a few accounts can fill the server, and then everyone's edits get 507. They can also take a name that
-  a designer expects to be a colleague's. Invitations, or a private network, would stop both.
 - **Should `seen` protect more?** A cut can discard an edit that its author never saw, and a `null` can
   remove a level that somebody has just fixed at its inherited value. The alternative is to send a
   revision with any edit, and be refused if the cue has changed since.
@@ -19,6 +16,7 @@
 7. An entry in a history never changes, and is removed only as the oldest of a full history, or with
    its sheet.
 8. One designer's sheets can't grow past about 250 MB of memory.
+9. While a join code is set, nobody gets an account without it.
 
 ## Other rules
 - The stage is dark before the first cue.
@@ -37,7 +35,9 @@
 - An edit that changes nothing still gets a revision and an entry in the history.
 - A sheet's history keeps its latest 5,000 edits, so an editor can push one out with 5,000 more.
   Asking `since` an earlier revision gets 410.
-- Anyone who can reach the server can sign up. Accounts can't be deleted, and passwords can't be reset.
+- A `JOIN_CODE` that's set but empty is too short, so the server doesn't start.
+- While a join code is set, a join whose `code` can't be read as text gets 403, as a wrong one does.
+- Accounts can't be deleted, and passwords can't be reset.
 - A name belongs to whoever signed up with it first. It isn't verified, even if it looks like an email address.
 - A designer can add any member by name without asking them, and they can leave.
 - A sheet is never handed over. Its designer can't leave or be replaced, even if they forget their password.

@@ -12,7 +12,15 @@ sets, so a lamp stays at its level until told otherwise. A barrier cue inherits 
     tmp/main
 
 It listens on `HOST`:`PORT` (127.0.0.1:8080), and saves to the folder `DATA` (data/). Give it at
-least 512 MB of memory, so that one designer can't fill it. In another shell:
+least 512 MB of memory, so that one designer can't fill it.
+
+**Set `JOIN_CODE` wherever strangers can reach the server.** Without it, anyone can sign up, and a
+few accounts can fill the server and stop everyone's edits. Whoever knows the code can still do that.
+The server won't start with a code of fewer than 16 characters. Choose a random one, since wrong
+guesses aren't slowed. Joining then needs exactly that `code`, or gets 403 `wrong_join_code` whether
+or not the name is taken. Logging in never needs it, so changing it shuts no member out.
+
+To try it with no join code, in another shell:
 
 ```sh
 field() { python3 -c "import json, sys; print(json.load(sys.stdin)['$1'])"; }
@@ -42,7 +50,8 @@ A field with no value, such as `was` or `from`, is left out of a reply.
 
 | Route | Takes | Does |
 |-|-|-|
-| `POST /join`, `POST /login` | `name`, `password` | Returns a bearer `token`, which `POST /logout` ends |
+| `POST /join` | `name`, `password`, `code?` | Makes an account, and logs in. `code` is ignored unless `JOIN_CODE` is set |
+| `POST /login` | `name`, `password` | Returns a bearer `token`, which `POST /logout` ends |
 | `GET /sheets` | query: `from?`, `limit?` | Lists your sheets. `next` is the following page's `from` |
 | `POST /sheets` | `title` | Starts a sheet |
 | `DELETE /sheets/S` | | Deletes it, with its history |
@@ -91,6 +100,8 @@ Proved, for every list of cues:
 - Cues that are saved load back the same for any of the crew, and other sheets' cues are left alone.
 
 Proved, for every route:
+- Only `POST /join` calls the library to make an account, and only once the join code's check has
+  passed. That passes just when no code is set, or it's given exactly that code.
 - A sheet's title, cues and history can only be opened for someone on its crew. The check that lets
   them in passes just when their role has the right that the route asks for, and gives outsiders 404.
 - Only the designer and assistants change cues. Only the designer deletes a sheet or chooses its
@@ -114,6 +125,7 @@ Only tested:
 - That no reply tells an outsider that a sheet exists or has changed. Timing isn't compared, and an
   assistant who reaches a designer's 250 MB can work out how much that designer's other sheets take.
 - That only a sheet's crew can list the crew, or get an edit's reply again by retrying it.
+- Reading the join code from its setting and from a request, and that it reaches no reply, log or file.
 - Accounts, paging, the size limits, simultaneous editors, retries, crashes and disk faults.
   test/run.stet fills the largest sheet on the built server.
 - That the estimate is near enough for one designer to leave the others room, in test/hoarder.stet.

@@ -4,6 +4,7 @@
 import cores
 import settings
 import system
+import server/account
 import server/auth
 import server/config
 import server/http
@@ -15,6 +16,7 @@ import ./accounts
 import ./crew
 import ./editing
 import ./history
+import ./join_code { JoinCode }
 import ./reading
 import ./sheets
 import ./state { database }
@@ -22,6 +24,9 @@ import ./state { database }
 // A sheet's rows can only be opened for a member of its crew. This trusts sign-in, and doesn't hide
 // the rows' keys or follow what has been read.
 claim never uses private_rows.read_as except [access.admit, access.admit_writer]
+
+// Only `join` asks for the join code. package.stet rules out the other ways to make an account.
+claim never uses account.sign_up_with_rules except [accounts.join]
 
 fn add_routes(edit router: http.Router<Text>) {
   accounts.add_routes(edit router)
@@ -42,12 +47,13 @@ fn main() {
   system.private_file_modes()  // so that this machine's other users can't read what it saves
   host = settings.host("HOST") else "127.0.0.1"
   port = settings.port("PORT") else 8080
+  join_code = JoinCode.from_settings()
 
   http_config = http.Config { max_body: 65_536, logged_params: ["sheet_id"] }
 
   // Check the settings first, since opening the data may upgrade it, and that can't be undone.
   http_config.validate(host)
-  with saved_state.Store = database.open() {
+  with saved_state.Store = database.open(), settings.Given = settings.give(join_code) {
     // Up to four cores serve requests. They share what's provided above, and each has its own
     // copy of anything that's created inside this call.
     cores.each(config.core_count(port), _ => {

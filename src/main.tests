@@ -129,6 +129,41 @@ test "a join code that's empty, padded or unreadable is a wrong one" with scenar
   })
 }
 
+test "the server starts only if its join code has 16 characters, and says so" with scenarios {
+  (letter, too_few) = (each("k", "é"), each(0, 15))
+  scenarios.run(main, autostart: false, () => {
+    refused = scenarios.run_command("JOIN_CODE={letter.repeat(too_few)}")
+    expect refused.exit_code == 2
+    expect refused.stderr.contains("JOIN_CODE: must have at least 16 characters")
+    expect not refused.stderr.contains(letter.repeat(15))
+
+    start(["JOIN_CODE={letter.repeat(16)}"])
+    expect join("ann", letter.repeat(16)).status() == 200
+  })
+}
+
+test "the join code reaches no reply, log or file" with scenarios {
+  scenarios.run(main, autostart: false, () => {
+    since = scenarios.checkpoint()
+    start(["JOIN_CODE={stage_door_key}"])
+    keyed = anonymous().with_header("idempotency-key", "join")
+    replies = [
+      join("ann", stage_door_key),
+      join("ann", stage_door_key),
+      join("", stage_door_key),
+      join("bo", "{stage_door_key}!"),
+      keyed.post("/join", json.encode(Applicant { name: "cy", code: stage_door_key })),
+      anonymous().post("/join?code={stage_door_key}", "\{}"),
+    ]
+
+    start([])  // Stopping the server writes out the rest of its log.
+    expect replies.map(reply => reply.status()) == [200, 409, 400, 403, 200, 403]
+    expect not replies.any(reply => reply.contains(stage_door_key))
+    expect since.was_logged("POST /join") and not since.was_logged(stage_door_key)
+    expect scenarios.count_writes_containing(stage_door_key) == 0
+  })
+}
+
 test "with no join code set, anyone can join and a code is ignored" with scenarios {
   with_server(() => {
     expect join("ann", none).status() == 200 and join("bo", "anything").status() == 200
