@@ -10,6 +10,7 @@ import server/two_worlds
 import ./model { Model, Step, Writing }
 import ./model_json { Entry, expected_cue, expected_entry, expected_list }
 import ./state { Action }
+import ./tracking { Mode }
 
 fn with_server(scenario: fn()) { scenarios.run(main, scenario) }
 
@@ -449,6 +450,84 @@ test "a label or a barrier that has changed since it was seen isn't overwritten"
 
     expect ann.get(ghost).json_at("cue")
       == `{"id":2,"label":"Rain","barrier":false,"levels":{"3":70,"9":10}}`
+  })
+}
+
+// Returns the path of three cues on a sheet that's at revision 3, and its designer and assistant.
+fn short_rehearsal() -> (Text, TestClient, TestClient) {
+  (ann, bo) = (sign_up("ann"), sign_up("bo"))
+  sheet = new_sheet(ann)
+  _ = appoint(ann, sheet, "bo", "assistant")
+  for levels in [`{"1":50}`, `{"2":70}`, `{"3":20}`] {
+    expect ann.post("{sheet}/cues", `{"mode":"carry","levels":` + levels + "}").status() == 201
+  }
+
+  ("{sheet}/cues", ann, bo)
+}
+
+// The edit is refused, and leaves the cues, the revision and the history as they were.
+fn expect_conflict(reader: TestClient, cues: Str, send_edit: fn() -> Reply) {
+  paths = ["{cues}", cues.replace("/cues", "/history")]
+  was = paths.map(path => reader.get(path).body)
+  refused = send_edit()
+  expect refused.status() == 409 and refused.text_at("error") == "edit_conflict"
+  expect paths.map(path => reader.get(path).body) == was
+}
+
+fn cut(editor: TestClient, cues: Str, id: Int, seen: Int, mode: Mode = :carry) -> Reply {
+  editor.delete("{cues}/{id}?mode={mode.name}&seen_revision={seen}")
+}
+
+test "a cut is refused until its author has seen the cue's latest work" with scenarios {
+  with_server(() => {
+    (cues, ann, bo) = short_rehearsal()
+    expect bo.patch("{cues}/2", `{"mode":"carry","levels":{"4":90}}`).status() == 200
+    for seen in [0, 3, 5, Int.max_value()] {
+      expect_conflict(ann, cues, () => cut(ann, cues, 2, seen))
+    }
+
+    for malformed in ["-1", "3.5", "four", ""] {
+      expect ann.delete("{cues}/2?mode=carry&seen_revision={malformed}").status() == 400
+    }
+
+    expect cut(ann, cues, 2, seen: 4).int_at("revision") == 5
+    expect look(ann, cues, 3) == `{"1":50,"3":20}`
+    for seen in [3, 6] { expect cut(ann, cues, 2, seen).status() == 404 }
+  })
+}
+
+test "a restoring level stops a cut that hasn't seen it, but inherited light doesn't"
+    with scenarios {
+  (mode, status) = each(("carry", 200), ("cue_only", 409))
+  with_server(() => {
+    (cues, ann, bo) = short_rehearsal()
+    expect bo.patch("{cues}/1", `{"levels":{"1":80},"mode":"` + mode + `"}`).status() == 200
+    expect cut(ann, cues, 2, seen: 3).status() == status
+  })
+}
+
+test "a cut has to have seen its cue added, and a label that was put back" with scenarios {
+  with_server(() => {
+    (cues, ann, bo) = short_rehearsal()
+    expect bo.patch("{cues}/2", `{"mode":"carry","label":"Storm"}`).status() == 200
+    expect bo.patch("{cues}/2", `{"mode":"carry","label":""}`).status() == 200
+    expect_conflict(ann, cues, () => cut(ann, cues, 2, seen: 3))
+    expect_conflict(ann, cues, () => cut(ann, cues, 3, seen: 2))
+    expect cut(ann, cues, 3, seen: 3).status() == 200
+  })
+}
+
+test "a cut is refused once the history has lost an edit that it hasn't seen" with scenarios {
+  set_time_limit(5m)
+  (edits, status) = each((5_000, 200), (5_001, 409))
+  with_server(() => {
+    (cues, ann, bo) = short_rehearsal()
+    for number in 0..edits {
+      relabel = json.object().put("mode", "carry").put("label", "Take {number}").finish()
+      expect bo.patch("{cues}/1", relabel).status() == 200
+    }
+
+    expect cut(ann, cues, 2, seen: 3).status() == status
   })
 }
 
