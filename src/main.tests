@@ -7,7 +7,7 @@ import server/scenarios {
   Reply, TestClient, anonymous, as_user, power_loss, start, stored_rows, wait,
 }
 import server/two_worlds
-import ./model { Model, Step, Writing }
+import ./model { Model, Place, Step, Writing }
 import ./model_json { Entry, expected_cue, expected_entry, expected_list }
 import ./state { Action }
 import ./tracking { Mode }
@@ -531,6 +531,19 @@ test "a cut is refused once the history has lost an edit that it hasn't seen" wi
   })
 }
 
+test "of a simultaneous change and cut of one cue, just one is accepted" with scenarios {
+  with_server(() => {
+    (cues, ann, bo) = short_rehearsal()
+    calls = [
+      bo.new_request("PATCH", "{cues}/2", `{"mode":"carry","levels":{"4":90}}`),
+      ann.new_request("DELETE", "{cues}/2?mode=carry&seen_revision=3", ""),
+    ]
+
+    statuses = simulate(only: [], () => tasks.map_index(2, i => calls[i].send().status()))
+    expect statuses == [200, 409] or statuses == [404, 200]
+  })
+}
+
 test "the history says who changed what, a page at a time" with scenarios {
   with_server(() => {
     (cues, editors) = rehearsal()
@@ -596,6 +609,41 @@ test "any run of edits is answered, shown to an operator and recorded as the mod
 
     expect operator.get("{path}/history").json_at("edits") == "[{entries.join(",")}]"
     expect stored_rows("cues").size == sheet.scenes.size
+  })
+}
+
+test "a cut is accepted just from the revision that last altered its cue, up to the latest" (
+  opening: [Writing; 4],
+  turns: Turns,
+  closing: [(Place, Mode); 4],
+) with scenarios {
+  set_time_limit(5m)
+  with_server(() => {
+    editors = [sign_up("ann"), sign_up("bo")]
+    path = new_sheet(editors[0])
+    _ = appoint(editors[0], path, "bo", "assistant")
+
+    first_turns = opening.map(writing => Turn { editor: :ann, step: :add(0, writing, :carry) })
+    last_turns = closing.map(((place, mode)) => Turn { editor: :ann, step: :remove(place, mode) })
+    var sheet = Model {}, revision = 0, altered_at = Map<Int, Int>()
+    for turn in first_turns + turns + last_turns {
+      (editor, cues, was) = (editors[Int(turn.editor)], "{path}/cues", copy sheet.scenes)
+      call = sheet.take_step(turn.step) else continue
+      reply = if call is :remove(id, mode) {
+        for seen in [0, altered_at[id] - 1, revision + 1] {
+          expect_conflict(editor, cues, () => cut(editor, cues, id, seen, mode))
+        }
+
+        cut(editor, cues, id, altered_at[id], mode)
+      } else {
+        model_json.send(editor, cues, call)
+      }
+
+      revision += 1
+      expect reply.int_at("revision") == revision
+      expect editor.get(cues).body == expected_list(sheet.scenes, revision)
+      for id in model_json.rewritten(was, sheet.scenes) { altered_at[id] = revision }
+    }
   })
 }
 

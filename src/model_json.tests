@@ -65,6 +65,12 @@ fn written(scene: Scene) -> Written {
   Written { id: scene.id, label: scene.label, barrier: scene.is_barrier, levels }
 }
 
+// The cues that are new, or whose label, barrier or explicit levels differ.
+pub fn rewritten(was: [Scene], now: [Scene]) -> List<Int> {
+  earlier = was.map(written)
+  now.filter(scene => not earlier.has(written(scene))).map(scene => scene.id)
+}
+
 pub fn expected_list(scenes: [Scene], revision: Int) -> Text {
   json.encode(Listing { revision, cues: scenes.map(written) })
 }
