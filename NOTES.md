@@ -1,9 +1,8 @@
 # Notes
 
 ## Open questions
-- **Should `seen` protect more?** A cut can discard an edit that its author never saw, and a `null` can
-  remove a level that somebody has just fixed at its inherited value. The alternative is to send a
-  revision with any edit, and be refused if the cue has changed since.
+- **Should `seen` protect more?** A `null` can remove a level that somebody has just fixed at its
+  inherited value.
 
 ## Rules that must always hold
 1. A lamp stays at its level until a cue tells it otherwise, and a barrier cue inherits nothing.
@@ -17,6 +16,7 @@
    its sheet.
 8. One designer's sheets can't grow past about 250 MB of memory.
 9. While a join code is set, nobody gets an account without it.
+10. A cut that says which revision I saw never discards anything written in that cue since.
 
 ## Other rules
 - The stage is dark before the first cue.
@@ -29,6 +29,8 @@
 - When two people set the same lamp in the same cue, the later edit wins, unless its `seen` is out of date.
 - Cue ids count up from 1 in each sheet and are never reused. The number that a stage manager calls goes in the label.
 - `seen` compares resulting levels in the edited cue alone. Adding, cutting and moving don't take it.
+- A cut's `seen_revision` isn't made stale by an edit that only repeats what its cue already has. It is
+  by a move that gives the cue a restoring level. One that's empty, or 2^63 or more, gets 400.
 - Editing a cue that has been cut gets 404, and placing a cue before it gets 409.
 - For a day, a retry of an edit gets its first reply while its author is on the sheet's crew, and
   otherwise 404. If memory was over half full, a reply of over 2,000 bytes becomes 409 `already_done`.

@@ -62,7 +62,7 @@ A field with no value, such as `was` or `from`, is left out of a reply.
 | `GET /sheets/S/cues/ID` | | Returns the cue's complete `look`, and its `changes` from the cue before. A lamp that isn't in `look` is off |
 | `POST /sheets/S/cues` | `mode`, `before?`, `label?`, `barrier?`, `levels?` | Adds a cue before the one with that id, or else at the end |
 | `PATCH /sheets/S/cues/ID` | `mode`, `label?`, `barrier?`, `levels?`, `seen?` | Changes only what it names. A `null` level makes the lamp inherit again |
-| `DELETE /sheets/S/cues/ID` | query: `mode` | Cuts a cue |
+| `DELETE /sheets/S/cues/ID` | query: `mode`, `seen_revision?` | Cuts a cue |
 | `POST /sheets/S/cues/ID/move` | `before?` | Moves a cue before another, or else to the end |
 | `GET /sheets/S/history` | query: `since?`, `limit?` | Lists the edits after a revision. `next` is the following page's `since` |
 | `GET /healthz` | | Says whether the server is up |
@@ -73,8 +73,15 @@ that changed in it, the levels `restored` in other cues, and the cues that it `c
 
 **Edits merge lamp by lamp.** To avoid overwriting a change that you haven't seen, add the cue's
 `look`, `label` or `barrier` as you last read them, as in `"seen":{"look":{"1":50,"2":70}}`. You get
-409 `edit_conflict` if your change would alter something that's no longer as you saw it. To retry a
-write safely, send it with an `Idempotency-Key` header.
+409 `edit_conflict` if your change would alter something that's no longer as you saw it.
+
+**To cut a cue without discarding work that you haven't seen,** give the `revision` that you last
+read as `seen_revision`. You get 409 `edit_conflict` if a later edit added the cue, or altered its
+label, barrier or explicit levels, even if they were put back. A restoring level counts, but a new
+position or inherited light doesn't. You also get it if the sheet hasn't reached that revision, or
+the history no longer has every edit after it. A cue that's already gone gets 404.
+
+To retry a write safely, send it with an `Idempotency-Key` header.
 
 ## What's proved, and what's tested
 
@@ -86,8 +93,10 @@ Proved, for every list of cues:
   explicit level or a barrier, and from there on keep the level that they had.
 - Moving a cue changes no cue's look, including its own.
 - An edit is accepted unless it names a cue that isn't there, adds to a full sheet, or would alter a
-  lamp, label or barrier that's no longer as `seen`. Those are refused, and change nothing. Saving
-  an accepted edit can still fail, as when its designer is out of room.
+  lamp, label or barrier that's no longer as `seen`. Those are refused, and change nothing. A cut
+  then has to pass the check of its `seen_revision`, and saving can fail, as when its designer is out of room.
+- That check passes just when the sheet has reached the revision, the history has every later entry,
+  and none of them counts as altering the cue.
 - An added or moved cue goes where it was asked to, a cut cue is gone, and the others stay in order.
   A new cue has what was written for it and an id that was never used.
 - A change sets what it names, and leaves the rest of its cue alone.
@@ -122,6 +131,7 @@ Only tested:
 - The handlers, JSON, most status codes, an entry's author, action and mode, and that the lists in
   `effects` are in order with no repeats. Random runs of edits go through the routes, and the replies,
   an operator's view of every cue and the history have to match a plain model (src/model.tests).
+- Which entries count as altering a cue, and that the route for a cut makes that check.
 - That no reply tells an outsider that a sheet exists or has changed. Timing isn't compared, and an
   assistant who reaches a designer's 250 MB can work out how much that designer's other sheets take.
 - That only a sheet's crew can list the crew, or get an edit's reply again by retrying it.

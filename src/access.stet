@@ -69,7 +69,7 @@ pub fn Viewer.sheet(self, state: State) -> Sheet {
   @open(state.sheets.get(@sheet_id()) else panic("a crew has a sheet"))
 }
 
-pub fn Viewer.open<T: Copy>(self, row: Private<T>) -> T {
+pub fn Viewer.open<T>(self, row: Private<T>) -> read T {
   row.read(@reader) else panic("the row belongs to the viewer's sheet")
 }
 

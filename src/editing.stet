@@ -9,7 +9,7 @@ import ./cue { CueId, Label, Level }
 import ./cue_list { CueList, NewCue }
 import ./cue_rows
 import ./effects
-import ./history { NumberedEdit }
+import ./history { NumberedEdit, Revision }
 import ./levels_json { ChannelKey, by_channel }
 import ./merge { CueChange, Seen }
 import ./state { database, Action, Edit }
@@ -77,7 +77,8 @@ fn change(
   })
 }
 
-data Removal is http.Query { mode: Mode }
+data Removal { mode: Mode, seen_revision: Revision? }
+Removal is http.Query { null_is_none = false }  // An empty `seen_revision` mustn't skip the check.
 
 fn remove(
   caller: SignedIn<Text>,
@@ -86,7 +87,7 @@ fn remove(
   cue_id: CueId,
   query: Removal,
 ) -> Response {
-  save_edit(caller, request, sheet_id, :remove, query.mode, list => {
+  save_edit(caller, request, sheet_id, :remove, query.mode, query.seen_revision, list => {
     list.remove(cue_id, query.mode)
     cue_id
   })
@@ -115,6 +116,7 @@ fn save_edit(
   sheet_id: Str,
   action: Action,
   mode: Mode?,
+  seen_revision: Revision? = none,
   make_edit: fn(edit CueList) -> CueId fails error.Error,
 ) -> Response {
   // A retry gets the stored response, and skips the transaction and the check that's inside it.
@@ -125,6 +127,11 @@ fn save_edit(
     was = cue_rows.load(state, viewer)
     var now = copy was
     cue = make_edit(edit now)
+
+    // This follows the edit, so that a cue that's already gone gets 404 and not a conflict.
+    if seen_revision is some(seen) {
+      history.check_unaltered(state, viewer, cue, seen, was.revision)
+    }
 
     editor = tx.members.get(caller.id) else panic("accounts are never removed")
     details = Edit {

@@ -79,6 +79,14 @@ pub fn of_edit(was: [Cue], now: [Cue], edited: CueId) -> Effects {
   }
 }
 
+// Whether this edit of `edited` added or cut the cue `id`, or altered its label, its barrier or its
+// explicit levels.
+pub fn Effects.alters(self, edited: CueId, id: CueId) -> Bool {
+  if id != edited { return @restored.any(level => level.cue == id) }
+  (some(was), some(now)) = (@was, @now) else return true
+  was.label != now.label or was.barrier != now.barrier or not @levels.is_empty()
+}
+
 // The lists have the same cues in the same order, apart from the one that was edited.
 pub spec fn others_line_up(was: [Cue], now: [Cue], edited: CueId) -> Bool {
   (from, to) = (place_of(was, edited), place_of(now, edited))

@@ -5,7 +5,8 @@ import json { Json }
 import server/http { Request, SignedIn }
 import server/private_rows { Private }
 import server/verbs { Verbs }
-import ./access
+import ./access { Viewer }
+import ./cue { CueId }
 import ./state { database, Edit, State, edits_kept }
 
 pub fn add_routes(edit router: http.Router<Text>) {
@@ -20,7 +21,35 @@ pub fn record(edit state: State, sheet_id: Str, revision: Int, details: Edit) {
   state.history.remove((sheet_id, revision - edits_kept))
 }
 
-type Revision = Int where it >= 0
+pub type Revision = Int where it >= 0
+
+// Fails unless the history shows that no edit after `seen`, up to `latest`, altered the cue.
+pub fn check_unaltered(state: State, viewer: Viewer, id: CueId, seen: Revision, latest: Int) {
+  claim succeeds
+    == (seen <= latest
+      and every revision in seen + 1..latest + 1 { shows_unaltered(state, viewer, id, revision) })
+
+  if seen > latest { fail conflict("The sheet hasn't reached revision {seen}.") }
+  for previous in seen..latest {
+    is_altered = state.history.read((viewer.sheet_id(), previous + 1), row => {
+      entry = viewer.open(row)
+      entry.effects.alters(entry.cue, id)
+    }) else fail conflict("The history no longer has every edit since revision {seen}.")
+
+    if is_altered { fail conflict("This cue has changed since revision {seen}.") }
+  }
+}
+
+// The revision's entry is still kept, and its edit didn't alter the cue.
+spec fn shows_unaltered(state: State, viewer: Viewer, id: CueId, revision: Int) -> Bool {
+  any entry: Edit {
+    viewer.finds(state.history.row((viewer.sheet_id(), revision)), entry)
+      and not entry.effects.alters(entry.cue, id)
+  }
+}
+
+fn conflict(why: error.Sentence) -> error.Error { error.conflict(why, code: "edit_conflict") }
+
 type PageSize = Int where 1 <= it <= 100
 data Page is http.Query { since: Revision?, limit: PageSize = 50 }
 
