@@ -96,7 +96,8 @@ Proved, for every list of cues:
   lamp, label or barrier that's no longer as `seen`. Those are refused, and change nothing. A cut
   then has to pass the check of its `seen_revision`, and saving can fail, as when its designer is out of room.
 - That check passes just when the sheet has reached the revision, the history has every later entry,
-  and none of them counts as altering the cue.
+  and none of them counts as altering the cue. An edit's `effects` count just when it added or cut
+  that cue, or left its label, barrier or explicit levels different.
 - An added or moved cue goes where it was asked to, a cut cue is gone, and the others stay in order.
   A new cue has what was written for it and an id that was never used.
 - A change sets what it names, and leaves the rest of its cue alone.
@@ -131,7 +132,7 @@ Only tested:
 - The handlers, JSON, most status codes, an entry's author, action and mode, and that the lists in
   `effects` are in order with no repeats. Random runs of edits go through the routes, and the replies,
   an operator's view of every cue and the history have to match a plain model (src/model.tests).
-- Which entries count as altering a cue, and that the route for a cut makes that check.
+- That the route for a cut checks its `seen_revision`, in the same transaction as it saves.
 - That no reply tells an outsider that a sheet exists or has changed. Timing isn't compared, and an
   assistant who reaches a designer's 250 MB can work out how much that designer's other sheets take.
 - That only a sheet's crew can list the crew, or get an edit's reply again by retrying it.

@@ -1,7 +1,7 @@
 // What an edit did. This compares the cues before and after it, so it reports what really happened
 // and not what was asked for.
 import ./cue { Channel, Cue, CueId, Level, Look, has_unique_ids, level_after, level_in }
-import ./tracking { new_place }
+import ./tracking { new_place, only_adds_levels }
 
 pub data Effects {
   was: Heading?,                   // None for a cue that was added.
@@ -19,6 +19,7 @@ pub data RestoringLevel { cue: CueId, channel: Channel, level: Level }
 
 pub fn of_edit(was: [Cue], now: [Cue], edited: CueId) -> Effects {
   proved require others_line_up(was, now, edited)
+  proved require others_only_gain_levels(was, now, edited)
   claim is_heading(result.was, was, edited) and is_heading(result.now, now, edited)
   claim every level: LevelEdit {
     result.levels.has(level)
@@ -83,8 +84,32 @@ pub fn of_edit(was: [Cue], now: [Cue], edited: CueId) -> Effects {
 // explicit levels.
 pub fn Effects.alters(self, edited: CueId, id: CueId) -> Bool {
   if id != edited { return @restored.any(level => level.cue == id) }
-  (some(was), some(now)) = (@was, @now) else return true
-  was.label != now.label or was.barrier != now.barrier or not @levels.is_empty()
+  @was?.label != @now?.label or @was?.barrier != @now?.barrier or not @levels.is_empty()
+}
+
+pub proof fn alters_just_what_differs(was: [Cue], now: [Cue], edited: CueId, id: CueId) {
+  require others_line_up(was, now, edited), others_only_gain_levels(was, now, edited)
+  claim of_edit(was, now, edited).alters(edited, id) == is_rewritten(was, now, id)
+
+  effects = of_edit(was, now, edited)
+  prove every level in effects.levels {
+    effects.levels.has(level)
+      and explicit_level(was, edited, level.channel) != explicit_level(now, edited, level.channel)
+  }
+
+  prove every level in effects.restored {
+    effects.restored.has(level) and was_gained(was, now, level)
+  }
+
+  prove every channel: Channel {
+    (from, to) = (explicit_level(was, id, channel), explicit_level(now, id, channel))
+    from == to
+      or if id == edited {
+        effects.levels.has(LevelEdit { channel, from, to })
+      } else {
+        to is some(level) and effects.restored.has(RestoringLevel { cue: id, channel, level })
+      }
+  }
 }
 
 // The lists have the same cues in the same order, apart from the one that was edited.
@@ -92,6 +117,13 @@ pub spec fn others_line_up(was: [Cue], now: [Cue], edited: CueId) -> Bool {
   (from, to) = (place_of(was, edited), place_of(now, edited))
   has_unique_ids(was) and has_unique_ids(now) and every at in 0..now.size {
     at == to or was.get(new_place(at, to, from))?.id == now[at].id
+  }
+}
+
+spec fn others_only_gain_levels(was: [Cue], now: [Cue], edited: CueId) -> Bool {
+  (from, to) = (place_of(was, edited), place_of(now, edited))
+  every at in 0..was.size {
+    at == from or (now.get(new_place(at, from, to)) is some(cue) and only_adds_levels(was[at], cue))
   }
 }
 
@@ -108,6 +140,16 @@ spec fn explicit_level(cues: [Cue], id: CueId, channel: Channel) -> Level? {
 spec fn was_gained(was: [Cue], now: [Cue], gained: RestoringLevel) -> Bool {
   explicit_level(was, gained.cue, gained.channel) is none
     and explicit_level(now, gained.cue, gained.channel) == gained.level
+}
+
+// The cue is in just one of the lists, or its label, its barrier or an explicit level differs.
+spec fn is_rewritten(was: [Cue], now: [Cue], id: CueId) -> Bool {
+  (earlier, later) = (was.get(place_of(was, id)), now.get(place_of(now, id)))
+  earlier?.label != later?.label
+    or earlier?.is_barrier != later?.is_barrier
+    or any channel: Channel {
+      explicit_level(was, id, channel) != explicit_level(now, id, channel)
+    }
 }
 
 spec fn looks_different(was: [Cue], now: [Cue], id: CueId) -> Bool {

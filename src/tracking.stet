@@ -163,7 +163,7 @@ fn splice(edit cues: List<Cue>, from: Size, to: Size, added: [Cue], mode: Mode) 
   cues = edited
 }
 
-spec fn only_adds_levels(was: Cue, now: Cue) -> Bool {
+pub spec fn only_adds_levels(was: Cue, now: Cue) -> Bool {
   now.id == was.id
     and now.label == was.label
     and now.is_barrier == was.is_barrier
