@@ -544,6 +544,46 @@ test "of a simultaneous change and cut of one cue, just one is accepted" with sc
   })
 }
 
+fn set_levels(editor: TestClient, cue: Str, levels: Str, seen: Str) -> Reply {
+  editor.patch(cue, `{"mode":"carry","levels":` + levels + `,"seen":{"levels":` + seen + "}}")
+}
+
+test "a stale null doesn't remove a level that was fixed at its inherited value" with scenarios {
+  with_server(() => {
+    (cues, ann, bo) = short_rehearsal()
+    (cue, stale) = ("{cues}/2", `{"2":70}`)
+    expect bo.patch(cue, `{"mode":"carry","levels":{"1":50}}`).status() == 200
+    expect_conflict(ann, cues, () => set_levels(ann, cue, `{"1":null}`, stale))
+    expect set_levels(ann, cue, `{"1":50}`, stale).status() == 200
+    expect set_levels(ann, cue, `{"2":60}`, stale).status() == 200
+    expect set_levels(ann, cue, `{"1":null}`, seen: `{"1":50,"2":60}`).status() == 200
+    expect ann.get(cue).json_at("cue.levels") == `{"2":60}`
+  })
+}
+
+test "a lamp that's missing from the levels that were seen had no explicit level" with scenarios {
+  with_server(() => {
+    (cues, ann, bo) = short_rehearsal()
+    cue = "{cues}/2"
+    expect bo.patch(cue, `{"mode":"carry","levels":{"2":null}}`).status() == 200
+    expect_conflict(ann, cues, () => set_levels(ann, cue, `{"2":60}`, seen: `{"2":70}`))
+    expect set_levels(ann, cue, `{"2":60}`, seen: `{}`).status() == 200
+    expect_conflict(ann, cues, () => set_levels(ann, cue, `{"2":65}`, seen: `{}`))
+  })
+}
+
+test "either the levels or the look that was seen can refuse a change" with scenarios {
+  id = each(1, 2)
+  with_server(() => {
+    // In cue 1, this alters only cue 2's look. In cue 2, it alters only its explicit levels.
+    (cues, ann, bo) = short_rehearsal()
+    levels = if id == 1 { `{"1":80}` } else { `{"1":50}` }
+    expect bo.patch("{cues}/{id}", `{"mode":"carry","levels":` + levels + "}").status() == 200
+    stale = `{"mode":"carry","levels":{"1":10},"seen":{"levels":{"2":70},"look":{"1":50,"2":70}}}`
+    expect_conflict(ann, cues, () => ann.patch("{cues}/2", stale))
+  })
+}
+
 test "the history says who changed what, a page at a time" with scenarios {
   with_server(() => {
     (cues, editors) = rehearsal()
