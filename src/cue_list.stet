@@ -118,6 +118,16 @@ pub fn CueList.change(edit self, id: CueId, change: CueChange, seen: Seen, mode:
     }
   }
 
+  // Whatever it asks for, an explicit level that's no longer as it was seen stays as it is.
+  claim every at, cue in old @cues {
+    if cue.id == id and seen.levels is some(levels) {
+      every channel: Channel {
+        level = cue.levels.get(channel)
+        level == levels.get(channel) or level == @cues[at].levels.get(channel)
+      }
+    }
+  }
+
   claim every at, cue in old @cues {
     if succeeds and cue.id == id {
       identical(@cues[at], change.applied_to(cue))

@@ -31,7 +31,12 @@ pub fn CueChange.applied_to(self, cue: Cue) -> Cue {
 }
 
 // The cue as a change's author last saw it. A part that they leave out isn't checked.
-pub data Seen { label: Label? = none, is_barrier: Bool? = none, look: Look? = none }
+pub data Seen {
+  label: Label? = none,
+  is_barrier: Bool? = none,
+  look: Look? = none,
+  levels: Map<Channel, Level>? = none,  // All of its explicit levels.
+}
 
 pub type Conflict = label | barrier | lamp(Channel)
 
