@@ -1,8 +1,7 @@
 # Notes
 
 ## Open questions
-- **Should `seen` protect more?** A `null` can remove a level that somebody has just fixed at its
-  inherited value.
+None.
 
 ## Rules that must always hold
 1. A lamp stays at its level until a cue tells it otherwise, and a barrier cue inherits nothing.
@@ -17,6 +16,7 @@
 8. One designer's sheets can't grow past about 250 MB of memory.
 9. While a join code is set, nobody gets an account without it.
 10. A cut that says which revision I saw never discards anything written in that cue since.
+11. A change that says which levels I saw never replaces or removes one that's no longer as I saw it.
 
 ## Other rules
 - The stage is dark before the first cue.
@@ -28,7 +28,8 @@
 - "What changed" has two answers: a cue lists the lamps that move from the cue before it, and a sheet lists its edits.
 - When two people set the same lamp in the same cue, the later edit wins, unless its `seen` is out of date.
 - Cue ids count up from 1 in each sheet and are never reused. The number that a stage manager calls goes in the label.
-- `seen` compares resulting levels in the edited cue alone. Adding, cutting and moving don't take it.
+- `seen` is compared with the edited cue alone, as it is now, so something that was changed and put
+  back doesn't conflict. Adding, cutting and moving don't take it.
 - A cut's `seen_revision` isn't made stale by an edit that only repeats what its cue already has. It is
   by a move that gives the cue a restoring level. One that's empty, or 2^63 or more, gets 400.
 - Editing a cue that has been cut gets 404, and placing a cue before it gets 409.

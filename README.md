@@ -72,8 +72,11 @@ and `effects`. Those are the cue's position, label and barrier as it `was` and i
 that changed in it, the levels `restored` in other cues, and the cues that it `carried_to`.
 
 **Edits merge lamp by lamp.** To avoid overwriting a change that you haven't seen, add the cue's
-`look`, `label` or `barrier` as you last read them, as in `"seen":{"look":{"1":50,"2":70}}`. You get
-409 `edit_conflict` if your change would alter something that's no longer as you saw it.
+`levels`, `look`, `label` or `barrier` as you last read them, as in
+`"seen":{"levels":{"2":70},"look":{"1":50,"2":70}}`. You get 409 `edit_conflict` if your change would
+alter something that's no longer as you saw it, by any one of them. Give all of the cue's explicit
+`levels`, since a lamp that's left out was seen with none. Only they protect a level that somebody has
+since fixed at its inherited value, which doesn't show in the `look`.
 
 **To cut a cue without discarding work that you haven't seen,** give the `revision` that you last
 read as `seen_revision`. You get 409 `edit_conflict` if a later edit added the cue, or altered its
@@ -93,14 +96,16 @@ Proved, for every list of cues:
   explicit level or a barrier, and from there on keep the level that they had.
 - Moving a cue changes no cue's look, including its own.
 - An edit is accepted unless it names a cue that isn't there, adds to a full sheet, or would alter a
-  lamp, label or barrier that's no longer as `seen`. Those are refused, and change nothing. A cut
-  then has to pass the check of its `seen_revision`, and saving can fail, as when its designer is out of room.
+  lamp, explicit level, label or barrier that's no longer as `seen`. Those are refused, and change
+  nothing. Saving an accepted edit can still fail, as when its designer is out of room, and a cut
+  also has to pass the check of its `seen_revision`.
 - That check passes just when the sheet has reached the revision, the history has every later entry,
   and none of them counts as altering the cue. An edit's `effects` count just when it added or cut
   that cue, or left its label, barrier or explicit levels different.
 - An added or moved cue goes where it was asked to, a cut cue is gone, and the others stay in order.
   A new cue has what was written for it and an id that was never used.
-- A change sets what it names, and leaves the rest of its cue alone.
+- A change sets what it names, and leaves the rest of its cue alone. Given the `levels` that were
+  seen, it never adds, alters or removes a level in that cue that's no longer as seen.
 - Other cues keep their explicit levels, labels and barriers. They gain only the restoring levels
   that they need to look as they did, and none with `carry`.
 - An edit's `effects` give its cue's place, label and barrier before and after, and list just the

@@ -197,6 +197,7 @@ fn refusal(conflict: Conflict) -> error.Error {
     :label => "The label"
     :barrier => "The barrier"
     :lamp(channel) => "Channel {channel}"
+    :explicit_level(channel) => "Channel {channel}'s explicit level"
   }
 
   error.conflict("{what} has changed since you saw this cue.", code: "edit_conflict")

@@ -50,7 +50,12 @@ data Change is Json {
   seen: SeenCue = SeenCue {},
 }
 
-data SeenCue { label: Label? = none, barrier: Bool? = none, look: Map<ChannelKey, Level>? = none }
+data SeenCue {
+  label: Label? = none,
+  barrier: Bool? = none,
+  look: Map<ChannelKey, Level>? = none,
+  levels: Map<ChannelKey, Level>? = none,
+}
 
 fn change(
   caller: SignedIn<Text>,
@@ -69,6 +74,7 @@ fn change(
     label: body.seen.label,
     is_barrier: body.seen.barrier,
     look: body.seen.look.map(levels_json.look_from_lit),
+    levels: body.seen.levels.map(levels => by_channel(levels)),
   }
 
   save_edit(caller, request, sheet_id, :change, body.mode, list => {

@@ -815,6 +815,7 @@ fn set_up_production(name: Str) -> Customer {
   spare_place = appoint(designer, sheet, "{name}_spare", "assistant")
   cues = write_show(designer, sheet)
   _ = designer.patch("{cues}/2", `{"mode":"cue_only","levels":{"1":10,"2":20}}`)
+  _ = set_levels(designer, "{cues}/1", `{"1":50,"2":30}`, seen: `{"1":50,"2":30}`)
   _ = assistant.patch(
     "{cues}/1",
     json.object().put("mode", "carry").put("label", "A cue by {name}").finish(),

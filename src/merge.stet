@@ -1,5 +1,7 @@
 // Merging one person's change into a cue that others may have changed since they looked at it.
-import ./cue { Channel, Cue, Label, Level, Look, changes_between, level_after, level_over }
+import ./cue {
+  Channel, Cue, Label, Level, Look, changes_between, level_after, level_over, max_channel,
+}
 
 // Whatever it doesn't name stays as it is.
 pub data CueChange {
@@ -38,7 +40,7 @@ pub data Seen {
   levels: Map<Channel, Level>? = none,  // All of its explicit levels.
 }
 
-pub type Conflict = label | barrier | lamp(Channel)
+pub type Conflict = label | barrier | lamp(Channel) | explicit_level(Channel)
 
 // Finds something that `wanted` would overwrite in `current`, and that its author hasn't seen. Two
 // people who make the same change don't conflict.
@@ -48,6 +50,7 @@ pub fn Seen.conflict(self, inherited: Look, current: Cue, wanted: Cue) -> Confli
       and not @misses_barrier(current, wanted)
       and every channel: Channel {
         not @misses_level(inherited.level(channel), current, wanted, channel)
+          and not @misses_explicit_level(current, wanted, channel)
       }
   }
 
@@ -56,6 +59,7 @@ pub fn Seen.conflict(self, inherited: Look, current: Cue, wanted: Cue) -> Confli
       :label => @misses_label(current, wanted)
       :barrier => @misses_barrier(current, wanted)
       :lamp(channel) => @misses_level(inherited.level(channel), current, wanted, channel)
+      :explicit_level(channel) => @misses_explicit_level(current, wanted, channel)
     }
   }
 
@@ -69,6 +73,15 @@ pub fn Seen.conflict(self, inherited: Look, current: Cue, wanted: Cue) -> Confli
     return :barrier
   }
 
+  if @levels is some(seen) {
+    for channel in 1..max_channel + 1 {
+      level = current.levels.get(channel)
+      if level != seen.get(channel) and level != wanted.levels.get(channel) {
+        return :explicit_level(channel)
+      }
+    }
+  }
+
   look = try @look
   changes = changes_between(inherited.followed_by(current), inherited.followed_by(wanted))
   unseen = try changes.first_where(change => change.from != look.level(change.channel))
@@ -79,6 +92,7 @@ pub fn Seen.conflict(self, inherited: Look, current: Cue, wanted: Cue) -> Confli
 pub spec fn Seen.is_out_of_date(self, cues: [Cue], at: Int, wanted: Cue) -> Bool {
   @misses_label(cues[at], wanted) or @misses_barrier(cues[at], wanted) or any channel: Channel {
     @misses_level(level_after(cues, at, channel), cues[at], wanted, channel)
+      or @misses_explicit_level(cues[at], wanted, channel)
   }
 }
 
@@ -103,4 +117,10 @@ spec fn Seen.misses_level(
   @look is some(seen)
     and level != seen.level(channel)
     and level != level_over(wanted, inherited, channel)
+}
+
+spec fn Seen.misses_explicit_level(self, current: Cue, wanted: Cue, channel: Channel) -> Bool {
+  @levels is some(seen)
+    and current.levels.get(channel) != seen.get(channel)
+    and current.levels.get(channel) != wanted.levels.get(channel)
 }

@@ -14,6 +14,14 @@ test "a lamp conflicts only if both people changed it, and differently" {
   expect Seen {}.conflict(Look.dark(), current, sets([(1, 60)])) is none
 }
 
+test "a level of 0 isn't the same as having none, though the lamp is off either way" {
+  (off, unset) = (sets([(1_024, 0)]), sets([]))
+  (was, current) = each((off, unset), (unset, off))
+  seen = Seen { look: Look.dark(), levels: was.levels }
+  expect seen.conflict(Look.dark(), current, was) == :explicit_level(1_024)
+  expect seen.conflict(Look.dark(), current, current) is none
+}
+
 test "a new barrier conflicts with light that somebody has since carried into the cue" {
   expect Seen { look: Look.dark() }.conflict(look([(7, 40)]), sets([]), barrier([])) == :lamp(7)
 }
