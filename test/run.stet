@@ -8,7 +8,8 @@ import web
 data Login is Json { name: Text, password: Text }
 data Joined is Json { token: Text }
 data Sheet is Json { id: Text }
-data CueEdit is Json { mode: Text, levels: Map<Text, Int?> }
+data Seen { levels: Map<Text, Int>, look: Map<Text, Int> }
+data CueEdit is Json { mode: Text, levels: Map<Text, Int?>, seen: Seen? = none }
 data CueState is Json { look: Map<Text, Int> }
 
 const max_cues = 1_000
@@ -39,12 +40,12 @@ fn send(api: web.Client, method: Str, path: Url, body: Str) {
 // Makes 5,000 edits that each set every lamp. A cue's level ends up as its id, modulo 101.
 fn fill_sheet(api: web.Client, sheet: Str) {
   send(api, "POST", "/sheets/{sheet}/cues", every_lamp_at(0))
-  for round in reverse 0..4_000 {
-    send(api, "PATCH", "/sheets/{sheet}/cues/1", every_lamp_at(1 + round % 2))
-  }
-
   for id in 2..=max_cues {
     send(api, "POST", "/sheets/{sheet}/cues", every_lamp_at(id % 101))
+  }
+
+  for round in reverse 0..4_000 {
+    send(api, "PATCH", "/sheets/{sheet}/cues/1", every_lamp_at(1 + round % 2))
   }
 
   one_more = web.Request { method: "POST", body: :json(`{"mode":"carry"}`) }
@@ -66,10 +67,17 @@ fn main() {
   sheet = api.post_json<Sheet>("/sheets", `{"title":"Hamlet"}`).id
 
   fill_sheet(api, sheet)
-  clear_levels = CueEdit { mode: "cue_only", levels: every_lamp<Int?>(none) }
+  seen = Seen { levels: every_lamp(2), look: every_lamp(2) }
+  clear_levels = CueEdit { mode: "cue_only", levels: every_lamp<Int?>(none), seen }
   send(api, "PATCH", "/sheets/{sheet}/cues/2", json.encode(clear_levels))
   send(api, "POST", "/sheets/{sheet}/cues/1/move", `{"before":1000}`)
   _ = api.request("/sheets/{sheet}/cues/3?mode=carry", web.Request { method: "DELETE" })
+
+  // Cue 4 hasn't changed since it was added, so this looks through all but one of the 5,000
+  // entries.
+  _ = api.request("/sheets/{sheet}/cues/4?mode=carry&seen_revision=4", web.Request {
+    method: "DELETE",
+  })
 
   _ = exec.stop(server, :kill, 0s)
   server = start()
