@@ -13,7 +13,8 @@ pub fn load(state: State, viewer: Viewer) -> CueList {
 
   order = running_order(state, viewer)
   cues = order.ids.map(id => {
-    copy viewer.open(state.cues.get((viewer.sheet_id(), id)) else panic("a listed cue has a row"))
+    state.cues.read((viewer.sheet_id(), id), row => copy viewer.open(row))
+      else panic("a listed cue has a row")
   })
 
   CueList.from_saved(cues, order.revision, order.next_id)
