@@ -66,6 +66,10 @@ pub fn of_edit(was: [Cue], now: [Cue], edited: CueId) -> Effects {
     }
 
     old_look.play(was[old_at])
+
+    // This names the lamp that makes the cue look different, which the prover is slow to find.
+    prove new_look == old_look
+      or any channel: Channel { new_look.level(channel) != old_look.level(channel) }
     if new_look != old_look { carried_to.push(cue.id) }
     restored.append(added_levels(was[old_at], cue))
     old_at += 1
