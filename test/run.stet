@@ -40,12 +40,16 @@ fn send(api: web.Client, method: Str, path: Url, body: Str) {
 // Makes 5,000 edits that each set every lamp. A cue's level ends up as its id, modulo 101.
 fn fill_sheet(api: web.Client, sheet: Str) {
   send(api, "POST", "/sheets/{sheet}/cues", every_lamp_at(0))
-  for id in 2..=max_cues {
+  for id in 2..=4 {
     send(api, "POST", "/sheets/{sheet}/cues", every_lamp_at(id % 101))
   }
 
   for round in reverse 0..4_000 {
     send(api, "PATCH", "/sheets/{sheet}/cues/1", every_lamp_at(1 + round % 2))
+  }
+
+  for id in 5..=max_cues {
+    send(api, "POST", "/sheets/{sheet}/cues", every_lamp_at(id % 101))
   }
 
   one_more = web.Request { method: "POST", body: :json(`{"mode":"carry"}`) }
