@@ -1,7 +1,8 @@
 # Notes
 
 ## Open questions
-None.
+- **Should wrong join codes be slowed?** They aren't, so a stranger can try a great many, and only a
+  code that can't be guessed keeps them out. The alternative is 429 after a few from one address.
 
 ## Rules that must always hold
 1. A lamp stays at its level until a cue tells it otherwise, and a barrier cue inherits nothing.
