@@ -1,8 +1,7 @@
 # Notes
 
 ## Open questions
-- **Should wrong join codes be slowed?** They aren't, so a stranger can try a great many, and only a
-  code that can't be guessed keeps them out. The alternative is 429 after a few from one address.
+None.
 
 ## Rules that must always hold
 1. A lamp stays at its level until a cue tells it otherwise, and a barrier cue inherits nothing.
@@ -18,17 +17,22 @@
 9. While a join code is set, nobody gets an account without it.
 10. A cut that says which revision I saw never discards anything written in that cue since.
 11. A change that says which levels I saw never replaces or removes one that's no longer as I saw it.
+12. Undoing the latest edits, newest first, gives me back exactly the cues that I had: ids, order,
+    labels, barriers and explicit levels.
+13. An undo never replaces or removes a label, barrier or level that's no longer as the undone edit left it.
+14. Undoing a cue-only edit changes no other cue's look, and undoing a move changes no look at all.
 
 ## Other rules
 - The stage is dark before the first cue.
 - An explicit level stops a carried change even if it's 0, or only repeats what the cue would inherit.
-- A restoring level is an explicit level like any other. It stays until an editor removes it, even if
-  the edit that needed it is undone, as when a cue is moved away and back.
+- A restoring level is an explicit level like any other. It stays until an editor removes it, or undoes
+  the edit that gave it. Reversing that edit by hand, as by moving a cue away and back, releases nothing.
 - A new cue inherits whatever comes before it, even a change that was made to that one cue only.
 - A cue that's made a barrier loses the light that it was inheriting, unless the same edit sets those lamps.
 - "What changed" has two answers: a cue lists the lamps that move from the cue before it, and a sheet lists its edits.
 - When two people set the same lamp in the same cue, the later edit wins, unless its `seen` is out of date.
-- Cue ids count up from 1 in each sheet and are never reused. The number that a stage manager calls goes in the label.
+- Cue ids count up from 1 in each sheet and are never given to another cue. The number that a stage
+  manager calls goes in the label.
 - `seen` is compared with the edited cue alone, as it is now, so something that was changed and put
   back doesn't conflict. Adding, cutting and moving don't take it.
 - A cut's `seen_revision` isn't made stale by an edit that only repeats what its cue already has. It is
@@ -39,6 +43,11 @@
 - An edit that changes nothing still gets a revision and an entry in the history.
 - A sheet's history keeps its latest 5,000 edits, so an editor can push one out with 5,000 more.
   Asking `since` an earlier revision gets 410.
+- An undo that would both conflict and overfill the sheet gets `edit_conflict`, since making room wouldn't help.
+- A change that altered nothing can be undone while its cue is there, and so can a move to the same
+  place while the cue has those neighbors.
+- A level that a redo puts back is a restoring level that the redo gave, so undoing the redo releases it.
+- Wrong join codes aren't slowed.
 - A `JOIN_CODE` that's set but empty is too short, so the server doesn't start.
 - While a join code is set, a join whose `code` can't be read as text gets 403, as a wrong one does.
 - Accounts can't be deleted, and passwords can't be reset.
