@@ -4,7 +4,7 @@ import format { Flat }
 import json { Json }
 import server/http { Request, Response, SignedIn }
 import server/verbs { Verbs }
-import ./access
+import ./access { Viewer }
 import ./cue { CueId, Label, Level }
 import ./cue_list { CueList, NewCue }
 import ./cue_rows
@@ -12,7 +12,7 @@ import ./effects
 import ./history { NumberedEdit, Revision }
 import ./levels_json { ChannelKey, by_channel }
 import ./merge { CueChange, Seen }
-import ./state { database, Action, Edit }
+import ./state { database, Action, Edit, State }
 import ./tracking { Mode }
 
 pub fn add_routes(edit router: http.Router<Text>) {
@@ -32,14 +32,9 @@ data Addition is Json {
 
 fn add(caller: SignedIn<Text>, request: Request, sheet_id: Str, body: Addition) -> Response {
   new = NewCue { label: body.label, is_barrier: body.barrier, levels: by_channel(body.levels) }
-  save_edit(
-    caller,
-    request,
-    sheet_id,
-    :add,
-    body.mode,
-    list => list.add(new, body.before, body.mode),
-  )
+  save_edit(caller, request, sheet_id, (list, _, _) => {
+    Outline { action: :add, mode: body.mode, cue: list.add(new, body.before, body.mode) }
+  })
 }
 
 data Change is Json {
@@ -77,9 +72,9 @@ fn change(
     levels: body.seen.levels.map(levels => by_channel(levels)),
   }
 
-  save_edit(caller, request, sheet_id, :change, body.mode, list => {
+  save_edit(caller, request, sheet_id, (list, _, _) => {
     list.change(cue_id, wanted, seen, body.mode)
-    cue_id
+    Outline { action: :change, mode: body.mode, cue: cue_id }
   })
 }
 
@@ -93,9 +88,16 @@ fn remove(
   cue_id: CueId,
   query: Removal,
 ) -> Response {
-  save_edit(caller, request, sheet_id, :remove, query.mode, query.seen_revision, list => {
+  save_edit(caller, request, sheet_id, (list, state, viewer) => {
+    latest = list.revision
     list.remove(cue_id, query.mode)
-    cue_id
+
+    // This follows the edit, so that a cue that's already gone gets 404 and not a conflict.
+    if query.seen_revision is some(seen) {
+      history.check_unaltered(state, viewer, cue_id, seen, latest)
+    }
+
+    Outline { action: :remove, mode: query.mode, cue: cue_id }
   })
 }
 
@@ -108,22 +110,22 @@ fn move(
   cue_id: CueId,
   body: Move,
 ) -> Response {
-  save_edit(caller, request, sheet_id, :move, none, list => {
+  save_edit(caller, request, sheet_id, (list, _, _) => {
     list.move(cue_id, body.before)
-    cue_id
+    Outline { action: :move, mode: none, cue: cue_id }
   })
 }
 
+// The part of an edit's entry that can't be found by comparing the cues before and after it.
+data Outline { action: Action, mode: Mode?, cue: CueId }
+
 // Makes an edit to the latest cues, in one transaction, so that edits which overlap in time merge.
-// `make_edit` returns the cue that it edited. The response is the edit's entry in the history.
+// The response is the edit's entry in the history.
 fn save_edit(
   caller: SignedIn<Text>,
   request: Request,
   sheet_id: Str,
-  action: Action,
-  mode: Mode?,
-  seen_revision: Revision? = none,
-  make_edit: fn(edit CueList) -> CueId fails error.Error,
+  make_edit: fn(edit CueList, State, Viewer) -> Outline fails error.Error,
 ) -> Response {
   // A retry gets the stored response, and skips the transaction and the check that's inside it.
   _ = access.admit(database.state(), caller, sheet_id, :view)
@@ -132,13 +134,7 @@ fn save_edit(
     viewer = access.admit_writer(state, tx, sheet_id, :change_cues)
     was = cue_rows.load(state, viewer)
     var now = copy was
-    cue = make_edit(edit now)
-
-    // This follows the edit, so that a cue that's already gone gets 404 and not a conflict.
-    if seen_revision is some(seen) {
-      history.check_unaltered(state, viewer, cue, seen, was.revision)
-    }
-
+    Outline { action, mode, cue } = make_edit(edit now, state, viewer)
     editor = tx.members.get(caller.id) else panic("accounts are never removed")
     details = Edit {
       at: tx.now,
