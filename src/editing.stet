@@ -20,6 +20,7 @@ pub fn add_routes(edit router: http.Router<Text>) {
   router.write("PATCH /sheets/:sheet_id/cues/:cue_id", change)
   router.write("DELETE /sheets/:sheet_id/cues/:cue_id", remove)
   router.write("POST /sheets/:sheet_id/cues/:cue_id/move", move)
+  router.write("POST /sheets/:sheet_id/history/:revision/undo", undo)
 }
 
 data Addition is Json {
@@ -116,8 +117,16 @@ fn move(
   })
 }
 
+fn undo(caller: SignedIn<Text>, request: Request, sheet_id: Str, revision: Int) -> Response {
+  save_edit(caller, request, sheet_id, (list, state, viewer) => {
+    original = history.original(state, viewer, revision, list)
+    original.undo(edit list)
+    Outline { action: :undo, undoes: revision, mode: original.mode, cue: original.cue }
+  })
+}
+
 // The part of an edit's entry that can't be found by comparing the cues before and after it.
-data Outline { action: Action, mode: Mode?, cue: CueId }
+data Outline { action: Action, undoes: Int? = none, mode: Mode?, cue: CueId }
 
 // Makes an edit to the latest cues, in one transaction, so that edits which overlap in time merge.
 // The response is the edit's entry in the history.
@@ -134,12 +143,13 @@ fn save_edit(
     viewer = access.admit_writer(state, tx, sheet_id, :change_cues)
     was = cue_rows.load(state, viewer)
     var now = copy was
-    Outline { action, mode, cue } = make_edit(edit now, state, viewer)
+    Outline { action, undoes, mode, cue } = make_edit(edit now, state, viewer)
     editor = tx.members.get(caller.id) else panic("accounts are never removed")
     details = Edit {
       at: tx.now,
       by: editor.name,
       action,
+      undoes,
       mode,
       cue,
       effects: effects.of_edit(was.cues, now.cues, cue),

@@ -7,7 +7,9 @@ import server/private_rows { Private }
 import server/verbs { Verbs }
 import ./access { Viewer }
 import ./cue { CueId }
+import ./cue_list { CueList }
 import ./state { database, Edit, State, edits_kept }
+import ./undo { Original }
 
 pub fn add_routes(edit router: http.Router<Text>) {
   router.read("GET /sheets/:sheet_id/history", list)
@@ -50,6 +52,17 @@ spec fn shows_unaltered(state: State, viewer: Viewer, id: CueId, revision: Int) 
 
 fn conflict(why: error.Sentence) -> error.Error { error.conflict(why, code: "edit_conflict") }
 
+// Looks up an edit that's to be undone. `list` is the sheet's cues as they are now.
+pub fn original(state: State, viewer: Viewer, revision: Int, list: CueList) -> Original {
+  if not (1 <= revision <= list.revision) { fail error.not_found() }
+  row = state.history.get((viewer.sheet_id(), revision))
+    else fail gone("The history no longer has revision {revision}.")
+  entry = viewer.open(row)
+  Original { cue: entry.cue, mode: entry.mode, effects: entry.effects }
+}
+
+fn gone(why: error.Sentence) -> error.Error { error.new(410, why, code: "history_gone") }
+
 type PageSize = Int where 1 <= it <= 100
 data Page is http.Query { since: Revision?, limit: PageSize = 50 }
 
@@ -75,7 +88,7 @@ fn revisions_on(state: State, sheet_id: Str, page: Page) -> List<Int> {
   rows = state.history.all().under(sheet_id).after((sheet_id, page.since else 0)).limit(page.limit)
   revisions = rows.keys().map(((_, revision)) => revision)
   if page.since is some(since) and revisions.first() is some(first) and first - 1 != since {
-    fail error.new(410, "The history now begins at revision {first}.", code: "history_gone")
+    fail gone("The history now begins at revision {first}.")
   }
 
   revisions

@@ -517,16 +517,19 @@ test "a cut has to have seen its cue added, and a label that was put back" with 
   })
 }
 
+fn relabel_often(editor: TestClient, cue: Str, edits: Int) {
+  for number in 0..edits {
+    relabel = json.object().put("mode", "carry").put("label", "Take {number}").finish()
+    expect editor.patch(cue, relabel).status() == 200
+  }
+}
+
 test "a cut is refused once the history has lost an edit that it hasn't seen" with scenarios {
   set_time_limit(5m)
   (edits, status) = each((5_000, 200), (5_001, 409))
   with_server(() => {
     (cues, ann, bo) = short_rehearsal()
-    for number in 0..edits {
-      relabel = json.object().put("mode", "carry").put("label", "Take {number}").finish()
-      expect bo.patch("{cues}/1", relabel).status() == 200
-    }
-
+    relabel_often(bo, "{cues}/1", edits)
     expect cut(ann, cues, 2, seen: 3).status() == status
   })
 }
@@ -602,6 +605,88 @@ test "the history says who changed what, a page at a time" with scenarios {
     last = ann.get("{path}?since={first.int_at("next")}&limit=1")
     expect last.int_at("edits.0.revision") == 7 and not last.body.contains("next")
     expect last.json_at("edits.0.effects.carried_to") == "[2,3]"
+  })
+}
+
+fn undo(editor: TestClient, cues: Str, revision: Int) -> Reply {
+  editor.post(cues.replace("/cues", "/history/{revision}/undo"), "")
+}
+
+test "a change is undone once what it altered is as it left it, and the rest of its cue stays"
+    with scenarios {
+  with_server(() => {
+    (cues, ann, bo) = short_rehearsal()
+    cue = "{cues}/2"
+    expect ann.patch(cue, `{"mode":"carry","label":"Storm","levels":{"2":40}}`).status() == 200
+    expect bo.patch(cue, `{"mode":"carry","levels":{"5":90}}`).status() == 200
+    expect bo.patch(cue, `{"mode":"carry","levels":{"2":45}}`).status() == 200
+    expect_conflict(ann, cues, () => undo(ann, cues, 4))
+    expect undo(ann, cues, 6).status() == 200
+
+    undone = undo(ann, cues, 4)
+    expect undone.text_at("action") == "undo" and undone.int_at("undoes") == 4
+    expect undone.json_at("effects.carried_to") == "[3]"
+    expect ann.get(cue).json_at("cue")
+      == `{"id":2,"label":"","barrier":false,"levels":{"2":70,"5":90}}`
+  })
+}
+
+test "a later change stops an undo just if it altered the same thing, and so does a cut"
+    with scenarios {
+  (first, second) = (each(0..3), each(0..3))
+  originals = [`"label":"Storm"`, `"barrier":true`, `"levels":{"2":null}`]
+  later = [`"label":"Rain"`, `"barrier":false`, `"levels":{"2":0}`]
+  with_server(() => {
+    (cues, ann, bo) = short_rehearsal()
+    for part in [originals[first], later[second]] {
+      expect bo.patch("{cues}/2", `{"mode":"carry",` + part + "}").status() == 200
+    }
+
+    if first != second { expect undo(ann, cues, 4).status() == 200 }
+    expect_conflict(ann, cues, () => undo(ann, cues, 4))
+    expect bo.delete("{cues}/2?mode=carry").status() == 200
+    expect_conflict(ann, cues, () => undo(ann, cues, 5))
+  })
+}
+
+test "an add is undone only while its cue is as it was added" with scenarios {
+  with_server(() => {
+    (cues, ann, bo) = short_rehearsal()
+    expect bo.patch("{cues}/2", `{"mode":"carry","levels":{"4":90}}`).status() == 200
+    expect_conflict(ann, cues, () => undo(ann, cues, 2))
+    expect undo(ann, cues, 1).json_at("effects.carried_to") == "[2,3]"
+    for revision in [4, 2] { expect undo(ann, cues, revision).status() == 200 }
+    expect ann.get(cues).int_at("cues.size") == 1 and look(ann, cues, 3) == `{"3":20}`
+  })
+}
+
+test "only an editor can undo, only an edit that was made, and a retry doesn't repeat it"
+    with scenarios {
+  with_server(() => {
+    (cues, ann, bo) = short_rehearsal()
+    cy = sign_up("cy")
+    expect undo(cy, cues, 3).status() == 404
+    _ = appoint(ann, cues.trim_suffix("/cues"), "cy", "operator")
+    expect undo(cy, cues, 3).status() == 403
+    for revision in [Int.min_value(), -1, 0, 4, Int.max_value()] {
+      expect undo(ann, cues, revision).status() == 404
+    }
+
+    keyed = bo.with_header("idempotency-key", "undo")
+    first = undo(keyed, cues, 3)
+    expect first.status() == 200 and undo(keyed, cues, 3).body == first.body
+    expect ann.get(cues).int_at("revision") == 4
+  })
+}
+
+test "an edit can be undone until it drops out of the history" with scenarios {
+  set_time_limit(5m)
+  with_server(() => {
+    (cues, ann, bo) = short_rehearsal()
+    relabel_often(bo, "{cues}/1", 4_999)
+    gone = undo(ann, cues, 2)
+    expect gone.status() == 410 and gone.text_at("error") == "history_gone"
+    expect undo(ann, cues, 3).int_at("revision") == 5_003 and ann.get("{cues}/3").status() == 404
   })
 }
 
@@ -746,6 +831,7 @@ fn keyed_edit(editor: TestClient, cues: Str, action: Action) -> Reply {
     :change => keyed.patch("{cues}/2", `{"mode":"cue_only","levels":{"1":100}}`)
     :remove => keyed.delete("{cues}/2?mode=cue_only")
     :move => keyed.post("{cues}/2/move", `{"before":1}`)
+    :undo => undo(keyed, cues, 5)
   }
 }
 
@@ -820,6 +906,7 @@ fn set_up_production(name: Str) -> Customer {
     "{cues}/1",
     json.object().put("mode", "carry").put("label", "A cue by {name}").finish(),
   )
+  _ = undo(assistant, cues, 7)
   Customer {
     people: [designer, assistant, operator],
     leavers: [(spare, designer.new_request("DELETE", spare_place, ""))],

@@ -31,10 +31,19 @@ pub CrewIndexes is store.Indexes<(Text, Text), Role> {
 pub const edits_kept = 5_000            // In each sheet's history.
 const max_designer_bytes = 250_000_000  // For all the sheets that one member designs.
 
-pub type Action = add | change | remove | move
+pub type Action = add | change | remove | move | undo
 
 // One entry in a sheet's history. `by` is its editor's name, and a move has no mode.
-pub data Edit { at: Moment, by: Text, action: Action, mode: Mode?, cue: CueId, effects: Effects }
+pub data Edit {
+  at: Moment,
+  by: Text,
+  action: Action,
+  undoes: Int? = none,  // The revision that an undo took back.
+  mode: Mode?,
+  cue: CueId,
+  effects: Effects,
+}
+
 pub Edit is Json  // All of it is for the crew to read.
 
 // The owner of each `Private` row is the id of the sheet that it belongs to.
