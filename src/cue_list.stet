@@ -54,6 +54,8 @@ spec fn has_gap(cues: [Cue], before: CueId?) -> Bool {
 // `cues[at]` is just ahead of the cue `before`, or with none, it's the last.
 spec fn is_placed(cues: [Cue], at: Int, before: CueId?) -> Bool { cues.get(at + 1)?.id == before }
 
+pub fn CueList.ids(self) -> List<CueId> { @cues.map(cue => cue.id) }
+
 pub fn CueList.position(self, id: CueId) -> Size {
   claim succeeds == has_cue(@cues, id)
   claim if succeeds { result < @cues.size and @cues[result].id == id }
@@ -66,6 +68,12 @@ fn CueList.gap(self, before: CueId?) -> Size {
   id = before else return @cues.size
   @cues.find_where(cue => cue.id == id)
     else fail error.conflict("There's no cue {id} to put it before.", code: "no_such_cue")
+}
+
+fn CueList.check_room(self) {
+  if @cues.size >= max_cues {
+    fail error.conflict("A sheet can have at most {max_cues} cues.", code: "sheet_full")
+  }
 }
 
 pub data NewCue { label: Label, is_barrier: Bool, levels: Map<Channel, Level> }
@@ -92,15 +100,22 @@ pub fn CueList.add(edit self, new: NewCue, before: CueId?, mode: Mode) -> CueId 
   }
 
   at = @gap(before)
-  if @cues.size >= max_cues {
-    fail error.conflict("A sheet can have at most {max_cues} cues.", code: "sheet_full")
-  }
-
+  @check_room()
   cue = Cue { id: @next_id, label: new.label, is_barrier: new.is_barrier, levels: new.levels }
   tracking.insert_cue(edit @cues, at, cue, mode)
   @next_id += 1
   @revision += 1
   cue.id
+}
+
+// Adds a cue that was cut, under the id that it had.
+pub fn CueList.bring_back(edit self, cue: Cue, before: CueId?, mode: Mode) {
+  require cue.id < @next_id, every other in @cues { other.id != cue.id }
+
+  at = @gap(before)
+  @check_room()
+  tracking.insert_cue(edit @cues, at, cue, mode)
+  @revision += 1
 }
 
 pub fn CueList.change(edit self, id: CueId, change: CueChange, seen: Seen, mode: Mode) {

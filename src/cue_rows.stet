@@ -34,7 +34,7 @@ pub fn save(edit state: State, viewer: Viewer, list: CueList) {
     key.0 == viewer.sheet_id() or identical(state.cues.row(key), (old state).cues.row(key))
   }
 
-  (sheet_id, ids) = (viewer.sheet_id(), list.cues.map(cue => cue.id))
+  (sheet_id, ids) = (viewer.sheet_id(), list.ids())
   for id in running_order(state, viewer).ids {
     if not ids.has(id) { state.cues.remove((sheet_id, id)) }
   }

@@ -84,6 +84,12 @@ pub fn of_edit(was: [Cue], now: [Cue], edited: CueId) -> Effects {
   }
 }
 
+// Turns the running order after this edit of `edited` into the one before it.
+pub fn Effects.rewind(self, edited: CueId, edit ids: List<CueId>) {
+  if @now is some(now) { _ = ids.remove(now.position - 1) }
+  if @was is some(was) { ids.insert(was.position - 1, edited) }
+}
+
 // Whether this edit of `edited` added or cut the cue `id`, or altered its label, its barrier or its
 // explicit levels.
 pub fn Effects.alters(self, edited: CueId, id: CueId) -> Bool {

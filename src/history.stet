@@ -58,7 +58,21 @@ pub fn original(state: State, viewer: Viewer, revision: Int, list: CueList) -> O
   row = state.history.get((viewer.sheet_id(), revision))
     else fail gone("The history no longer has revision {revision}.")
   entry = viewer.open(row)
-  Original { cue: entry.cue, mode: entry.mode, effects: entry.effects }
+  others = order_at(state, viewer, revision, list).filter(id => id != entry.cue)
+  Original { cue: entry.cue, mode: entry.mode, effects: entry.effects, others }
+}
+
+// An entry has its cue's position but not its neighbors, so this works back from the latest order.
+fn order_at(state: State, viewer: Viewer, revision: Int, list: CueList) -> List<CueId> {
+  var ids = list.ids()
+  for previous in reverse revision..list.revision {
+    state.history.read((viewer.sheet_id(), previous + 1), row => {
+      entry = viewer.open(row)
+      entry.effects.rewind(entry.cue, edit ids)
+    }) else panic("a history loses only its oldest entries")
+  }
+
+  ids
 }
 
 fn gone(why: error.Sentence) -> error.Error { error.new(410, why, code: "history_gone") }

@@ -660,6 +660,78 @@ test "an add is undone only while its cue is as it was added" with scenarios {
   })
 }
 
+fn written(reader: TestClient, cues: Str) -> Text { reader.get(cues).json_at("cues") }
+
+fn order(reader: TestClient, cues: Str) -> List<Int> {
+  listed = reader.get(cues)
+  List.filled_by(listed.int_at("cues.size"), at => listed.int_at("cues.{at}.id"))
+}
+
+test "a cut cue returns as it was, but only once" with scenarios {
+  id = each(1, 2, 5)
+  with_server(() => {
+    ann = sign_up("ann")
+    cues = write_show(ann, new_sheet(ann))
+    show = written(ann, cues)
+    expect ann.delete("{cues}/{id}?mode=carry").status() == 200
+    expect undo(ann, cues, 6).status() == 200 and written(ann, cues) == show
+    expect_conflict(ann, cues, () => undo(ann, cues, 6))
+  })
+}
+
+test "a cue returns between its old neighbors wherever they are, but not if they've swapped"
+    with scenarios {
+  with_server(() => {
+    (cues, ann, bo) = short_rehearsal()
+    expect ann.delete("{cues}/2?mode=carry").status() == 200
+    expect bo.post(cues, `{"mode":"carry","before":1}`).status() == 201
+    expect bo.post("{cues}/1/move", `{}`).status() == 200
+    expect_conflict(ann, cues, () => undo(ann, cues, 4))
+    expect bo.post("{cues}/3/move", `{}`).status() == 200
+    expect undo(ann, cues, 4).status() == 200 and order(ann, cues) == [4, 1, 2, 3]
+  })
+}
+
+test "each end of the sheet counts as a neighbor" with scenarios {
+  (id, added) = each((1, `{"mode":"carry","before":2}`), (3, `{"mode":"carry"}`))
+  with_server(() => {
+    (cues, ann, bo) = short_rehearsal()
+    expect ann.delete("{cues}/{id}?mode=carry").status() == 200
+    expect bo.post(cues, added).status() == 201
+    expect_conflict(ann, cues, () => undo(ann, cues, 4))
+  })
+}
+
+test "a move is undone unless a cue has come between its old neighbors or its new ones"
+    with scenarios {
+  (before, status) = each((1, 200), (3, 409), (4, 200), (2, 409), (5, 409))
+  with_server(() => {
+    ann = sign_up("ann")
+    cues = write_show(ann, new_sheet(ann))
+    expect ann.post("{cues}/2/move", `{"before":5}`).status() == 200
+    added = json.object().put("mode", "carry").put("before", before).finish()
+    expect ann.post(cues, added).status() == 201
+    expect undo(ann, cues, 6).status() == status
+    expect order(ann, cues).filter(id => id != 6).is_sorted() == (status == 200)
+  })
+}
+
+test "a cue can't return to a full sheet" with scenarios {
+  set_time_limit(5m)
+  with_server(() => {
+    (cues, ann, bo) = short_rehearsal()
+    expect ann.delete("{cues}/2?mode=carry").status() == 200
+    for _ in 0..998 { expect bo.post(cues, `{"mode":"carry"}`).status() == 201 }
+    refused = undo(ann, cues, 4)
+    expect refused.status() == 409 and refused.text_at("error") == "sheet_full"
+    expect ann.delete("{cues}/1001?mode=carry").int_at("revision") == 1_003
+    expect undo(ann, cues, 4).status() == 200
+
+    // The sheet is full again, but making room wouldn't help.
+    expect_conflict(ann, cues, () => undo(ann, cues, 4))
+  })
+}
+
 test "only an editor can undo, only an edit that was made, and a retry doesn't repeat it"
     with scenarios {
   with_server(() => {

@@ -2,19 +2,26 @@
 import error
 import ./cue { Cue, CueId }
 import ./cue_list { CueList }
-import ./effects { Effects }
+import ./effects { Effects, Heading }
 import ./merge { CueChange, Seen }
 import ./tracking { Mode }
 
-// The edit that's to be undone. A move has no mode.
-pub data Original { cue: CueId, mode: Mode?, effects: Effects }
+// The edit that's to be undone.
+pub data Original {
+  cue: CueId,
+  mode: Mode?,  // A move has none.
+  effects: Effects,
+  others: List<CueId>,  // The sheet's other cues at the time, in running order.
+}
 
 // This goes by what the original did and not by its action, so an undo can be undone too.
 pub fn Original.undo(self, edit list: CueList) {
   match (@mode, @effects.was, @effects.now) {
     (some(mode), some(_), some(_)) => @change_back(edit list, mode)
-    (some(mode), none, _) => @cut(edit list, mode)
-    else => fail conflict("Only a change or an add can be undone so far.")
+    (some(mode), none, some(_)) => @cut(edit list, mode)
+    (some(mode), some(was), none) => @bring_back(edit list, was, mode)
+    (none, some(was), some(now)) => @move_back(edit list, was, now)
+    else => panic("an edit changes, adds, cuts or moves its cue")
   }
 }
 
@@ -31,6 +38,38 @@ fn Original.cut(self, edit list: CueList, mode: Mode) {
   }
 
   list.remove(@cue, mode)
+}
+
+fn Original.bring_back(self, edit list: CueList, was: Heading, mode: Mode) {
+  ids = list.ids()
+  if ids.has(@cue) { fail conflict("Cue {@cue} is already back.") }
+  list.bring_back(@reversal().applied_to(Cue { id: @cue }), @old_gap(was, ids).next, mode)
+}
+
+fn Original.move_back(self, edit list: CueList, was: Heading, now: Heading) {
+  at = @position_in(list)
+  var others = list.ids()
+  _ = others.remove(at)
+  if gap_at(others, at) != gap_at(@others, now.position - 1) {
+    fail conflict("The cue no longer has the neighbors that the move left it with.")
+  }
+
+  list.move(@cue, @old_gap(was, others).next)
+}
+
+// A place between two neighbors. None is an end of the sheet.
+data Gap { previous: CueId?, next: CueId? }
+
+fn gap_at(ids: [CueId], at: Int) -> Gap { Gap { previous: ids.get(at - 1), next: ids.get(at) } }
+
+// Where the cue was before the original. Fails unless `others` still has that gap.
+fn Original.old_gap(self, was: Heading, others: [CueId]) -> Gap {
+  gap = gap_at(@others, was.position - 1)
+  if gap != gap_at(others, others.find_where(id => id == gap.next) else others.size) {
+    fail conflict("The cue's old neighbors are no longer next to each other.")
+  }
+
+  gap
 }
 
 fn Original.position_in(self, list: CueList) -> Size {
