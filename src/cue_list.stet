@@ -2,7 +2,9 @@
 // means the same after somebody else has added, cut or moved a cue.
 import error
 import ./cue { Channel, Cue, CueId, Label, Level, has_unique_ids, level_in, look_before }
+import ./effects { RestoringLevel }
 import ./merge { Conflict, CueChange, Seen }
+import ./releasing
 import ./tracking {
   Mode, is_only_restored, keep_their_looks, later_cues_follow, new_place, others_stay_as_written,
 }
@@ -205,6 +207,11 @@ pub fn CueList.move(edit self, id: CueId, before: CueId?) {
   (from, gap) = (@position(id), @gap(before))
   tracking.move_cue(edit @cues, from, if gap > from { gap - 1 } else { gap })
   @revision += 1
+}
+
+// This finishes an undo, whose opposite edit has already been counted in the revision.
+pub fn CueList.release(edit self, levels: [RestoringLevel]) {
+  releasing.release(edit @cues, levels)
 }
 
 fn refusal(conflict: Conflict) -> error.Error {

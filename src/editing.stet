@@ -152,7 +152,7 @@ fn save_edit(
       undoes,
       mode,
       cue,
-      effects: effects.of_edit(was.cues, now.cues, cue),
+      effects: effects.of_edit(was.cues, now.cues, cue, is_undo: action is :undo),
     }
 
     revision = now.revision

@@ -9,6 +9,8 @@ pub data Effects {
   levels: List<LevelEdit>,         // The edited cue's own explicit levels.
   restored: List<RestoringLevel>,  // Those that other cues were given.
   carried_to: List<CueId>,         // The other cues that now look different.
+  // The levels that other cues lost. Only an undo has this list.
+  released: List<RestoringLevel>? = none,
 }
 
 // The first cue's position is 1.
@@ -17,9 +19,9 @@ pub data Heading { position: Int, label: Text, barrier: Bool }
 pub data LevelEdit { channel: Channel, from: Level?, to: Level? }
 pub data RestoringLevel { cue: CueId, channel: Channel, level: Level }
 
-pub fn of_edit(was: [Cue], now: [Cue], edited: CueId) -> Effects {
+pub fn of_edit(was: [Cue], now: [Cue], edited: CueId, is_undo: Bool = false) -> Effects {
   proved require others_line_up(was, now, edited)
-  proved require others_only_gain_levels(was, now, edited)
+  proved require is_undo or others_only_gain_levels(was, now, edited)
   claim is_heading(result.was, was, edited) and is_heading(result.now, now, edited)
   claim every level: LevelEdit {
     result.levels.has(level)
@@ -36,7 +38,8 @@ pub fn of_edit(was: [Cue], now: [Cue], edited: CueId) -> Effects {
     result.carried_to.has(id) == (id != edited and looks_different(was, now, id))
   }
 
-  var restored = List<RestoringLevel>(), carried_to = List<CueId>()
+  var restored = List<RestoringLevel>(), released = List<RestoringLevel>()
+  var carried_to = List<CueId>()
   var old_look = Look.dark(), new_look = Look.dark(), old_at = 0
   for at, cue in now {
     spec others = if at > place_of(now, edited) { at - 1 } else { at }
@@ -72,6 +75,7 @@ pub fn of_edit(was: [Cue], now: [Cue], edited: CueId) -> Effects {
       or any channel: Channel { new_look.level(channel) != old_look.level(channel) }
     if new_look != old_look { carried_to.push(cue.id) }
     restored.append(added_levels(was[old_at], cue))
+    if is_undo { released.append(added_levels(cue, was[old_at])) }
     old_at += 1
   }
 
@@ -81,6 +85,7 @@ pub fn of_edit(was: [Cue], now: [Cue], edited: CueId) -> Effects {
     levels: level_edits(levels_of(was, edited), levels_of(now, edited)),
     restored,
     carried_to,
+    released: if is_undo { released } else { none },
   }
 }
 
@@ -93,7 +98,11 @@ pub fn Effects.rewind(self, edited: CueId, edit ids: List<CueId>) {
 // Whether this edit of `edited` added or cut the cue `id`, or altered its label, its barrier or its
 // explicit levels.
 pub fn Effects.alters(self, edited: CueId, id: CueId) -> Bool {
-  if id != edited { return @restored.any(level => level.cue == id) }
+  if id != edited {
+    return @restored.any(level => level.cue == id)
+      or (@released is some(released) and released.any(level => level.cue == id))
+  }
+
   @was?.label != @now?.label or @was?.barrier != @now?.barrier or not @levels.is_empty()
 }
 

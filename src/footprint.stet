@@ -30,7 +30,8 @@ fn of_cue(cue: Cue) -> Size { row_bytes + 2 * cue.label.size + 64 * cue.levels.s
 
 fn of_entry(effects: Effects) -> Size {
   // A new field won't compile until it's listed here.
-  Effects { was, now, levels, restored, carried_to } = effects
+  Effects { was, now, levels, restored, carried_to, released } = effects
   labels = (was?.label.size else 0) + (now?.label.size else 0)
-  row_bytes + 2 * labels + 28 * (levels.size + restored.size) + 10 * carried_to.size
+  level_count = levels.size + restored.size + (released?.size else 0)
+  row_bytes + 2 * labels + 28 * level_count + 10 * carried_to.size
 }

@@ -716,6 +716,89 @@ test "a move is undone unless a cue has come between its old neighbors or its ne
   })
 }
 
+const try_in_one_cue = `{"mode":"cue_only","levels":{"1":80}}`
+const dim_lamp_1 = `{"mode":"carry","levels":{"1":30}}`
+
+test "undoing a cue-only change releases its restoring level, so a later change carries"
+    with scenarios {
+  with_server(() => {
+    (cues, ann, _) = short_rehearsal()
+    (show, tried) = (written(ann, cues), ann.patch("{cues}/2", try_in_one_cue))
+    expect not tried.contains("undoes") and not tried.contains("released")
+
+    undone = undo(ann, cues, 4)
+    expect undone.status() == 200 and undone.int_at("revision") == 5
+    expect undone.text_at("action") == "undo" and undone.int_at("undoes") == 4
+    expect undone.int_at("cue") == 2 and undone.text_at("mode") == "cue_only"
+    expect undone.json_at("effects.levels") == `[{"channel":1,"from":80}]`
+    expect undone.json_at("effects.released") == `[{"cue":3,"channel":1,"level":50}]`
+    expect undone.json_at("effects.restored") == "[]"
+    expect undone.json_at("effects.carried_to") == "[]"
+    expect written(ann, cues) == show
+    expect ann.get(cues.replace("/cues", "/history?since=3")).json_at("edits")
+      == "[{tried.body},{undone.body}]"
+
+    expect_conflict(ann, cues, () => undo(ann, cues, 4))
+    expect_conflict(ann, cues, () => cut(ann, cues, 3, seen: 4))
+    expect ann.patch("{cues}/1", dim_lamp_1).json_at("effects.carried_to") == "[2,3]"
+  })
+}
+
+test "a restoring level stays if its cue would look different without it" with scenarios {
+  with_server(() => {
+    (cues, ann, _) = short_rehearsal()
+    expect ann.patch("{cues}/2", try_in_one_cue).status() == 200
+    expect ann.patch("{cues}/1", dim_lamp_1).status() == 200
+    expect undo(ann, cues, 4).json_at("effects.released") == "[]"
+    expect look(ann, cues, 2) == `{"1":30,"2":70}`
+    expect ann.get("{cues}/3").json_at("cue.levels") == `{"1":50,"3":20}`
+  })
+}
+
+test "an undo gives restoring levels to a cue that has been added since" with scenarios {
+  with_server(() => {
+    (cues, ann, _) = short_rehearsal()
+    expect ann.patch("{cues}/2", try_in_one_cue).status() == 200
+    expect ann.post(cues, `{"mode":"carry","before":3}`).status() == 201
+    undone = undo(ann, cues, 4)
+    expect undone.json_at("effects.restored") == `[{"cue":4,"channel":1,"level":80}]`
+    expect undone.json_at("effects.released") == "[]"
+  })
+}
+
+test "a needless level is released only if the original gave it, with that value" with scenarios {
+  (level, expected) = each((50, `{"2":70,"3":20}`), (30, `{"1":30,"2":70,"3":20}`))
+  with_server(() => {
+    (cues, ann, bo) = short_rehearsal()
+    expect ann.patch("{cues}/2", try_in_one_cue).status() == 200
+    fixed = `{"mode":"carry","levels":{"2":70,"1":` + "{level}}}"
+    for id in [1, 3] { expect bo.patch("{cues}/{id}", fixed).status() == 200 }
+    expect undo(ann, cues, 4).status() == 200
+    expect ann.get("{cues}/3").json_at("cue.levels") == expected
+  })
+}
+
+// Revision 4 cut cue 2 with `cue_only`, and revision 5 added an empty cue in its place.
+fn expect_replacement_undone(editor: TestClient, cues: Str) {
+  expect_conflict(editor, cues, () => undo(editor, cues, 4))
+  expect undo(editor, cues, 5).int_at("cue") == 4 and undo(editor, cues, 4).status() == 200
+  expect written(editor, cues)
+    == `[{"id":1,"label":"","barrier":false,"levels":{"1":50}},`
+      + `{"id":2,"label":"","barrier":false,"levels":{"2":70}},`
+      + `{"id":3,"label":"","barrier":false,"levels":{"3":20}}]`
+  expect editor.post(cues, `{"mode":"carry"}`).int_at("cue") == 5
+}
+
+test "a cut is undone after a restart, once the cue that took its place is gone" with scenarios {
+  with_server(() => {
+    (cues, ann, _) = short_rehearsal()
+    expect ann.delete("{cues}/2?mode=cue_only").status() == 200
+    expect ann.post(cues, `{"mode":"carry","before":3}`).status() == 201
+    start([])
+    expect_replacement_undone(ann, cues)
+  })
+}
+
 test "a cue can't return to a full sheet" with scenarios {
   set_time_limit(5m)
   with_server(() => {

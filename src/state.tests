@@ -138,6 +138,24 @@ test "a sheet may grow until its designer's sheets reach the limit, and may alwa
   expect has_room(after, before, "hamlet", 0)
 }
 
+test "the levels that an undo released count toward the limit, as restored ones do" {
+  (bare, lit) = (Cue { id: 2 }, Cue { id: 2, levels: Map.of_pairs([(1, 0), (2, 0)]) })
+  (was, now) = each((bare, lit), (lit, bare))
+  var after = hamlet()
+  after.history.insert(("hamlet", 2), Private("hamlet", Edit {
+    at: Moment.epoch(),
+    by: "ann",
+    action: :undo,
+    undoes: 1,
+    mode: :cue_only,
+    cue: 1,
+    effects: effects.of_edit([was], [now], 1, is_undo: true),
+  }))
+
+  // There are three rows, and two levels.
+  expect has_room(hamlet(), after, "hamlet", 656) and not has_room(hamlet(), after, "hamlet", 655)
+}
+
 test "removing a sheet removes all of its rows, and no others" {
   var state = hamlet()
   state.add_sheet("hamlet 2", "The sequel", "ann")

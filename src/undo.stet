@@ -2,7 +2,7 @@
 import error
 import ./cue { Cue, CueId }
 import ./cue_list { CueList }
-import ./effects { Effects, Heading }
+import ./effects { Effects, Heading, RestoringLevel }
 import ./merge { CueChange, Seen }
 import ./tracking { Mode }
 
@@ -23,6 +23,16 @@ pub fn Original.undo(self, edit list: CueList) {
     (none, some(was), some(now)) => @move_back(edit list, was, now)
     else => panic("an edit changes, adds, cuts or moves its cue")
   }
+
+  list.release(@given_levels())
+}
+
+// The restoring levels that the original gave. Any that a moved cue gained are among them.
+fn Original.given_levels(self) -> List<RestoringLevel> {
+  if @mode is not none { return @effects.restored }
+  @effects.restored + @effects.levels.filter_map(level => {
+    RestoringLevel { cue: @cue, channel: level.channel, level: try level.to }
+  })
 }
 
 fn Original.change_back(self, edit list: CueList, mode: Mode) {
