@@ -210,8 +210,8 @@ pub fn CueList.move(edit self, id: CueId, before: CueId?) {
 }
 
 // This finishes an undo, whose opposite edit has already been counted in the revision.
-pub fn CueList.release(edit self, levels: [RestoringLevel]) {
-  releasing.release(edit @cues, levels)
+pub fn CueList.settle(edit self, to_release: [RestoringLevel], to_put_back: [RestoringLevel]) {
+  releasing.settle(edit @cues, to_release, to_put_back)
 }
 
 fn refusal(conflict: Conflict) -> error.Error {

@@ -676,6 +676,7 @@ test "a cut cue returns as it was, but only once" with scenarios {
     expect ann.delete("{cues}/{id}?mode=carry").status() == 200
     expect undo(ann, cues, 6).status() == 200 and written(ann, cues) == show
     expect_conflict(ann, cues, () => undo(ann, cues, 6))
+    expect_conflict(ann, cues, () => cut(ann, cues, id, seen: 6))
   })
 }
 
@@ -778,6 +779,45 @@ test "a needless level is released only if the original gave it, with that value
   })
 }
 
+test "undoing a move releases the moved cue's own levels too, and undoing that redoes it"
+    with scenarios {
+  with_server(() => {
+    (cues, ann, _) = short_rehearsal()
+    show = written(ann, cues)
+    expect ann.post("{cues}/1/move", `{}`).status() == 200
+    expect ann.get("{cues}/1").json_at("cue.levels") == `{"1":50,"2":0,"3":0}`
+    expect ann.get("{cues}/2").json_at("cue.levels") == `{"1":50,"2":70}`
+
+    (moved, undone) = (written(ann, cues), undo(ann, cues, 4))
+    expect not undone.body.contains("mode") and written(ann, cues) == show
+    expect undone.json_at("effects.levels") == `[{"channel":2,"from":0},{"channel":3,"from":0}]`
+    expect undone.json_at("effects.released") == `[{"cue":2,"channel":1,"level":50}]`
+
+    expect undo(ann, cues, 5).status() == 200 and written(ann, cues) == moved
+    expect ann.post("{cues}/1/move", `{"before":3}`).status() == 200
+    expect_conflict(ann, cues, () => undo(ann, cues, 6))
+  })
+}
+
+test "a redo puts back a level that it doesn't need, unless the cue has one or would look different"
+    with scenarios {
+  (id, levels, expected) = each(
+    (3, `{}`, `{"1":50,"3":20}`),
+    (3, `{"1":10}`, `{"1":10,"3":20}`),
+    (4, `{"1":10}`, `{"3":20}`),
+  )
+
+  with_server(() => {
+    (cues, ann, bo) = short_rehearsal()
+    expect ann.patch("{cues}/2", try_in_one_cue).status() == 200
+    expect undo(ann, cues, 4).status() == 200
+    expect bo.post(cues, `{"mode":"carry","before":3}`).status() == 201
+    expect bo.patch("{cues}/{id}", `{"mode":"carry","levels":` + levels + "}").status() == 200
+    expect undo(ann, cues, 5).status() == 200
+    expect ann.get("{cues}/3").json_at("cue.levels") == expected
+  })
+}
+
 // Revision 4 cut cue 2 with `cue_only`, and revision 5 added an empty cue in its place.
 fn expect_replacement_undone(editor: TestClient, cues: Str) {
   expect_conflict(editor, cues, () => undo(editor, cues, 4))
@@ -842,6 +882,10 @@ test "an edit can be undone until it drops out of the history" with scenarios {
     gone = undo(ann, cues, 2)
     expect gone.status() == 410 and gone.text_at("error") == "history_gone"
     expect undo(ann, cues, 3).int_at("revision") == 5_003 and ann.get("{cues}/3").status() == 404
+
+    // That pushed the original out, but a redo doesn't need it.
+    expect undo(ann, cues, 3).status() == 410 and undo(ann, cues, 5_003).status() == 200
+    expect ann.get("{cues}/3").json_at("cue.levels") == `{"3":20}`
   })
 }
 

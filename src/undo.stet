@@ -24,7 +24,7 @@ pub fn Original.undo(self, edit list: CueList) {
     else => panic("an edit changes, adds, cuts or moves its cue")
   }
 
-  list.release(@given_levels())
+  list.settle(@given_levels(), @released_levels())
 }
 
 // The restoring levels that the original gave. Any that a moved cue gained are among them.
@@ -32,6 +32,15 @@ fn Original.given_levels(self) -> List<RestoringLevel> {
   if @mode is not none { return @effects.restored }
   @effects.restored + @effects.levels.filter_map(level => {
     RestoringLevel { cue: @cue, channel: level.channel, level: try level.to }
+  })
+}
+
+// If the original was an undo, the levels that it released, including those of a moved cue.
+fn Original.released_levels(self) -> List<RestoringLevel> {
+  released = @effects.released else []
+  if @mode is not none { return released }
+  released + @effects.levels.filter_map(level => {
+    RestoringLevel { cue: @cue, channel: level.channel, level: try level.from }
   })
 }
 
