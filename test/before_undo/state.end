@@ -1,0 +1,2 @@
+
+987486790 7240 12 2 4185
