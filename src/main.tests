@@ -910,14 +910,18 @@ test "any run of edits is answered, shown to an operator and recorded as the mod
     first_turns = opening.map(writing => Turn { editor: :ann, step: :add(0, writing, :carry) })
     var sheet = Model {}, entries = List<Text>()
     for turn in first_turns + turns {
-      was = copy sheet.scenes
+      (editor, cues) = (editors[Int(turn.editor)], "{path}/cues")
       call = sheet.take_step(turn.step) else continue
-      reply = model_json.send(editors[Int(turn.editor)], "{path}/cues", call)
+      if call is :conflicting_undo(_) {
+        expect_conflict(operator, cues, () => model_json.send(editor, cues, call))
+        continue
+      }
+
+      reply = model_json.send(editor, cues, call)
       entries.push(reply.body)
       revision = entries.size
       expect reply.status() == if call is :add(..) { 201 } else { 200 }
-      expect json.decode<Entry>(reply.body)
-        == expected_entry(was, sheet.scenes, call, turn.editor.name, revision)
+      expect json.decode<Entry>(reply.body) == expected_entry(sheet, call, turn.editor.name)
 
       if revision == power_loss_at {
         power_loss()
@@ -953,6 +957,7 @@ test "a cut is accepted just from the revision that last altered its cue, up to 
     for turn in first_turns + turns + last_turns {
       (editor, cues, was) = (editors[Int(turn.editor)], "{path}/cues", copy sheet.scenes)
       call = sheet.take_step(turn.step) else continue
+      if call is :conflicting_undo(_) { continue }
       reply = if call is :remove(id, mode) {
         for seen in [0, altered_at[id] - 1, revision + 1] {
           expect_conflict(editor, cues, () => cut(editor, cues, id, seen, mode))

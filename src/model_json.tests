@@ -2,7 +2,7 @@
 // and use none of the server's own types.
 import json { Json }
 import server/scenarios { Reply, TestClient }
-import ./model { Call, Scene, Writing, channels }
+import ./model { Call, Model, Past, Scene, Writing, channels, explicit_level, find }
 
 data Body is Json {
   mode: Text,
@@ -43,6 +43,8 @@ pub fn send(editor: TestClient, cues: Str, call: Call) -> Reply {
     :change(id, writing, mode) => editor.patch("{cues}/{id}", body(writing, mode.name, none))
     :remove(id, mode) => editor.delete("{cues}/{id}?mode={mode.name}")
     :move(id, before) => editor.post("{cues}/{id}/move", json.encode(Destination { before }))
+    :undo(revision) | :conflicting_undo(revision) =>
+      editor.post(cues.replace("/cues", "/history/{revision}/undo"), "")
   }
 }
 
@@ -50,11 +52,6 @@ data Written { id: Int, label: Text, barrier: Bool, levels: Map<Text, Int> }
 data Listing is Json { revision: Int, cues: List<Written> }
 pub data Fade { channel: Int, from: Int?, to: Int? }
 data Stage is Json { revision: Int, cue: Written, look: Map<Text, Int>, changes: List<Fade> }
-
-fn explicit_level(scene: Scene?, lamp: Int) -> Int? {
-  found = try scene
-  if found.is_explicit[lamp] { found.levels[lamp] } else { none }
-}
 
 fn written(scene: Scene) -> Written {
   var levels = Map<Text, Int>()
@@ -95,6 +92,7 @@ pub data Effects {
   levels: List<Fade>,
   restored: List<Restored>,
   carried_to: List<Int>,
+  released: List<Restored>?,
 }
 
 // An entry in the history, without its time.
@@ -102,25 +100,31 @@ pub data Entry is Json {
   revision: Int,
   by: Text,
   action: Text,
+  undoes: Int?,
   mode: Text?,
   cue: Int,
   effects: Effects,
 }
 
-pub fn expected_entry(was: [Scene], now: [Scene], call: Call, by: Str, revision: Int) -> Entry {
-  asked: (Str, Int, Str?) = match call {
-    :add(id, _, _, how) => ("add", id, how.name)
-    :change(id, _, how) => ("change", id, how.name)
-    :remove(id, how) => ("remove", id, how.name)
-    :move(id, _) => ("move", id, none)
+// The entry for the sheet's latest edit, which `call` made.
+pub fn expected_entry(sheet: Model, call: Call, by: Str) -> Entry {
+  revision = sheet.edits.size
+  Past { kind, id, mode, was, now } = sheet.edits[revision - 1]
+  undoes = if call is :undo(original) { some(original) } else { none }
+  Entry {
+    revision,
+    by,
+    action: if undoes is none { kind.name } else { "undo" },
+    undoes,
+    mode: mode?.name,
+    cue: id,
+    effects: effects(was, now, id, is_undo: undoes is not none),
   }
-
-  (action, cue, mode) = asked
-  Entry { revision, by, action, mode, cue, effects: effects(was, now, cue) }
 }
 
-fn effects(was: [Scene], now: [Scene], id: Int) -> Effects {
+fn effects(was: [Scene], now: [Scene], id: Int, is_undo: Bool) -> Effects {
   var levels = List<Fade>(), restored = List<Restored>(), carried_to = List<Int>()
+  var lost = List<Restored>()
   for lamp, channel in channels {
     (from, to) = (explicit_level(find(was, id), lamp), explicit_level(find(now, id), lamp))
     if from != to { levels.push(Fade { channel, from, to }) }
@@ -133,13 +137,16 @@ fn effects(was: [Scene], now: [Scene], id: Int) -> Effects {
       if scene.is_explicit[lamp] and not earlier.is_explicit[lamp] {
         restored.push(Restored { cue: scene.id, channel, level: scene.levels[lamp] })
       }
+
+      if earlier.is_explicit[lamp] and not scene.is_explicit[lamp] {
+        lost.push(Restored { cue: scene.id, channel, level: earlier.levels[lamp] })
+      }
     }
   }
 
-  Effects { was: heading(was, id), now: heading(now, id), levels, restored, carried_to }
+  released = if is_undo { some(lost) } else { none }
+  Effects { was: heading(was, id), now: heading(now, id), levels, restored, carried_to, released }
 }
-
-fn find(scenes: [Scene], id: Int) -> Scene? { scenes.first_where(scene => scene.id == id) }
 
 fn heading(scenes: [Scene], id: Int) -> Heading? {
   at = try scenes.find_where(scene => scene.id == id)
