@@ -889,6 +889,37 @@ test "an edit can be undone until it drops out of the history" with scenarios {
   })
 }
 
+test "of simultaneous undos just one is accepted, and neither loses a change that's made meanwhile"
+    with scenarios {
+  with_server(() => {
+    (cues, ann, bo) = short_rehearsal()
+    expect ann.patch("{cues}/2", try_in_one_cue).status() == 200
+    statuses = simulate(only: [], () => tasks.map_index(3, i => match i {
+      0 => undo(ann, cues, 4).status()
+      1 => undo(bo, cues, 4).status()
+      else => bo.patch("{cues}/3", dim_lamp_1).status()
+    }))
+
+    expect statuses == [200, 409, 200] or statuses == [409, 200, 200]
+    expect look(ann, cues, 2) == `{"1":50,"2":70}`
+    expect ann.get("{cues}/3").json_at("cue.levels") == `{"1":30,"3":20}`
+  })
+}
+
+test "whatever fails, an undo is saved whole or not at all, and only once" with scenarios {
+  set_time_limit(5m)
+  with_server(() => {
+    (cues, ann, _) = short_rehearsal()
+    (show, keyed) = (written(ann, cues), ann.with_header("idempotency-key", "undo"))
+    expect ann.patch("{cues}/2", try_in_one_cue).status() == 200
+    tried = written(ann, cues)
+    reply = simulate(() => undo(keyed, cues, 4))
+    saved = written(ann, cues)
+    expect saved == show or (saved == tried and reply.end is not :status(200))
+    expect undo(keyed, cues, 4).int_at("revision") == 5 and written(ann, cues) == show
+  })
+}
+
 type Editor = ann | bo
 data Turn { editor: Editor, step: Step }
 type Turns = List<Turn> where it.size <= 20

@@ -62,6 +62,10 @@ fn check_look(api: web.Client, sheet: Str, cue: Int, level: Int) {
   if state.look != every_lamp(level) { panic("cue {cue} isn't at {level}") }
 }
 
+fn undo(api: web.Client, sheet: Str, revision: Int) {
+  _ = api.request("/sheets/{sheet}/history/{revision}/undo", web.Request { method: "POST" })
+}
+
 fn main() {
   url = settings.url("URL") else panic("URL isn't set")
   var api = web.Client { site: web.site(url) }, server = start()
@@ -88,6 +92,13 @@ fn main() {
   for (cue, level) in [(1, 1), (2, 1), (max_cues, max_cues % 101)] {
     check_look(api, sheet, cue, level)
   }
+
+  for revision in reverse 5_001..5_005 { undo(api, sheet, revision) }
+  for cue in 1..=4 { check_look(api, sheet, cue, cue) }
+
+  // These cut the last cue, and then bring it back.
+  for revision in [5_000, 5_009] { undo(api, sheet, revision) }
+  check_look(api, sheet, max_cues, max_cues % 101)
 
   _ = api.request("/sheets/{sheet}/cues", web.Request {})
   _ = api.request("/sheets/{sheet}/history?limit=100", web.Request {})
