@@ -818,6 +818,18 @@ test "a redo puts back a level that it doesn't need, unless the cue has one or w
   })
 }
 
+test "a moved cue gets back its own level too, and loses it if the redo is undone" with scenarios {
+  with_server(() => {
+    (cues, ann, bo) = short_rehearsal()
+    expect ann.post("{cues}/1/move", `{}`).status() == 200 and undo(ann, cues, 4).status() == 200
+    expect bo.patch("{cues}/3", `{"mode":"carry","levels":{"3":0}}`).status() == 200
+    for (revision, levels) in [(5, `{"1":50,"2":0,"3":0}`), (7, `{"1":50}`)] {
+      expect undo(ann, cues, revision).status() == 200
+      expect ann.get("{cues}/1").json_at("cue.levels") == levels
+    }
+  })
+}
+
 // Revision 4 cut cue 2 with `cue_only`, and revision 5 added an empty cue in its place.
 fn expect_replacement_undone(editor: TestClient, cues: Str) {
   expect_conflict(editor, cues, () => undo(editor, cues, 4))
