@@ -4,7 +4,7 @@ import error
 import ./cue { Channel, Cue, CueId, Label, Level, has_unique_ids, level_in, look_before }
 import ./effects { RestoringLevel }
 import ./merge { Conflict, CueChange, Seen }
-import ./releasing
+import ./releasing { is_settled }
 import ./tracking {
   Mode, is_only_restored, keep_their_looks, later_cues_follow, new_place, others_stay_as_written,
 }
@@ -113,6 +113,18 @@ pub fn CueList.add(edit self, new: NewCue, before: CueId?, mode: Mode) -> CueId 
 // Adds a cue that was cut, under the id that it had.
 pub fn CueList.bring_back(edit self, cue: Cue, before: CueId?, mode: Mode) {
   require cue.id < @next_id, every other in @cues { other.id != cue.id }
+  claim succeeds == (has_gap(old @cues, before) and old @cues.size < max_cues)
+  claim if fails { identical(self, old self) } else { @revision == old @revision + 1 }
+  claim if succeeds { @cues.size == old @cues.size + 1 }
+  claim if succeeds {
+    any at in 0..@cues.size {
+      identical(@cues[at], cue)
+        and is_placed(@cues, at, before)
+        and keep_their_looks(old @cues, @cues, 0, at, 0)
+        and later_cues_follow(mode, old @cues, @cues, at, 1)
+        and others_stay_as_written(mode, old @cues, @cues, at, at, 1)
+    }
+  }
 
   at = @gap(before)
   @check_room()
@@ -211,6 +223,12 @@ pub fn CueList.move(edit self, id: CueId, before: CueId?) {
 
 // This finishes an undo, whose opposite edit has already been counted in the revision.
 pub fn CueList.settle(edit self, to_release: [RestoringLevel], to_put_back: [RestoringLevel]) {
+  claim @revision == old @revision and @next_id == old @next_id
+  claim @cues.size == old @cues.size and keep_their_looks(old @cues, @cues, 0, @cues.size, 0)
+  claim every at in 0..@cues.size {
+    is_settled(old @cues, at, @cues[at], to_release, to_put_back)
+  }
+
   releasing.settle(edit @cues, to_release, to_put_back)
 }
 

@@ -21,6 +21,7 @@ pub data RestoringLevel { cue: CueId, channel: Channel, level: Level }
 
 pub fn of_edit(was: [Cue], now: [Cue], edited: CueId, is_undo: Bool = false) -> Effects {
   proved require others_line_up(was, now, edited)
+  proved require others_only_gain_or_lose_levels(was, now, edited)
   proved require is_undo or others_only_gain_levels(was, now, edited)
   claim is_heading(result.was, was, edited) and is_heading(result.now, now, edited)
   claim every level: LevelEdit {
@@ -32,6 +33,13 @@ pub fn of_edit(was: [Cue], now: [Cue], edited: CueId, is_undo: Bool = false) -> 
 
   claim every level: RestoringLevel {
     result.restored.has(level) == (level.cue != edited and was_gained(was, now, level))
+  }
+
+  claim (result.released is not none) == is_undo
+  claim if result.released is some(lost) {
+    every level: RestoringLevel {
+      lost.has(level) == (level.cue != edited and was_gained(now, was, level))
+    }
   }
 
   claim every id: CueId {
@@ -59,6 +67,13 @@ pub fn of_edit(was: [Cue], now: [Cue], edited: CueId, is_undo: Bool = false) -> 
     invariant every level: RestoringLevel {
       restored.has(level)
         == (level.cue != edited and place_of(now, level.cue) < at and was_gained(was, now, level))
+    }
+
+    invariant if is_undo {
+      every level: RestoringLevel {
+        released.has(level)
+          == (level.cue != edited and place_of(now, level.cue) < at and was_gained(now, was, level))
+      }
     }
 
     new_look.play(cue)
@@ -106,11 +121,20 @@ pub fn Effects.alters(self, edited: CueId, id: CueId) -> Bool {
   @was?.label != @now?.label or @was?.barrier != @now?.barrier or not @levels.is_empty()
 }
 
-pub proof fn alters_just_what_differs(was: [Cue], now: [Cue], edited: CueId, id: CueId) {
-  require others_line_up(was, now, edited), others_only_gain_levels(was, now, edited)
-  claim of_edit(was, now, edited).alters(edited, id) == is_rewritten(was, now, id)
+pub proof fn alters_just_what_differs(
+  was: [Cue],
+  now: [Cue],
+  edited: CueId,
+  is_undo: Bool,
+  id: CueId,
+) {
+  require others_line_up(was, now, edited), others_only_gain_or_lose_levels(was, now, edited)
+  require is_undo or others_only_gain_levels(was, now, edited)
+  claim of_edit(was, now, edited, is_undo).alters(edited, id) == is_rewritten(was, now, id)
 
-  effects = of_edit(was, now, edited)
+  effects = of_edit(was, now, edited, is_undo)
+  released = effects.released else []
+  prove every level in released { released.has(level) and was_gained(now, was, level) }
   prove every level in effects.levels {
     effects.levels.has(level)
       and explicit_level(was, edited, level.channel) != explicit_level(now, edited, level.channel)
@@ -125,8 +149,10 @@ pub proof fn alters_just_what_differs(was: [Cue], now: [Cue], edited: CueId, id:
     from == to
       or if id == edited {
         effects.levels.has(LevelEdit { channel, from, to })
+      } else if to is some(level) {
+        effects.restored.has(RestoringLevel { cue: id, channel, level })
       } else {
-        to is some(level) and effects.restored.has(RestoringLevel { cue: id, channel, level })
+        from is some(level) and released.has(RestoringLevel { cue: id, channel, level })
       }
   }
 }
@@ -139,19 +165,39 @@ pub spec fn others_line_up(was: [Cue], now: [Cue], edited: CueId) -> Bool {
   }
 }
 
-spec fn others_only_gain_levels(was: [Cue], now: [Cue], edited: CueId) -> Bool {
+pub spec fn others_only_gain_levels(was: [Cue], now: [Cue], edited: CueId) -> Bool {
   (from, to) = (place_of(was, edited), place_of(now, edited))
   every at in 0..was.size {
     at == from or (now.get(new_place(at, from, to)) is some(cue) and only_adds_levels(was[at], cue))
   }
 }
 
+pub spec fn others_only_gain_or_lose_levels(was: [Cue], now: [Cue], edited: CueId) -> Bool {
+  (from, to) = (place_of(was, edited), place_of(now, edited))
+  every at in 0..was.size {
+    at == from
+      or (now.get(new_place(at, from, to)) is some(cue)
+        and only_adds_or_removes_levels(was[at], cue))
+  }
+}
+
+pub spec fn only_adds_or_removes_levels(was: Cue, now: Cue) -> Bool {
+  now.id == was.id
+    and now.label == was.label
+    and now.is_barrier == was.is_barrier
+    and every channel: Channel {
+      if was.levels.has(channel) and now.levels.has(channel) {
+        now.levels.get(channel) == was.levels.get(channel)
+      }
+    }
+}
+
 // It's `cues.size` if there's no such cue.
-spec fn place_of(cues: [Cue], id: CueId) -> Int {
+pub spec fn place_of(cues: [Cue], id: CueId) -> Int {
   cues.find_where(cue => cue.id == id) else cues.size
 }
 
-spec fn explicit_level(cues: [Cue], id: CueId, channel: Channel) -> Level? {
+pub spec fn explicit_level(cues: [Cue], id: CueId, channel: Channel) -> Level? {
   cue = try cues.get(place_of(cues, id))
   cue.levels.get(channel)
 }

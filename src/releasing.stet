@@ -1,19 +1,95 @@
 // Releasing restoring levels that have outlived their cause, and putting them back for a redo.
-import ./cue { Cue, Look }
-import ./effects { RestoringLevel }
+import ./cue { Channel, Cue, Look, level_after, level_in, level_over }
+import ./effects { RestoringLevel, only_adds_or_removes_levels }
+import ./tracking { keep_their_looks }
 
 // Removes each level of `to_release` that its cue still has, and adds each of `to_put_back` whose
 // cue doesn't set that lamp. It skips any that would make a cue look different.
 pub fn settle(edit cues: List<Cue>, to_release: [RestoringLevel], to_put_back: [RestoringLevel]) {
+  claim cues.size == old cues.size and keep_their_looks(old cues, cues, 0, cues.size, 0)
+  claim every at in 0..cues.size { is_settled(old cues, at, cues[at], to_release, to_put_back) }
+
   var look = Look.dark()
-  for edit cue in cues {
+  for at, edit cue in cues {
+    invariant every channel: Channel { look.level(channel) == level_after(old cues, at, channel) }
+
+    invariant every done in 0..at {
+      is_settled(old cues, done, cues[done], to_release, to_put_back)
+    }
+
+    invariant every done in 0..at {
+      every channel: Channel {
+        level_over(cues[done], level_after(old cues, done, channel), channel)
+          == level_in(old cues, done, channel)
+      }
+    }
+
+    invariant every later in at..cues.size { identical(cues[later], (old cues)[later]) }
+
     release(edit cue, look, to_release)
     put_back(edit cue, look, to_put_back)
     look.play(cue)
   }
+
+  proof same_looks(old cues, cues)
+}
+
+proof fn same_looks(was: [Cue], now: [Cue]) {
+  require now.size == was.size
+  require every at in 0..was.size {
+    every channel: Channel {
+      level_over(now[at], level_after(was, at, channel), channel) == level_in(was, at, channel)
+    }
+  }
+
+  claim keep_their_looks(was, now, 0, was.size, 0)
+}
+
+// `now` is `was[at]`, having lost or gained just those of the listed levels that make no
+// difference.
+pub spec fn is_settled(
+  was: [Cue],
+  at: Int,
+  now: Cue,
+  to_release: [RestoringLevel],
+  to_put_back: [RestoringLevel],
+) -> Bool {
+  only_adds_or_removes_levels(was[at], now) and every level: RestoringLevel {
+    sets(now, level)
+      == if makes_no_difference(level, was[at], level_after(was, at, level.channel)) {
+        to_put_back.has(level) or (sets(was[at], level) and not to_release.has(level))
+      } else {
+        sets(was[at], level)
+      }
+  }
+}
+
+pub spec fn sets(cue: Cue, level: RestoringLevel) -> Bool {
+  cue.id == level.cue and cue.levels.get(level.channel) == level.level
+}
+
+// The cue has the lamp at this level, and would have whether or not it set it.
+pub spec fn makes_no_difference(level: RestoringLevel, cue: Cue, inherited: Int) -> Bool {
+  level.cue == cue.id
+    and level.level == level_over(cue, inherited, level.channel)
+    and level.level == if cue.is_barrier { 0 } else { inherited }
+}
+
+spec fn keeps_its_look(was: Cue, now: Cue, inherited: Look) -> Bool {
+  only_adds_or_removes_levels(was, now) and every channel: Channel {
+    level_over(now, inherited.level(channel), channel)
+      == level_over(was, inherited.level(channel), channel)
+  }
 }
 
 fn release(edit cue: Cue, inherited: Look, levels: [RestoringLevel]) {
+  claim keeps_its_look(old cue, cue, inherited)
+  claim every level: RestoringLevel {
+    is_released =
+      levels.has(level) and makes_no_difference(level, old cue, inherited.level(level.channel))
+    sets(cue, level) == (sets(old cue, level) and not is_released)
+  }
+
   for level in levels {
     if is_needless(level, cue, inherited) and cue.levels.get(level.channel) == level.level {
       cue.levels.swap_remove(level.channel)
@@ -22,6 +98,13 @@ fn release(edit cue: Cue, inherited: Look, levels: [RestoringLevel]) {
 }
 
 fn put_back(edit cue: Cue, inherited: Look, levels: [RestoringLevel]) {
+  claim keeps_its_look(old cue, cue, inherited)
+  claim every level: RestoringLevel {
+    is_put_back =
+      levels.has(level) and makes_no_difference(level, old cue, inherited.level(level.channel))
+    sets(cue, level) == (sets(old cue, level) or is_put_back)
+  }
+
   for level in levels {
     if is_needless(level, cue, inherited) and not cue.levels.has(level.channel) {
       cue.levels[level.channel] = level.level
