@@ -35,7 +35,7 @@ pub fn CueList.from_saved(take cues: List<Cue>, revision: Int, next_id: CueId) -
 }
 
 // The cue with this id has every lamp at the level that it had, wherever it now is.
-spec fn looks_the_same(was: [Cue], now: [Cue], id: CueId) -> Bool {
+pub spec fn looks_the_same(was: [Cue], now: [Cue], id: CueId) -> Bool {
   every from in 0..was.size {
     every to in 0..now.size {
       if was[from].id == id and now[to].id == id {

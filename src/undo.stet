@@ -1,10 +1,14 @@
 // Taking back an edit, while keeping what others have done since.
 import error
-import ./cue { Cue, CueId }
-import ./cue_list { CueList }
-import ./effects { Effects, Heading, RestoringLevel }
+import ./cue { Channel, Cue, CueId, level_after, level_in }
+import ./cue_list { CueList, looks_the_same }
+import ./effects {
+  Effects, Heading, RestoringLevel, explicit_level, only_adds_or_removes_levels, others_line_up,
+  others_only_gain_or_lose_levels, place_of,
+}
 import ./merge { CueChange, Seen }
-import ./tracking { Mode }
+import ./releasing { is_settled }
+import ./tracking { Mode, is_only_restored, new_place }
 
 // The edit that's to be undone.
 pub data Original {
@@ -16,6 +20,42 @@ pub data Original {
 
 // This goes by what the original did and not by its action, so an undo can be undone too.
 pub fn Original.undo(self, edit list: CueList) {
+  claim succeeds == @can_be_undone(old list.cues)
+  claim if fails { identical(list, old list) } else { list.revision == old list.revision + 1 }
+  claim if succeeds { is_edit(old list.cues, list.cues, @cue, @mode) }
+
+  // Undoing a cue-only edit changes no other cue's look, and undoing a move changes no look at all.
+  claim if @mode == :cue_only {
+    every id: CueId { id == @cue or looks_the_same(old list.cues, list.cues, id) }
+  }
+
+  claim if @mode is none {
+    every id: CueId { looks_the_same(old list.cues, list.cues, id) }
+  }
+
+  // Whatever it replaces or removes, in any cue, was as the original left it.
+  claim every cue in old list.cues {
+    kept = list.cues.get(place_of(list.cues, cue.id))
+    left = if cue.id == @cue { @effects.now } else { none }
+    (cue.label == kept?.label or cue.label == left?.label)
+      and (cue.is_barrier == kept?.is_barrier or cue.is_barrier == left?.barrier)
+  }
+
+  claim every level: RestoringLevel {
+    if holds(old list.cues, level) { holds(list.cues, level) or @wrote(level) }
+  }
+
+  @make_opposite(edit list)
+
+  // A carried edit neither gives nor releases restoring levels.
+  if @mode != :carry { list.settle(@given_levels(), @released_levels()) }
+}
+
+fn Original.make_opposite(self, edit list: CueList) {
+  claim succeeds == @can_be_undone(old list.cues)
+  claim if fails { identical(list, old list) } else { list.revision == old list.revision + 1 }
+  claim if succeeds { @is_opposite(old list.cues, list.cues) }
+
   match (@mode, @effects.was, @effects.now) {
     (some(mode), some(_), some(_)) => @change_back(edit list, mode)
     (some(mode), none, some(_)) => @cut(edit list, mode)
@@ -23,12 +63,14 @@ pub fn Original.undo(self, edit list: CueList) {
     (none, some(was), some(now)) => @move_back(edit list, was, now)
     else => panic("an edit changes, adds, cuts or moves its cue")
   }
-
-  list.settle(@given_levels(), @released_levels())
 }
 
 // The restoring levels that the original gave. Any that a moved cue gained are among them.
 fn Original.given_levels(self) -> List<RestoringLevel> {
+  claim every level: RestoringLevel {
+    result.has(level) == if @mode is none { @wrote(level) } else { @effects.restored.has(level) }
+  }
+
   if @mode is not none { return @effects.restored }
   @effects.restored + @effects.levels.filter_map(level => {
     RestoringLevel { cue: @cue, channel: level.channel, level: try level.to }
@@ -37,6 +79,13 @@ fn Original.given_levels(self) -> List<RestoringLevel> {
 
 // If the original was an undo, the levels that it released, including those of a moved cue.
 fn Original.released_levels(self) -> List<RestoringLevel> {
+  claim every level: RestoringLevel {
+    is_own = level.cue == @cue
+      and any own in @effects.levels { own.channel == level.channel and own.from == level.level }
+    result.has(level)
+      == ((@effects.released is some(lost) and lost.has(level)) or (@mode is none and is_own))
+  }
+
   released = @effects.released else []
   if @mode is not none { return released }
   released + @effects.levels.filter_map(level => {
@@ -52,7 +101,8 @@ fn Original.change_back(self, edit list: CueList, mode: Mode) {
 fn Original.cut(self, edit list: CueList, mode: Mode) {
   cue = list.cues[@position_in(list)]
   @check_as_left(cue)
-  if not @reversal().applied_to(cue).levels.is_empty() {
+  added = Set.of(@effects.levels.map(level => level.channel))
+  if cue.levels.any((channel, _) => not added.has(channel)) {
     fail conflict("The cue has gained a level since that edit.")
   }
 
@@ -124,3 +174,94 @@ fn Original.reversal(self) -> CueChange {
 }
 
 fn conflict(why: error.Sentence) -> error.Error { error.conflict(why, code: "edit_conflict") }
+
+// All that an edit of `edited`, or an undo of one, may do to the cues.
+pub spec fn is_edit(was: [Cue], now: [Cue], edited: CueId, mode: Mode?) -> Bool {
+  (from, to) = (place_of(was, edited), place_of(now, edited))
+  has_its_cue = if mode is none {
+    from < was.size and to < now.size and only_adds_or_removes_levels(was[from], now[to])
+  } else {
+    from < was.size or to < now.size
+  }
+
+  has_its_cue
+    and others_line_up(was, now, edited)
+    and others_only_gain_or_lose_levels(was, now, edited)
+    and every at in 0..was.size {
+      place = new_place(at, from, to)
+      (at == from and mode is not none)
+        or if mode == :carry {
+          identical(now[place], was[at])
+        } else {
+          every channel: Channel { level_in(now, place, channel) == level_in(was, at, channel) }
+        }
+    }
+}
+
+// The cue is back as it was, and others have gained just the restoring levels that they need.
+spec fn Original.is_opposite(self, before: [Cue], after: [Cue]) -> Bool {
+  (from, to) = (place_of(before, @cue), place_of(after, @cue))
+  is_edit(before, after, @cue, @mode) and @is_back(before, after) and every at in 0..before.size {
+    @mode == :carry
+      or (at == from and @mode is not none)
+      or is_only_restored(before, at, after, new_place(at, from, to))
+  }
+}
+
+spec fn Original.is_back(self, before: [Cue], after: [Cue]) -> Bool {
+  (from, to) = (place_of(before, @cue), place_of(after, @cue))
+  was = @effects.was else return to == after.size
+  is_change = @mode is not none and @effects.now is not none
+  to < after.size
+    and (if is_change { to == from } else { @has_neighbors(was, after, to) })
+    and (@mode is none
+      or identical(after[to], @reversal().applied_to(before.get(from) else Cue { id: @cue })))
+}
+
+spec fn Original.can_be_undone(self, cues: [Cue]) -> Bool {
+  at = place_of(cues, @cue)
+  match (@mode, @effects.was, @effects.now) {
+    (some(_), some(_), some(_)) => at < cues.size and @is_as_left(cues[at])
+    (some(_), none, some(_)) => at < cues.size
+      and @is_as_left(cues[at])
+      and every channel, _ in cues[at].levels {
+        any added in @effects.levels { added.channel == channel }
+      }
+    (some(_), some(was), none) => at == cues.size and @has_old_gap(was, cues) and cues.size < 1_000
+    (none, some(was), some(now)) =>
+      at < cues.size and @has_neighbors(now, cues, at) and @has_old_gap(was, cues.without(at))
+    else => false
+  }
+}
+
+spec fn Original.is_as_left(self, cue: Cue) -> Bool {
+  Effects { was, now, levels, .. } = @effects
+  (was?.label == now?.label or cue.label == now?.label)
+    and (was?.barrier == now?.barrier or cue.is_barrier == now?.barrier)
+    and every level in levels { cue.levels.get(level.channel) == level.to }
+}
+
+// These were the cue's neighbors when it had that heading.
+spec fn Original.was_between(self, heading: Heading, previous: Cue?, next: Cue?) -> Bool {
+  previous?.id == @others.get(heading.position - 2)
+    and next?.id == @others.get(heading.position - 1)
+}
+
+spec fn Original.has_neighbors(self, heading: Heading, cues: [Cue], at: Int) -> Bool {
+  @was_between(heading, cues.get(at - 1), cues.get(at + 1))
+}
+
+spec fn Original.has_old_gap(self, was: Heading, others: [Cue]) -> Bool {
+  any at in 0..others.size + 1 { @was_between(was, others.get(at - 1), others.get(at)) }
+}
+
+spec fn holds(cues: [Cue], level: RestoringLevel) -> Bool {
+  explicit_level(cues, level.cue, level.channel) == level.level
+}
+
+// The original gave this level, to its own cue or to another.
+spec fn Original.wrote(self, level: RestoringLevel) -> Bool {
+  @effects.restored.has(level)
+    or (level.cue == @cue
+      and any own in @effects.levels { own.channel == level.channel and own.to == level.level })
+}
