@@ -2,7 +2,7 @@
 // means the same after somebody else has added, cut or moved a cue.
 import error
 import ./cue { Channel, Cue, CueId, Label, Level, has_unique_ids, level_in, look_before }
-import ./effects { RestoringLevel }
+import ./effects { RestoringLevel, is_edit }
 import ./merge { Conflict, CueChange, Seen }
 import ./releasing { is_settled }
 import ./tracking {
@@ -84,6 +84,7 @@ pub fn CueList.add(edit self, new: NewCue, before: CueId?, mode: Mode) -> CueId 
   claim succeeds == (has_gap(old @cues, before) and old @cues.size < max_cues)
   claim if fails { identical(self, old self) } else { @revision == old @revision + 1 }
   claim if succeeds { result == old @next_id and @cues.size == old @cues.size + 1 }
+  claim if succeeds { is_edit(old @cues, @cues, result, mode) }
   claim if mode is :cue_only {
     every id: CueId { looks_the_same(old @cues, @cues, id) }
   }
@@ -116,6 +117,7 @@ pub fn CueList.bring_back(edit self, cue: Cue, before: CueId?, mode: Mode) {
   claim succeeds == (has_gap(old @cues, before) and old @cues.size < max_cues)
   claim if fails { identical(self, old self) } else { @revision == old @revision + 1 }
   claim if succeeds { @cues.size == old @cues.size + 1 }
+  claim if succeeds { is_edit(old @cues, @cues, cue.id, mode) }
   claim if succeeds {
     any at in 0..@cues.size {
       identical(@cues[at], cue)
@@ -136,6 +138,7 @@ pub fn CueList.change(edit self, id: CueId, change: CueChange, seen: Seen, mode:
   claim if not has_cue(old @cues, id) { fails }
   claim if fails { identical(self, old self) } else { @revision == old @revision + 1 }
   claim @cues.size == old @cues.size
+  claim if succeeds { is_edit(old @cues, @cues, id, mode) }
   claim if mode is :cue_only {
     every other: CueId { other == id or looks_the_same(old @cues, @cues, other) }
   }
@@ -180,6 +183,7 @@ pub fn CueList.remove(edit self, id: CueId, mode: Mode) {
   claim succeeds == has_cue(old @cues, id)
   claim if fails { identical(self, old self) } else { @revision == old @revision + 1 }
   claim if succeeds { not has_cue(@cues, id) and @cues.size == old @cues.size - 1 }
+  claim if succeeds { is_edit(old @cues, @cues, id, mode) }
   claim if mode is :cue_only {
     every other: CueId { looks_the_same(old @cues, @cues, other) }
   }
@@ -201,6 +205,7 @@ pub fn CueList.move(edit self, id: CueId, before: CueId?) {
   claim succeeds == (has_cue(old @cues, id) and has_gap(old @cues, before))
   claim if fails { identical(self, old self) } else { @revision == old @revision + 1 }
   claim @cues.size == old @cues.size
+  claim if succeeds { is_edit(old @cues, @cues, id, none) }
   claim every each_id: CueId { looks_the_same(old @cues, @cues, each_id) }
 
   // It goes where it was asked to, and the other cues stay in order. Put before itself, it stays.

@@ -5,10 +5,10 @@ import json { Json }
 import server/http { Request, Response, SignedIn }
 import server/verbs { Verbs }
 import ./access { Viewer }
-import ./cue { CueId, Label, Level }
+import ./cue { Cue, CueId, Label, Level }
 import ./cue_list { CueList, NewCue }
 import ./cue_rows
-import ./effects
+import ./effects { is_edit, others_only_gain_levels }
 import ./history { NumberedEdit, Revision }
 import ./levels_json { ChannelKey, by_channel }
 import ./merge { CueChange, Seen }
@@ -128,6 +128,22 @@ fn undo(caller: SignedIn<Text>, request: Request, sheet_id: Str, revision: Int) 
 // The part of an edit's entry that can't be found by comparing the cues before and after it.
 data Outline { action: Action, undoes: Int? = none, mode: Mode?, cue: CueId }
 
+fn Outline.entry(self, was: [Cue], now: [Cue], by: Str, at: Moment) -> Edit {
+  // The proof that undoing this entry gives back `was` depends on these.
+  proved require is_edit(was, now, @cue, @mode)
+  proved require @action is :undo or others_only_gain_levels(was, now, @cue)
+
+  Edit {
+    at,
+    by,
+    action: @action,
+    undoes: @undoes,
+    mode: @mode,
+    cue: @cue,
+    effects: effects.of_edit(was, now, @cue, is_undo: @action is :undo),
+  }
+}
+
 // Makes an edit to the latest cues, in one transaction, so that edits which overlap in time merge.
 // The response is the edit's entry in the history.
 fn save_edit(
@@ -143,22 +159,14 @@ fn save_edit(
     viewer = access.admit_writer(state, tx, sheet_id, :change_cues)
     was = cue_rows.load(state, viewer)
     var now = copy was
-    Outline { action, undoes, mode, cue } = make_edit(edit now, state, viewer)
+    outline = make_edit(edit now, state, viewer)
     editor = tx.members.get(caller.id) else panic("accounts are never removed")
-    details = Edit {
-      at: tx.now,
-      by: editor.name,
-      action,
-      undoes,
-      mode,
-      cue,
-      effects: effects.of_edit(was.cues, now.cues, cue, is_undo: action is :undo),
-    }
+    details = outline.entry(was.cues, now.cues, editor.name, tx.now)
 
     revision = now.revision
     cue_rows.save(edit state, viewer, now)
     history.record(edit state, sheet_id, revision, details)
-    status: u16 = if action is :add { 201 } else { 200 }
+    status: u16 = if outline.action is :add { 201 } else { 200 }
     http.json_of(status, NumberedEdit { revision, details: Flat(details) })
   })
 }

@@ -1,7 +1,7 @@
 // What an edit did. This compares the cues before and after it, so it reports what really happened
 // and not what was asked for.
 import ./cue { Channel, Cue, CueId, Level, Look, has_unique_ids, level_after, level_in }
-import ./tracking { new_place, only_adds_levels }
+import ./tracking { Mode, new_place, only_adds_levels }
 
 pub data Effects {
   was: Heading?,                   // None for a cue that was added.
@@ -157,6 +157,31 @@ pub proof fn alters_just_what_differs(
   }
 }
 
+// All that an edit of `edited`, or an undo of one, may do to the cues.
+pub spec fn is_edit(was: [Cue], now: [Cue], edited: CueId, mode: Mode?) -> Bool {
+  (from, to) = (place_of(was, edited), place_of(now, edited))
+  has_its_cue = if mode is none {
+    from < was.size and to < now.size and only_adds_or_removes_levels(was[from], now[to])
+  } else if from < was.size and to < now.size {
+    from == to
+  } else {
+    from < was.size or to < now.size
+  }
+
+  has_its_cue
+    and others_line_up(was, now, edited)
+    and others_only_gain_or_lose_levels(was, now, edited)
+    and every at in 0..was.size {
+      place = new_place(at, from, to)
+      (at == from and mode is not none)
+        or if mode == :carry {
+          now[place] == was[at]
+        } else {
+          every channel: Channel { level_in(now, place, channel) == level_in(was, at, channel) }
+        }
+    }
+}
+
 // The lists have the same cues in the same order, apart from the one that was edited.
 pub spec fn others_line_up(was: [Cue], now: [Cue], edited: CueId) -> Bool {
   (from, to) = (place_of(was, edited), place_of(now, edited))
@@ -172,7 +197,7 @@ pub spec fn others_only_gain_levels(was: [Cue], now: [Cue], edited: CueId) -> Bo
   }
 }
 
-pub spec fn others_only_gain_or_lose_levels(was: [Cue], now: [Cue], edited: CueId) -> Bool {
+spec fn others_only_gain_or_lose_levels(was: [Cue], now: [Cue], edited: CueId) -> Bool {
   (from, to) = (place_of(was, edited), place_of(now, edited))
   every at in 0..was.size {
     at == from
@@ -202,7 +227,7 @@ pub spec fn explicit_level(cues: [Cue], id: CueId, channel: Channel) -> Level? {
   cue.levels.get(channel)
 }
 
-spec fn was_gained(was: [Cue], now: [Cue], gained: RestoringLevel) -> Bool {
+pub spec fn was_gained(was: [Cue], now: [Cue], gained: RestoringLevel) -> Bool {
   explicit_level(was, gained.cue, gained.channel) is none
     and explicit_level(now, gained.cue, gained.channel) == gained.level
 }
@@ -223,7 +248,7 @@ spec fn looks_different(was: [Cue], now: [Cue], id: CueId) -> Bool {
     and any channel: Channel { level_in(now, to, channel) != level_in(was, from, channel) }
 }
 
-spec fn is_heading(heading: Heading?, cues: [Cue], id: CueId) -> Bool {
+pub spec fn is_heading(heading: Heading?, cues: [Cue], id: CueId) -> Bool {
   at = place_of(cues, id)
   cue = cues.get(at) else return heading is none
   heading is some(shown)

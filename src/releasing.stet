@@ -1,7 +1,7 @@
 // Releasing restoring levels that have outlived their cause, and putting them back for a redo.
 import ./cue { Channel, Cue, Look, level_after, level_in, level_over }
 import ./effects { RestoringLevel, only_adds_or_removes_levels }
-import ./tracking { keep_their_looks }
+import ./tracking { keep_their_looks, same_looks }
 
 // Removes each level of `to_release` that its cue still has, and adds each of `to_put_back` whose
 // cue doesn't set that lamp. It skips any that would make a cue look different.
@@ -32,17 +32,6 @@ pub fn settle(edit cues: List<Cue>, to_release: [RestoringLevel], to_put_back: [
   }
 
   proof same_looks(old cues, cues)
-}
-
-proof fn same_looks(was: [Cue], now: [Cue]) {
-  require now.size == was.size
-  require every at in 0..was.size {
-    every channel: Channel {
-      level_over(now[at], level_after(was, at, channel), channel) == level_in(was, at, channel)
-    }
-  }
-
-  claim keep_their_looks(was, now, 0, was.size, 0)
 }
 
 // `now` is `was[at]`, having lost or gained just those of the listed levels that make no

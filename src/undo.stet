@@ -1,14 +1,16 @@
 // Taking back an edit, while keeping what others have done since.
+part proofs/undo
+
 import error
 import ./cue { Channel, Cue, CueId, level_after, level_in }
 import ./cue_list { CueList, looks_the_same }
 import ./effects {
-  Effects, Heading, RestoringLevel, explicit_level, only_adds_or_removes_levels, others_line_up,
-  others_only_gain_or_lose_levels, place_of,
+  Effects, Heading, LevelEdit, RestoringLevel, explicit_level, is_edit, is_heading,
+  only_adds_or_removes_levels, others_only_gain_levels, place_of, was_gained,
 }
 import ./merge { CueChange, Seen }
-import ./releasing { is_settled }
-import ./tracking { Mode, is_only_restored, new_place }
+import ./releasing { makes_no_difference, sets }
+import ./tracking { Mode, is_only_restored, keep_their_looks, new_place, same_looks }
 
 // The edit that's to be undone.
 pub data Original {
@@ -23,6 +25,11 @@ pub fn Original.undo(self, edit list: CueList) {
   claim succeeds == @can_be_undone(old list.cues)
   claim if fails { identical(list, old list) } else { list.revision == old list.revision + 1 }
   claim if succeeds { is_edit(old list.cues, list.cues, @cue, @mode) }
+  claim if succeeds {
+    any midway: CueList {
+      @is_opposite(old list.cues, midway.cues) and @settles(midway.cues, list.cues)
+    }
+  }
 
   // Undoing a cue-only edit changes no other cue's look, and undoing a move changes no look at all.
   claim if @mode == :cue_only {
@@ -46,9 +53,11 @@ pub fn Original.undo(self, edit list: CueList) {
   }
 
   @make_opposite(edit list)
+  spec opposite = list
 
   // A carried edit neither gives nor releases restoring levels.
   if @mode != :carry { list.settle(@given_levels(), @released_levels()) }
+  prove @is_opposite(old list.cues, opposite.cues) and @settles(opposite.cues, list.cues)
 }
 
 fn Original.make_opposite(self, edit list: CueList) {
@@ -67,9 +76,7 @@ fn Original.make_opposite(self, edit list: CueList) {
 
 // The restoring levels that the original gave. Any that a moved cue gained are among them.
 fn Original.given_levels(self) -> List<RestoringLevel> {
-  claim every level: RestoringLevel {
-    result.has(level) == if @mode is none { @wrote(level) } else { @effects.restored.has(level) }
-  }
+  claim every level: RestoringLevel { result.has(level) == @gave(level) }
 
   if @mode is not none { return @effects.restored }
   @effects.restored + @effects.levels.filter_map(level => {
@@ -79,12 +86,7 @@ fn Original.given_levels(self) -> List<RestoringLevel> {
 
 // If the original was an undo, the levels that it released, including those of a moved cue.
 fn Original.released_levels(self) -> List<RestoringLevel> {
-  claim every level: RestoringLevel {
-    is_own = level.cue == @cue
-      and any own in @effects.levels { own.channel == level.channel and own.from == level.level }
-    result.has(level)
-      == ((@effects.released is some(lost) and lost.has(level)) or (@mode is none and is_own))
-  }
+  claim every level: RestoringLevel { result.has(level) == @released(level) }
 
   released = @effects.released else []
   if @mode is not none { return released }
@@ -175,29 +177,6 @@ fn Original.reversal(self) -> CueChange {
 
 fn conflict(why: error.Sentence) -> error.Error { error.conflict(why, code: "edit_conflict") }
 
-// All that an edit of `edited`, or an undo of one, may do to the cues.
-pub spec fn is_edit(was: [Cue], now: [Cue], edited: CueId, mode: Mode?) -> Bool {
-  (from, to) = (place_of(was, edited), place_of(now, edited))
-  has_its_cue = if mode is none {
-    from < was.size and to < now.size and only_adds_or_removes_levels(was[from], now[to])
-  } else {
-    from < was.size or to < now.size
-  }
-
-  has_its_cue
-    and others_line_up(was, now, edited)
-    and others_only_gain_or_lose_levels(was, now, edited)
-    and every at in 0..was.size {
-      place = new_place(at, from, to)
-      (at == from and mode is not none)
-        or if mode == :carry {
-          identical(now[place], was[at])
-        } else {
-          every channel: Channel { level_in(now, place, channel) == level_in(was, at, channel) }
-        }
-    }
-}
-
 // The cue is back as it was, and others have gained just the restoring levels that they need.
 spec fn Original.is_opposite(self, before: [Cue], after: [Cue]) -> Bool {
   (from, to) = (place_of(before, @cue), place_of(after, @cue))
@@ -214,8 +193,24 @@ spec fn Original.is_back(self, before: [Cue], after: [Cue]) -> Bool {
   is_change = @mode is not none and @effects.now is not none
   to < after.size
     and (if is_change { to == from } else { @has_neighbors(was, after, to) })
-    and (@mode is none
-      or identical(after[to], @reversal().applied_to(before.get(from) else Cue { id: @cue })))
+    and (@mode is none or @is_reverted(was, before.get(from) else Cue { id: @cue }, after[to]))
+}
+
+// What the original altered is back as it was, and the rest of the cue stays.
+spec fn Original.is_reverted(self, was: Heading, before: Cue, after: Cue) -> Bool {
+  Effects { now, levels, .. } = @effects
+  after.label == (if was.label == now?.label { before.label } else { was.label })
+    and after.is_barrier
+      == (if was.barrier == now?.barrier { before.is_barrier } else { was.barrier })
+    and every channel: Channel {
+      if (any level in levels { level.channel == channel }) {
+        any level in levels {
+          level.channel == channel and level.from == after.levels.get(channel)
+        }
+      } else {
+        after.levels.get(channel) == before.levels.get(channel)
+      }
+    }
 }
 
 spec fn Original.can_be_undone(self, cues: [Cue]) -> Bool {
@@ -264,4 +259,30 @@ spec fn Original.wrote(self, level: RestoringLevel) -> Bool {
   @effects.restored.has(level)
     or (level.cue == @cue
       and any own in @effects.levels { own.channel == level.channel and own.to == level.level })
+}
+
+spec fn Original.gave(self, level: RestoringLevel) -> Bool {
+  if @mode is none { @wrote(level) } else { @effects.restored.has(level) }
+}
+
+spec fn Original.released(self, level: RestoringLevel) -> Bool {
+  is_own = level.cue == @cue
+    and any own in @effects.levels { own.channel == level.channel and own.from == level.level }
+  (@effects.released is some(lost) and lost.has(level)) or (@mode is none and is_own)
+}
+
+// Of the levels that make no difference to a look, those that the original gave go, and those that
+// it released come back. Nothing else changes.
+spec fn Original.settles(self, before: [Cue], after: [Cue]) -> Bool {
+  if @mode == :carry { return identical(after, before) }
+  after.size == before.size and every at, cue in before {
+    only_adds_or_removes_levels(cue, after[at]) and every level: RestoringLevel {
+      sets(after[at], level)
+        == if makes_no_difference(level, cue, level_after(before, at, level.channel)) {
+          @released(level) or (sets(cue, level) and not @gave(level))
+        } else {
+          sets(cue, level)
+        }
+    }
+  }
 }

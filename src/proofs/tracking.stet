@@ -1,4 +1,4 @@
-// A lemma about two lists that end with the same cues.
+// Lemmas about when two lists of cues look the same.
 part of tracking
 
 spec fn ends_the_same(was: [Cue], now: [Cue], from: Int, shift: Int) -> Bool {
@@ -16,4 +16,18 @@ proof fn same_rest(was: [Cue], now: [Cue], from: Int, shift: Int) {
   }
 
   claim keep_their_looks(was, now, from, was.size, shift)
+}
+
+// It's enough that each cue looks the same, or would if it inherited the same light.
+pub proof fn same_looks(was: [Cue], now: [Cue]) {
+  require now.size == was.size
+  require every at in 0..was.size {
+    every channel: Channel {
+      level = level_in(was, at, channel)
+      level == level_in(now, at, channel)
+        or level == level_over(now[at], level_after(was, at, channel), channel)
+    }
+  }
+
+  claim keep_their_looks(was, now, 0, was.size, 0)
 }
