@@ -53,7 +53,6 @@ pub fn of_edit(was: [Cue], now: [Cue], edited: CueId, is_undo: Bool = false) -> 
     spec others = if at > place_of(now, edited) { at - 1 } else { at }
 
     invariant old_at == if others > place_of(was, edited) { others + 1 } else { others }
-    invariant old_at <= was.size
     invariant every channel: Channel { new_look.level(channel) == level_after(now, at, channel) }
     invariant every channel: Channel {
       old_look.level(channel) == level_after(was, old_at, channel)
@@ -134,7 +133,6 @@ pub proof fn alters_just_what_differs(
 
   effects = of_edit(was, now, edited, is_undo)
   released = effects.released else []
-  prove every level in released { released.has(level) and was_gained(now, was, level) }
   prove every level in effects.levels {
     effects.levels.has(level)
       and explicit_level(was, edited, level.channel) != explicit_level(now, edited, level.channel)

@@ -14,17 +14,11 @@ pub fn settle(edit cues: List<Cue>, to_release: [RestoringLevel], to_put_back: [
     invariant every channel: Channel { look.level(channel) == level_after(old cues, at, channel) }
 
     invariant every done in 0..at {
-      is_settled(old cues, done, cues[done], to_release, to_put_back)
-    }
-
-    invariant every done in 0..at {
       every channel: Channel {
         level_over(cues[done], level_after(old cues, done, channel), channel)
           == level_in(old cues, done, channel)
       }
     }
-
-    invariant every later in at..cues.size { identical(cues[later], (old cues)[later]) }
 
     release(edit cue, look, to_release)
     put_back(edit cue, look, to_put_back)

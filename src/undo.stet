@@ -57,6 +57,8 @@ pub fn Original.undo(self, edit list: CueList) {
 
   // A carried edit neither gives nor releases restoring levels.
   if @mode != :carry { list.settle(@given_levels(), @released_levels()) }
+
+  // This names the `midway` of the claim above.
   prove @is_opposite(old list.cues, opposite.cues) and @settles(opposite.cues, list.cues)
 }
 

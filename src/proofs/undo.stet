@@ -25,8 +25,6 @@ pub fn undo_latest(
     others,
   }
 
-  prove original.lists_others_in(now.cues)
-  prove original.describes(was.cues, now.cues)
   proof describes_equal_cues(original, was.cues, now.cues, list.cues)
   proof latest_can_be_undone(original, was.cues, list.cues)
   original.undo(edit list)
@@ -59,6 +57,7 @@ spec fn Original.describes(self, was: [Cue], now: [Cue]) -> Bool {
     }
 }
 
+// Equal cues may still have their levels in different orders.
 proof fn describes_equal_cues(original: Original, was: [Cue], now: [Cue], equal: [Cue]) {
   require original.describes(was, now), equal == now
   claim original.describes(was, equal)
@@ -85,7 +84,6 @@ proof fn lists_own_levels(original: Original, was: [Cue], now: [Cue]) {
       or any level in original.effects.levels { level.channel == channel }
   }
 
-  prove every level in original.effects.levels { original.effects.levels.has(level) }
   prove every channel: Channel {
     (from, to) =
       (explicit_level(was, original.cue, channel), explicit_level(now, original.cue, channel))
@@ -97,15 +95,12 @@ proof fn latest_can_be_undone(original: Original, was: [Cue], now: [Cue]) {
   require original.describes(was, now), was.size <= 1_000
   claim original.can_be_undone(now)
 
-  (from, to) = (place_of(was, original.cue), place_of(now, original.cue))
   lists_own_levels(original, was, now)
   prove original.lists_others_in(was)
-  others = if to < now.size { now.without(to) } else { now }
-  prove if original.effects.was is some(heading) {
-    others.size == was.size - 1
-      and original.was_between(heading, others.get(from - 1), others.get(from))
-  }
 }
+
+// In the lemmas below, the original turned `was` into `now`. The opposite edit turns that into
+// `midway`, and releasing and putting back levels leaves `undone`.
 
 proof fn gives_back_order(original: Original, was: [Cue], now: [Cue], midway: [Cue]) {
   require original.describes(was, now), original.is_opposite(now, midway)
@@ -113,22 +108,6 @@ proof fn gives_back_order(original: Original, was: [Cue], now: [Cue], midway: [C
 
   prove original.lists_others_in(was)
   prove original.lists_others_in(midway)
-  prove midway.size == was.size
-
-  (from, to) = (place_of(was, original.cue), place_of(midway, original.cue))
-  prove (from < was.size) == (to < midway.size)
-  if from < was.size and (original.mode is none or original.effects.now is none) {
-    prove midway.get(to - 1)?.id == original.others.get(from - 1)
-    prove (from == 0) == (to == 0)
-    if from > 0 {
-      prove original.others[from - 1] == original.others[to - 1]
-      prove every first, id in original.others {
-        every second in 0..first { original.others[second] != id }
-      }
-    }
-
-    prove from == to
-  }
 }
 
 proof fn gives_back_its_cue(original: Original, was: [Cue], now: [Cue], midway: [Cue]) {
@@ -139,11 +118,6 @@ proof fn gives_back_its_cue(original: Original, was: [Cue], now: [Cue], midway: 
 
   gives_back_order(original, was, now, midway)
   lists_own_levels(original, was, now)
-  prove if original.mode is not none and at < was.size {
-    every channel: Channel {
-      midway[at].levels.get(channel) == was[at].levels.get(channel)
-    }
-  }
 }
 
 proof fn gives_back_levels(
@@ -174,6 +148,8 @@ proof fn gives_back_levels(
   prove every at in 0..was.size { undone[at] == was[at] }
 }
 
+// Each cue looks as it did in `was`. So a level that it didn't have there makes no difference now,
+// and nor does one that it had there and still lacks.
 proof fn gives_back_level(
   original: Original,
   was: [Cue],
