@@ -47,6 +47,8 @@ None.
 - A change that altered nothing can be undone while its cue is there, and so can a move to the same
   place while the cue has those neighbors.
 - A level that a redo puts back is a restoring level that the redo gave, so undoing the redo releases it.
+- An undo takes a place in the history, so at most 2,500 edits can be undone in a row, newest first.
+  It takes room too, so it can be refused at a designer's 250 MB.
 - Wrong join codes aren't slowed.
 - A `JOIN_CODE` that's set but empty is too short, so the server doesn't start.
 - While a join code is set, a join whose `code` can't be read as text gets 403, as a wrong one does.

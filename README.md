@@ -12,7 +12,8 @@ sets, so a lamp stays at its level until told otherwise. A barrier cue inherits 
     tmp/main
 
 It listens on `HOST`:`PORT` (127.0.0.1:8080), and saves to the folder `DATA` (data/). Give it at
-least 512 MB of memory, so that one designer can't fill it.
+least 512 MB of memory, so that one designer can't fill it. Back up that folder before you upgrade,
+since a build from before undo may refuse what this one saves.
 
 **Set `JOIN_CODE` wherever strangers can reach the server.** Without it, anyone can sign up, and a
 few accounts can fill the server and stop everyone's edits. Whoever knows the code can still do that.
@@ -65,6 +66,7 @@ A field with no value, such as `was` or `from`, is left out of a reply.
 | `DELETE /sheets/S/cues/ID` | query: `mode`, `seen_revision?` | Cuts a cue |
 | `POST /sheets/S/cues/ID/move` | `before?` | Moves a cue before another, or else to the end |
 | `GET /sheets/S/history` | query: `since?`, `limit?` | Lists the edits after a revision. `next` is the following page's `since` |
+| `POST /sheets/S/history/R/undo` | | Undoes the edit with revision R, whoever made it |
 | `GET /healthz` | | Says whether the server is up |
 
 **An edit responds with its history entry:** `revision`, `at`, `by`, `action`, `mode`, the `cue`'s id
@@ -79,10 +81,35 @@ alter something that's no longer as you saw it, by any one of them. Give all of 
 since fixed at its inherited value, which doesn't show in the `look`.
 
 **To cut a cue without discarding work that you haven't seen,** give the `revision` that you last
-read as `seen_revision`. You get 409 `edit_conflict` if a later edit added the cue, or altered its
-label, barrier or explicit levels, even if they were put back. A restoring level counts, but a new
-position or inherited light doesn't. You also get it if the sheet hasn't reached that revision, or
-the history no longer has every edit after it. A cue that's already gone gets 404.
+read as `seen_revision`. You get 409 `edit_conflict` if a later edit added the cue, brought it
+back, or altered its label, barrier or explicit levels, even if they were put back. Gaining or losing a
+restoring level counts, but a new position or inherited light doesn't. You also get it if the sheet
+hasn't reached that revision, or the history no longer has every edit after it. A cue that's already
+gone gets 404.
+
+**An undo first makes the opposite edit,** on the sheet as it is now and in the original's mode, with
+restoring levels as usual.
+
+| To undo | It does this | If |
+|-|-|-|
+| A change | Puts back the label, barrier and levels that it altered | The cue is there, and each of those is as the change left it |
+| An add | Cuts the cue | It's there, with just the label, barrier and levels that it was added with |
+| A cut | Returns the cue, with its id, between its old neighbors | It's still absent |
+| A move | Moves the cue back between its old neighbors | It has the neighbors that the move left it with |
+
+The old neighbors have to be next to each other, in the same order, and each end of the sheet counts
+as one. Otherwise you get 409 `edit_conflict`, and nothing changes. Something that was changed and put
+back doesn't conflict. Returning a cue to a full sheet gets 409 `sheet_full`, an edit that has dropped
+out of the history gets 410 `history_gone`, and one that never existed gets 404.
+
+**Then it releases each restoring level that the original gave,** if it still has that value and no
+cue would look different without it. **Setting a restoring level to the value that it already has
+doesn't protect it.** No other level is released, even a needless one.
+
+An undo responds with its own entry. Its `action` is `undo`, `undoes` is R, and its `cue` and `mode`
+are the original's. Its `effects` also list the levels `released` from other cues. Other entries have
+neither field. **To redo, undo the undo.** Each level that it released is put back, if that cue is
+there, doesn't set that lamp, and would look no different.
 
 To retry a write safely, send it with an `Idempotency-Key` header.
 
@@ -107,12 +134,21 @@ Proved, for every list of cues:
 - A change sets what it names, and leaves the rest of its cue alone. Given the `levels` that were
   seen, it never adds, alters or removes a level in that cue that's no longer as seen.
 - Other cues keep their explicit levels, labels and barriers. They gain only the restoring levels
-  that they need to look as they did, and none with `carry`.
+  that they need to look as they did, and none with `carry`. Only an undo does more, as below.
 - An edit's `effects` give its cue's place, label and barrier before and after, and list just the
-  levels that changed in it, those that other cues gained, and the cues that now look different.
+  levels that changed in it, those that other cues gained or lost, and the cues that now look different.
 - The replies that show cues have each one as it's written. A cue's `look` lists exactly its lit
   lamps, and its `changes` exactly those that move.
 - Cues that are saved load back the same for any of the crew, and other sheets' cues are left alone.
+
+Proved of an undo, given the original's entry and the order that the cues then had. Finding those in
+the history is only tested.
+- It's accepted just when the table above allows it and a returning cue has room. Otherwise it changes nothing.
+- It makes the opposite edit, and then releases and puts back just the levels described above.
+- If the cues are as an edit or an undo left them, undoing it is accepted, and gives back exactly the
+  cues from before it. So the latest edits can be undone, newest first.
+- It never replaces or removes a label, barrier or level that's no longer as the original left it.
+- Undoing a `cue_only` edit changes no other cue's look, and undoing a move changes no look at all.
 
 Proved, for every route:
 - Only `POST /join` calls the library to make an account, and only once the join code's check has
@@ -134,9 +170,11 @@ that each edit adds the history's next entry, and that a member designs at most 
 can't grow past an estimated 250 MB.
 
 Only tested:
-- The handlers, JSON, most status codes, an entry's author, action and mode, and that the lists in
-  `effects` are in order with no repeats. Random runs of edits go through the routes, and the replies,
-  an operator's view of every cue and the history have to match a plain model (src/model.tests).
+- The handlers, JSON, most status codes, an entry's author, action, mode and `undoes`, and that the
+  lists in `effects` are in order with no repeats. Random runs of edits and undos go through the routes,
+  and the replies, an operator's view of every cue and the history have to match a plain model
+  (src/model.tests).
+- That edits saved before there was an undo can be undone, in test/upgrade.stet.
 - That the route for a cut checks its `seen_revision`, in the same transaction as it saves.
 - That no reply tells an outsider that a sheet exists or has changed. Timing isn't compared, and an
   assistant who reaches a designer's 250 MB can work out how much that designer's other sheets take.
