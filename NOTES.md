@@ -1,7 +1,11 @@
 # Notes
 
 ## Open questions
-None.
+- Should a handover be able to take its new designer past 100 sheets or 250 MB? The ticket doesn't
+  mention either limit, so both stand, and such a handover gets 409.
+- Should a member have to agree to be handed a sheet? Today they don't, as the ticket says "at once",
+  and anyone can be put on a crew unasked. So one member can use up another's 100 sheets or 250 MB,
+  until that member deletes what they were handed. By doing so to several, one can fill the server.
 
 ## Rules that must always hold
 1. A lamp stays at its level until a cue tells it otherwise, and a barrier cue inherits nothing.
@@ -13,7 +17,7 @@ None.
 6. Only a sheet's crew can see it, and only its designer and assistants can change its cues.
 7. An entry in a history never changes, and is removed only as the oldest of a full history, or with
    its sheet.
-8. One designer's sheets can't grow past about 250 MB of memory.
+8. One designer's sheets can't grow past about 250 MB of memory, whether by an edit or a handover.
 9. While a join code is set, nobody gets an account without it.
 10. A cut that says which revision I saw never discards anything written in that cue since.
 11. A change that says which levels I saw never replaces or removes one that's no longer as I saw it.
@@ -21,6 +25,8 @@ None.
     labels, barriers and explicit levels.
 13. An undo never replaces or removes a label, barrier or level that's no longer as the undone edit left it.
 14. Undoing a cue-only edit changes no other cue's look, and undoing a move changes no look at all.
+15. A sheet always has exactly one designer, and that changes only when they hand it to one of its crew.
+16. A handover changes no cue, no history entry and nobody else's role.
 
 ## Other rules
 - The stage is dark before the first cue.
@@ -38,8 +44,9 @@ None.
 - A cut's `seen_revision` isn't made stale by an edit that only repeats what its cue already has. It is
   by a move that gives the cue a restoring level. One that's empty, or 2^63 or more, gets 400.
 - Editing a cue that has been cut gets 404, and placing a cue before it gets 409.
-- For a day, a retry of an edit gets its first reply while its author is on the sheet's crew, and
-  otherwise 404. If memory was over half full, a reply of over 2,000 bytes becomes 409 `already_done`.
+- For a day, a retry of an edit or a handover gets its first reply while its author is on the sheet's crew,
+  and otherwise 404. If memory was over half full, a reply of over 2,000 bytes becomes 409 `already_done`.
+- A retry of starting a sheet or choosing its crew gets its first reply even if its sender has since left.
 - An edit that changes nothing still gets a revision and an entry in the history.
 - A sheet's history keeps its latest 5,000 edits, so an editor can push one out with 5,000 more.
   Asking `since` an earlier revision gets 410.
@@ -55,9 +62,11 @@ None.
 - Accounts can't be deleted, and passwords can't be reset.
 - A name belongs to whoever signed up with it first. It isn't verified, even if it looks like an email address.
 - A designer can add any member by name without asking them, and they can leave.
-- A sheet is never handed over. Its designer can't leave or be replaced, even if they forget their password.
+- A designer can't leave or be replaced until they hand the sheet over, even if they forget their password.
+- A sheet counts toward the limits of whoever designs it now. One that has never been edited takes no room.
 - Someone who isn't on a sheet's crew gets 404, and someone whose role is too low gets 403.
 - A member designs at most 100 sheets, each with at most 1,000 cues and 200 crew. Going over gets 409.
 - An edit that would grow a designer's sheets past 250 MB gets 409, whoever makes it, until the designer
-  deletes a sheet. That's room for 1,000 full cues and 5,000 history entries of 1,024 levels each.
+  deletes a sheet or hands one over. That's room for 1,000 full cues and 5,000 history entries of 1,024
+  levels each.
 - A title or a label has at most 200 characters. A page has 50 items, or up to 200 sheets or 100 edits.
