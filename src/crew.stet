@@ -2,6 +2,8 @@
 import error
 import json { Json }
 import server/http { Request, Response, SignedIn }
+import server/members { Member }
+import server/saved_state { Tx }
 import server/verbs { Verbs }
 import ./access
 import ./state { database, Role, State }
@@ -12,6 +14,7 @@ pub fn add_routes(edit router: http.Router<Text>) {
   router.read("GET /sheets/:sheet_id/crew", list)
   router.write("POST /sheets/:sheet_id/crew", appoint)
   router.write("DELETE /sheets/:sheet_id/crew/:member_id", dismiss)
+  router.write("POST /sheets/:sheet_id/designer", hand_over)
 }
 
 data CrewMember is Json { id: Text, name: Text, role: Role }
@@ -44,12 +47,7 @@ fn appoint(
 ) -> Response {
   database.write(request, caller, (state, tx) => {
     _ = access.admit_writer(state, tx, sheet_id, :manage)
-
-    // Nothing here confirms a name, so one that looks like an email address is a name like any
-    // other.
-    member = tx.members.any_by_name(wanted.name)
-      else fail error.new(422, "Nobody has signed up with that name.", code: "no_such_member")
-
+    member = member_named(tx, wanted.name)
     refuse_designer(state, sheet_id, member.id)
     state.crew.put((sheet_id, member.id), wanted.role)
     if state.crew.count_under(sheet_id) > max_crew {
@@ -68,6 +66,39 @@ fn dismiss(caller: SignedIn<Text>, request: Request, sheet_id: Str, member_id: S
     state.crew.remove((sheet_id, member_id))
     http.empty(204)
   })
+}
+
+data Handover is Json { name: Text }
+
+// Makes one of the crew the designer, and the caller an assistant.
+fn hand_over(
+  caller: SignedIn<Text>,
+  request: Request,
+  sheet_id: Str,
+  wanted: Handover,
+) -> Response {
+  // A retry skips the transaction. Its sender is no longer the designer, but has to be on the crew.
+  _ = access.admit(database.state(), caller, sheet_id, :view)
+
+  database.write(request, caller, (state, tx) => {
+    _ = access.admit_writer(state, tx, sheet_id, :manage)
+    member = member_named(tx, wanted.name)
+    role = state.crew.get((sheet_id, member.id))
+      else fail error.conflict("That member isn't on the crew.", code: "not_on_crew")
+    if role is :designer {
+      fail error.conflict("You're already its designer.", code: "is_designer")
+    }
+
+    state.crew.put((sheet_id, tx.user_id), :assistant)
+    state.crew.put((sheet_id, member.id), :designer)
+    http.json_of(200, CrewMember { id: member.id, name: member.name, role: :designer })
+  })
+}
+
+// Nothing here confirms a name, so one that looks like an email address is a name like any other.
+fn member_named(tx: Tx, name: Str) -> Member {
+  tx.members.any_by_name(name)
+    else fail error.new(422, "Nobody has signed up with that name.", code: "no_such_member")
 }
 
 // Nobody could manage a sheet that had lost its designer.

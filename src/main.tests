@@ -1137,6 +1137,167 @@ test "a change of role applies to the very next edit" with scenarios {
   })
 }
 
+// Ann designs a sheet that has two cues, Bo assists her, Cy runs the desk, and Di isn't on the
+// crew.
+fn opening_night() -> (Text, TestClient, TestClient, TestClient, TestClient) {
+  (ann, bo, cy, di) = (sign_up("ann"), sign_up("bo"), sign_up("cy"), sign_up("di"))
+  sheet = new_sheet(ann)
+  _ = appoint(ann, sheet, "bo", "assistant")
+  _ = appoint(ann, sheet, "cy", "operator")
+  for levels in [`{"1":50}`, `{"2":70}`] {
+    expect ann.post("{sheet}/cues", `{"mode":"carry","levels":` + levels + "}").status() == 201
+  }
+
+  (sheet, ann, bo, cy, di)
+}
+
+fn hand_over(sender: TestClient, sheet: Str, name: Str) -> Reply {
+  sender.post("{sheet}/designer", json.object().put("name", name).finish())
+}
+
+data Colleague is json.Json { id: Text, name: Text, role: Text }
+
+fn crew_of(reader: TestClient, sheet: Str) -> List<Colleague> {
+  json.try_decode<List<Colleague>>(reader.get("{sheet}/crew").json_at("crew"))
+    else panic("the crew can't be read")
+}
+
+fn roles(reader: TestClient, sheet: Str) -> Text {
+  crew_of(reader, sheet).map(member => "{member.name} {member.role}").sorted().join(", ")
+}
+
+fn id_of(reader: TestClient, sheet: Str, name: Str) -> Text {
+  crew_of(reader, sheet).first_where(member => member.name == name)?.id
+    else panic("they aren't on the crew")
+}
+
+fn refusal(reply: Reply) -> Text { "{reply.status()} {reply.text_at("error")}" }
+
+const ann_designs = "ann designer, bo assistant, cy operator"
+const bo_designs = "ann assistant, bo designer, cy operator"
+const cy_designs = "ann assistant, bo assistant, cy designer"
+
+test "a handover changes two roles and nothing else, and outlasts a restart" with scenarios {
+  restarts = each(false, true)
+  with_server(() => {
+    (sheet, ann, bo, cy, _) = opening_night()
+    paths = ["{sheet}/cues", "{sheet}/history"]
+    was = paths.map(path => cy.get(path).body)
+    heir = Colleague { id: id_of(ann, sheet, "bo"), name: "bo", role: "designer" }
+    reply = hand_over(ann, sheet, "bo")
+    expect reply.status() == 200 and reply.body == json.encode(heir)
+    if restarts { start([]) }
+
+    expect roles(cy, sheet) == bo_designs
+    for (member, role) in [(ann, "assistant"), (bo, "designer"), (cy, "operator")] {
+      listed = member.get("/sheets")
+      expect sheet == "/sheets/{listed.text_at("sheets.0.id")}"
+      expect listed.text_at("sheets.0.title") == "Hamlet"
+        and listed.text_at("sheets.0.role") == role
+    }
+
+    expect paths.map(path => cy.get(path).body) == was
+    expect cy.get("{sheet}/cues").int_at("revision") == 2
+  })
+}
+
+test "the former designer has an assistant's rights, and the new one a designer's" with scenarios {
+  with_server(() => {
+    (sheet, ann, bo, _, _) = opening_night()
+    add_di = `{"name":"di","role":"operator"}`
+    expect hand_over(ann, sheet, "bo").status() == 200
+    expect ann.delete(sheet).status() == 403 and ann.post("{sheet}/crew", add_di).status() == 403
+    expect ann.delete("{sheet}/crew/{id_of(ann, sheet, "cy")}").status() == 403
+    expect hand_over(ann, sheet, "cy").status() == 403
+    expect ann.patch("{sheet}/cues/1", `{"mode":"carry","label":"Dusk"}`).int_at("revision") == 3
+
+    expect undo(bo, "{sheet}/cues", 2).status() == 200
+    expect bo.post("{sheet}/crew", add_di).status() == 200
+    expect refusal(bo.delete("{sheet}/crew/{id_of(bo, sheet, "bo")}")) == "409 is_designer"
+  })
+}
+
+test "the former designer can leave, and keeps their other sheets" with scenarios {
+  with_server(() => {
+    (sheet, ann, bo, _, _) = opening_night()
+    other = new_sheet(ann)
+    _ = appoint(ann, other, "bo", "assistant")
+    expect hand_over(ann, sheet, "bo").status() == 200
+    expect ann.delete("{sheet}/crew/{id_of(ann, sheet, "ann")}").status() == 204
+    expect ann.get("{sheet}/cues").status() == 404 and bo.delete(sheet).status() == 204
+    expect roles(ann, other) == "ann designer, bo assistant"
+  })
+}
+
+test "an operator can be handed a sheet, and hand it back" with scenarios {
+  with_server(() => {
+    (sheet, ann, _, cy, _) = opening_night()
+    expect hand_over(ann, sheet, "cy").status() == 200
+    expect cy.post("{sheet}/cues", `{"mode":"carry"}`).status() == 201
+    expect hand_over(cy, sheet, "ann").status() == 200
+    expect roles(ann, sheet) == "ann designer, bo assistant, cy assistant"
+  })
+}
+
+test "only the designer can hand a sheet over, and only to another of its crew" with scenarios {
+  with_server(() => {
+    (sheet, ann, bo, cy, di) = opening_night()
+    for name in ["ann", "bo", "cy", "di", "nobody", ""] {
+      expect [bo, cy, di].map(sender => hand_over(sender, sheet, name).status()) == [403, 403, 404]
+    }
+
+    expect refusal(hand_over(ann, sheet, "di")) == "409 not_on_crew"
+    expect refusal(hand_over(ann, sheet, "ann")) == "409 is_designer"
+    expect refusal(hand_over(ann, sheet, "nobody")) == "422 no_such_member"
+    expect ann.post("{sheet}/designer", `{}`).status() == 400
+    expect ann.post("{sheet}/crew", `{"name":"bo","role":"designer"}`).status() == 400
+    expect roles(ann, sheet) == ann_designs
+  })
+}
+
+test "a handover reads a name as adding someone to the crew does" with scenarios {
+  (typed, name) = each(("BO", "bo"), (" bo ", "bo"), ("Eve@Example.com", "eve@example.com"))
+  with_server(() => {
+    (sheet, ann, _, _, _) = opening_night()
+    _ = sign_up("eve@example.com")
+    place = appoint(ann, sheet, typed, "operator")
+    expect refusal(hand_over(ann, sheet, "ANN")) == "409 is_designer"
+    reply = hand_over(ann, sheet, typed)
+    expect place == "{sheet}/crew/{reply.text_at("id")}" and reply.text_at("name") == name
+  })
+}
+
+test "a retried handover gets the first reply while its sender is on the crew, and isn't repeated"
+    with scenarios {
+  with_server(() => {
+    (sheet, ann, bo, _, _) = opening_night()
+    keyed = ann.with_header("idempotency-key", "handover")
+    (first, retry) = (hand_over(keyed, sheet, "bo"), hand_over(keyed, sheet, "bo"))
+    expect first.status() == 200 and retry.status() == 200 and retry.body == first.body
+    expect hand_over(ann, sheet, "bo").status() == 403
+
+    expect hand_over(bo, sheet, "ann").status() == 200
+    expect hand_over(keyed, sheet, "bo").body == first.body and roles(ann, sheet) == ann_designs
+
+    expect hand_over(ann, sheet, "bo").status() == 200
+    place = appoint(bo, sheet, "ann", "operator")
+    expect hand_over(keyed, sheet, "bo").body == first.body
+    expect bo.delete(place).status() == 204 and hand_over(keyed, sheet, "bo").status() == 404
+  })
+}
+
+test "of simultaneous handovers, just one is accepted" with scenarios {
+  with_server(() => {
+    (sheet, ann, _, _, _) = opening_night()
+    statuses = simulate(
+      only: [],
+      () => tasks.map_index(2, i => hand_over(ann, sheet, ["bo", "cy"][i]).status()),
+    )
+    expect statuses == [200, 403] or statuses == [403, 200]
+    expect roles(ann, sheet) == if statuses[0] == 200 { bo_designs } else { cy_designs }
+  })
+}
+
 // A production with a person in each role, and a spare assistant who can be dismissed.
 fn set_up_production(name: Str) -> Customer {
   designer = sign_up(name)
@@ -1154,12 +1315,19 @@ fn set_up_production(name: Str) -> Customer {
     json.object().put("mode", "carry").put("label", "A cue by {name}").finish(),
   )
   _ = undo(assistant, cues, 7)
+
+  // It's another sheet that's handed over, so that everyone keeps their role on the first.
+  tour = new_sheet(designer)
+  _ = sign_up("{name}_heir")
+  _ = appoint(designer, tour, "{name}_heir", "operator")
+  _ = hand_over(designer, tour, "{name}_heir")
   Customer {
     people: [designer, assistant, operator],
     leavers: [(spare, designer.new_request("DELETE", spare_place, ""))],
     refused: [
       (operator, "POST PATCH DELETE /sheets/:sheet_id/*"),
       (assistant, "POST DELETE /sheets/:sheet_id/crew/*"),
+      (assistant, "POST /sheets/:sheet_id/designer"),
       (assistant, "DELETE /sheets/:sheet_id"),
     ],
   }

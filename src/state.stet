@@ -142,9 +142,11 @@ pub State is saved_state.Stored {
     )
     proved require kept_crew_by_designer
 
-    same_designer = crew.all_changes(before.crew, ((id, member_id), was, now) => {
-      started_it = if before.sheets.has(id) { was == :designer } else { member_id == tx.user_id }
-      not sheets.has(id) or (now == :designer) == started_it
+    by_handover = crew.all_changes(before.crew, ((id, member_id), was, now) => {
+      if not sheets.has(id) { return true }
+      if not before.sheets.has(id) { return (now == :designer) == (member_id == tx.user_id) }
+      if was == :designer { return member_id == tx.user_id and now == :assistant }
+      now != :designer or (was is not none and crew.get((id, tx.user_id)) == :assistant)
     })
 
     has_designer = sheets.all_changes(before.sheets, (id, was, _) => {
@@ -152,10 +154,16 @@ pub State is saved_state.Stored {
     })
 
     kept_designer = tx.keeps_rule(
-      "whoever starts a sheet stays its only designer",
-      same_designer and has_designer,
+      "whoever starts a sheet is its designer, until they hand it to one of its crew",
+      by_handover and has_designer,
     )
     proved require kept_designer
+
+    one_designer = crew.all_changes(before.crew, ((id, _), was, now) => {
+      not sheets.has(id) or (was != :designer and now != :designer) or after.designer_count(id) == 1
+    })
+
+    tx.guard_rule("a sheet has exactly one designer", one_designer)
 
     tx.guard_rule(
       "a member designs at most 100 sheets",
@@ -232,6 +240,10 @@ fn State.designer_of(self, sheet_id: Str) -> Text {
   }
 
   panic("a sheet has a designer")
+}
+
+fn State.designer_count(self, sheet_id: Str) -> Int {
+  @crew.all().under(sheet_id).to_list().count(((_, role)) => role is :designer)
 }
 
 // Whoever starts a sheet runs it.

@@ -107,13 +107,24 @@ test "only its designer can change a crew, though anyone can leave" {
   expect not is_allowed("bo", state => state.crew.remove(("hamlet", "cy")))
 }
 
-test "whoever starts a sheet stays its only designer" {
+test "without a handover, whoever starts a sheet stays its only designer" {
   expect not is_allowed("ann", state => state.crew.remove(("hamlet", "ann")))
   expect not is_allowed("ann", state => state.crew.put(("hamlet", "ann"), :assistant))
   expect not is_allowed("ann", state => state.crew.put(("hamlet", "bo"), :designer))
   expect not is_allowed("ann", state => state.add_sheet("lear", "Lear", "bo"))
   expect not is_allowed("ann", state => {
     state.sheets.insert("lear", Private("lear", Sheet { title: "Lear" }))
+  })
+}
+
+test "only its designer hands a sheet over, to just one of its crew, and becomes an assistant" {
+  (user_id, stays_as) = (each("ann", "bo"), each(none, some(Role.assistant), some(Role.operator)))
+  heirs = ["bo", "cy", "stranger"].filter(_ => each(true, false))
+  expected = user_id == "ann" and stays_as == :assistant and (heirs == ["bo"] or heirs == ["cy"])
+  expect expected == is_allowed(user_id, state => {
+    state.crew.remove(("hamlet", "ann"))
+    if stays_as is some(role) { state.crew.put(("hamlet", "ann"), role) }
+    for heir in heirs { state.crew.put(("hamlet", heir), :designer) }
   })
 }
 
