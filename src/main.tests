@@ -1298,6 +1298,22 @@ test "of simultaneous handovers, just one is accepted" with scenarios {
   })
 }
 
+test "a handover can't give its new designer more than 100 sheets, and frees a place for the former"
+    with scenarios {
+  with_server(() => {
+    (sheet, ann, bo, _, _) = opening_night()
+    spare = new_sheet(bo)
+    for _ in 1..100 { _ = (new_sheet(ann), new_sheet(bo)) }
+    refused = hand_over(ann, sheet, "bo")
+    expect refused.status() == 409 and refused.contains("100 sheets")
+    expect roles(ann, sheet) == ann_designs
+
+    expect bo.delete(spare).status() == 204 and hand_over(ann, sheet, "bo").status() == 200
+    expect bo.post("/sheets", `{"title":"One more"}`).status() == 409
+    expect ann.post("/sheets", `{"title":"One more"}`).status() == 201
+  })
+}
+
 // A production with a person in each role, and a spare assistant who can be dismissed.
 fn set_up_production(name: Str) -> Customer {
   designer = sign_up(name)

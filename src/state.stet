@@ -29,6 +29,7 @@ pub CrewIndexes is store.Indexes<(Text, Text), Role> {
 }
 
 pub const edits_kept = 5_000            // In each sheet's history.
+const max_sheets = 100                  // That one member designs.
 const max_designer_bytes = 250_000_000  // For all the sheets that one member designs.
 
 pub type Action = add | change | remove | move | undo
@@ -167,7 +168,7 @@ pub State is saved_state.Stored {
 
     tx.guard_rule(
       "a member designs at most 100 sheets",
-      crew.count_by(it => it.designer, tx.user_id) <= 100,
+      crew.count_by(it => it.designer, tx.user_id) <= max_sheets,
       message: "You can have at most 100 sheets.",
     )
 
@@ -175,6 +176,22 @@ pub State is saved_state.Stored {
       "a designer's sheets can't grow past 250 MB",
       each_edited_sheet(before, after, id => has_room(before, after, id, max_designer_bytes)),
       message: "This designer's sheets are out of room. They can delete an old one to make more.",
+    )
+
+    tx.guard_rule(
+      "a handover can't take its new designer past 100 sheets",
+      each_handover(
+        before,
+        after,
+        (_, heir) => crew.count_by(it => it.designer, heir) <= max_sheets,
+      ),
+      message: "That member already designs 100 sheets, which is the most that they can.",
+    )
+
+    tx.guard_rule(
+      "a handover can't take its new designer past 250 MB",
+      heirs_have_room(before, after, max_designer_bytes),
+      message: "That member has no room for this sheet. They can delete an old one to make more.",
     )
 
     // Only the tests skip proofs.
@@ -223,11 +240,28 @@ fn each_edited_sheet(before: State, after: State, rule: fn(Text) -> Bool) -> Boo
     and after.cues.all_changes(before.cues, ((id, _), _, _) => rule(id))
 }
 
+// Tests each sheet that has been handed over, with its new designer's id.
+fn each_handover(before: State, after: State, rule: fn(Text, Text) -> Bool) -> Bool {
+  after.crew.all_changes(before.crew, ((id, member_id), _, now) => {
+    now != :designer or not before.sheets.has(id) or rule(id, member_id)
+  })
+}
+
 // A sheet may always shrink, so that a designer who is over the limit can get back under it.
 fn has_room(before: State, after: State, sheet_id: Str, max_bytes: Int) -> Bool {
-  if after.bytes_in(sheet_id) <= before.bytes_in(sheet_id) { return true }
-  designed = after.crew.all_with_key(it => it.designer, after.designer_of(sheet_id)).keys()
-  designed.sum(((id, _)) => after.bytes_in(id)) <= max_bytes
+  after.bytes_in(sheet_id) <= before.bytes_in(sheet_id)
+    or after.bytes_designed_by(after.designer_of(sheet_id)) <= max_bytes
+}
+
+// An empty sheet adds nothing, even for a designer who is already over the limit.
+fn heirs_have_room(before: State, after: State, max_bytes: Int) -> Bool {
+  each_handover(before, after, (id, heir) => {
+    after.bytes_in(id) == 0 or after.bytes_designed_by(heir) <= max_bytes
+  })
+}
+
+fn State.bytes_designed_by(self, member_id: Str) -> Int {
+  @crew.all_with_key(it => it.designer, member_id).keys().sum(((id, _)) => @bytes_in(id))
 }
 
 fn State.bytes_in(self, sheet_id: Str) -> Int {

@@ -149,6 +149,25 @@ test "a sheet may grow until its designer's sheets reach the limit, and may alwa
   expect has_room(after, before, "hamlet", 0)
 }
 
+test "a sheet that's handed over has to fit beside its new designer's, unless it's empty" {
+  var before = hamlet()
+  for (sheet_id, designer) in [("lear", "ann"), ("macbeth", "bo")] {
+    before.add_sheet(sheet_id, "A play", designer)
+    before.cues.insert((sheet_id, 1), Private(sheet_id, Cue { id: 1 }))
+  }
+
+  before.add_sheet("empty", "A play", "ann")
+  before.crew.insert(("empty", "bo"), :assistant)
+
+  // Hamlet's two rows join Macbeth's one. Lear, which Ann keeps, doesn't count.
+  (handed, max_bytes, expected) =
+    each(("hamlet", 600, true), ("hamlet", 599, false), ("empty", 0, true))
+  var after = copy before
+  after.crew.put((handed, "ann"), :assistant)
+  after.crew.put((handed, "bo"), :designer)
+  expect heirs_have_room(before, after, max_bytes) == expected
+}
+
 test "the levels that an undo released count toward the limit, as restored ones do" {
   (bare, lit) = (Cue { id: 2 }, Cue { id: 2, levels: Map.of_pairs([(1, 0), (2, 0)]) })
   (was, now) = each((bare, lit), (lit, bare))

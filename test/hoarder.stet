@@ -81,6 +81,17 @@ fn fill_carried(api: web.Client, sheet: Str) {
   }
 }
 
+// The hoarder has no room for the sheet, so its designer keeps it.
+fn check_handover_refused(designer: web.Client, sheet: Str) {
+  send(designer, "POST", "/sheets/{sheet}/crew", `{"name":"mal","role":"assistant"}`)
+  handover = web.Request { method: "POST", body: :json(`{"name":"mal"}`) }
+  if designer.send("/sheets/{sheet}/designer", handover).status() != 409 {
+    panic("a handover took the hoarder past the limit")
+  }
+
+  send(designer, "DELETE", "/sheets/{sheet}")
+}
+
 fn check_others_have_room(name: Setting, fill: fn(web.Client, Str) fails Refused) {
   server = start(name)
   (hoarder, other) = (join("mal"), join("ann"))
@@ -97,6 +108,7 @@ fn check_others_have_room(name: Setting, fill: fn(web.Client, Str) fails Refused
     send(other, "POST", "/sheets/{sheet}/cues", cue_setting(1_024))
   }
 
+  check_handover_refused(other, sheet)
   if exec.stop(server, :term, 30s) is not :exited(0) { panic("the server didn't stop cleanly") }
 }
 
