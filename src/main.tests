@@ -1314,6 +1314,123 @@ test "a handover can't give its new designer more than 100 sheets, and frees a p
   })
 }
 
+test "of simultaneous handovers to someone with room for one sheet, just one is accepted"
+    with scenarios {
+  set_time_limit(5m)
+  with_server(() => {
+    (designers, bo) = ([sign_up("ann"), sign_up("cy")], sign_up("bo"))
+    paths = designers.map(designer => new_sheet(designer))
+    for i in 0..2 { _ = appoint(designers[i], paths[i], "bo", "operator") }
+    for _ in 0..99 { _ = new_sheet(bo) }
+    statuses = simulate(only: [], () => tasks.map_index(2, i => {
+      hand_over(designers[i], paths[i], "bo").status()
+    }))
+
+    expect statuses.sorted() == [200, 409]
+    expect bo.get("/sheets?limit=200").body.count(`"designer"`) == 100
+  })
+}
+
+test "a sheet keeps a designer if it's handed to someone just as they leave" with scenarios {
+  with_server(() => {
+    (sheet, ann, bo, _, _) = opening_night()
+    calls = [
+      ann.new_request("POST", "{sheet}/designer", `{"name":"bo"}`),
+      bo.new_request("DELETE", "{sheet}/crew/{id_of(bo, sheet, "bo")}", ""),
+    ]
+
+    statuses = simulate(only: [], () => tasks.map_index(2, i => calls[i].send().status()))
+    expect statuses == [200, 409] or statuses == [409, 204]
+    expect roles(ann, sheet)
+      == if statuses[0] == 200 { bo_designs } else { "ann designer, cy operator" }
+  })
+}
+
+test "whatever fails, a handover is saved whole or not at all, and can be retried" with scenarios {
+  set_time_limit(5m)
+  with_server(() => {
+    (sheet, ann, _, _, _) = opening_night()
+    keyed = ann.with_header("idempotency-key", "handover")
+    reply = simulate(() => hand_over(keyed, sheet, "bo"))
+    saved = roles(ann, sheet)
+    expect saved == bo_designs or (saved == ann_designs and reply.end is not :status(200))
+    expect hand_over(keyed, sheet, "bo").status() == 200 and roles(ann, sheet) == bo_designs
+  })
+}
+
+type Person = ann | bo | cy | di
+type CrewChange = handover | assistant | operator | dismissal
+
+// A step with no `sender` is sent by whoever is then the designer.
+data CrewStep { sender: Person?, change: CrewChange, named: Person }
+type CrewSteps = List<CrewStep> where it.size <= 20
+
+// A plain model of a crew, which has one designer by its shape.
+type Company { designer: Person, helpers: Map<Person, Text> }
+
+// Returns the status that the step should get.
+fn Company.take_step(edit self, sender: Person, change: CrewChange, named: Person) -> Int {
+  if sender != @designer {
+    if not @helpers.has(sender) { return 404 }
+    if change is not :dismissal or named != sender { return 403 }
+  }
+
+  if named == @designer { return 409 }
+  match change {
+    :dismissal => return if @helpers.swap_remove(named) is none { 404 } else { 204 }
+    :assistant | :operator => @helpers[named] = change.name
+    :handover => {
+      if @helpers.swap_remove(named) is none { return 409 }
+      @helpers[sender] = "assistant"
+      @designer = named
+    }
+  }
+
+  200
+}
+
+fn Company.roles(self) -> Text {
+  helpers = @helpers.map((person, role) => "{person.name} {role}")
+  (helpers + ["{@designer.name} designer"]).sorted().join(", ")
+}
+
+test "any run of handovers and crew changes goes as the model says, and touches no cue or entry" (
+  steps: CrewSteps,
+) with scenarios {
+  set_time_limit(5m)
+  with_server(() => {
+    (sheet, ann, bo, cy, di) = opening_night()
+    other = new_sheet(ann)
+    for name in ["bo", "cy", "di"] { _ = appoint(ann, other, name, "operator") }
+    ids = Person.all.map(person => id_of(ann, other, person.name))
+    (people, paths) = ([ann, bo, cy, di], ["{sheet}/cues", "{sheet}/history", "{other}/crew"])
+    was = paths.map(path => ann.get(path).body)
+
+    var company = Company {
+      designer: :ann,
+      helpers: Map.of_pairs([(:bo, "assistant"), (:cy, "operator")]),
+    }
+
+    for step in steps {
+      sender = step.sender else company.designer
+      (client, name) = (people[Int(sender)], step.named.name)
+      reply = match step.change {
+        :handover => hand_over(client, sheet, name)
+        :dismissal => client.delete("{sheet}/crew/{ids[Int(step.named)]}")
+        :assistant | :operator => {
+          body = json.object().put("name", name).put("role", step.change.name).finish()
+          client.post("{sheet}/crew", body)
+        }
+      }
+
+      expect reply.status() == company.take_step(sender, step.change, step.named)
+      designer = people[Int(company.designer)]
+      expect roles(designer, sheet) == company.roles()
+      expect paths.map(path => designer.get(path).body) == was
+    }
+  })
+}
+
 // A production with a person in each role, and a spare assistant who can be dismissed.
 fn set_up_production(name: Str) -> Customer {
   designer = sign_up(name)
