@@ -102,6 +102,16 @@ fn main() {
 
   _ = api.request("/sheets/{sheet}/cues", web.Request {})
   _ = api.request("/sheets/{sheet}/history?limit=100", web.Request {})
+
+  // The largest sheet fits a member who has no others, and is then theirs to delete.
+  heir = web.Client { site: web.site(url) }.post_json<Joined>("/join", json.encode(Login {
+    ..login,
+    name: "bo",
+  }))
+
+  send(api, "POST", "/sheets/{sheet}/crew", `{"name":"bo","role":"operator"}`)
+  send(api, "POST", "/sheets/{sheet}/designer", `{"name":"bo"}`)
+  api.auth = web.bearer_from_secret(copy heir.token, url)
   _ = api.request("/sheets/{sheet}", web.Request { method: "DELETE" })
 
   if exec.stop(server, :term, 10s) is not :exited(0) { panic("the server didn't stop cleanly") }

@@ -1,5 +1,5 @@
-// Undoes edits that were saved before there was an undo. A simulation can't log in to this data,
-// since its password was really hashed.
+// Undoes edits and hands over a sheet that were saved before either could be done. A simulation
+// can't log in to this data, since its password was really hashed.
 import exec
 import io
 import json { Json }
@@ -11,8 +11,9 @@ import web
 const old_data = embed "before_undo/"
 
 data Joined is Json { token: Text }
-data Sheet { id: Text }
+data Sheet { id: Text, role: Text }
 data Sheets is Json { sheets: List<Sheet> }
+data CrewMember is Json { id: Text }
 data Entry is Json { cue: Int }
 data Cues is Json { cues: json.RawJson }
 data History is Json { edits: List<json.RawJson> }
@@ -30,6 +31,12 @@ fn start_on_old_data() -> exec.Child {
   :started(server) = exec.start(program, options) else panic("the server didn't start")
   if Exec.stream(server, :output)?.next() is none { panic("the server didn't start") }
   server
+}
+
+fn check_role(api: web.Client, id: Str, role: Str) {
+  if api.get_json<Sheets>("/sheets").sheets != [Sheet { id, role }] {
+    panic("the sheet wasn't handed over")
+  }
 }
 
 fn main() {
@@ -59,6 +66,16 @@ fn main() {
   if api.post_json<Entry>("/sheets/{sheet}/cues", `{"mode":"carry"}`).cue != 5 {
     panic("the next cue didn't get a new id")
   }
+
+  heir = web.Client { site: web.site(url) }.post_json<Joined>(
+    "/join",
+    `{"name":"heir","password":"a long password"}`,
+  )
+  _ = api.post_json<CrewMember>("/sheets/{sheet}/crew", `{"name":"heir","role":"operator"}`)
+  _ = api.post_json<CrewMember>("/sheets/{sheet}/designer", `{"name":"heir"}`)
+  check_role(api, sheet, "assistant")
+  api.auth = web.bearer_from_secret(copy heir.token, url)
+  check_role(api, sheet, "designer")
 
   if exec.stop(server, :term, 10s) is not :exited(0) { panic("the server didn't stop cleanly") }
 }
