@@ -198,6 +198,8 @@ pub State is saved_state.Stored {
     if not tx.skips_proof {
       proved require if before.has_whole_histories() { after.has_whole_histories() }
       proved require counts_each_edit(before, after)
+      proved require if before.has_one_designer_each() { after.has_one_designer_each() }
+      proved require keeps_designers_or_hands_over(before, after, tx.user_id)
     }
   }
 }
@@ -232,6 +234,45 @@ spec fn counts_each_edit(before: State, after: State) -> Bool {
 spec fn State.revision(self, sheet: Reader) -> Int {
   row = @orders.row(sheet.owner) else return 0
   row.read(sheet)?.revision else 0
+}
+
+// Each sheet has exactly one designer, and nobody designs a sheet that isn't there.
+spec fn State.has_one_designer_each(self) -> Bool {
+  every id: Text {
+    (@sheets.row(id) is not none) == (any member: Text { @designs(member, id) })
+      and every one: Text {
+        every other: Text {
+          if @designs(one, id) and @designs(other, id) { one == other }
+        }
+      }
+  }
+}
+
+pub proof fn starts_with_one_designer_each() { claim State {}.has_one_designer_each() }
+
+spec fn keeps_designers_or_hands_over(before: State, after: State, user_id: Text) -> Bool {
+  every id: Text {
+    before.sheets.row(id) is none
+      or after.sheets.row(id) is none
+      or every member: Text { after.designs(member, id) == before.designs(member, id) }
+      or any heir: Text { is_handover(before, after, id, user_id, heir) }
+  }
+}
+
+// The designer becomes an assistant, one of the crew becomes the designer, and that's all.
+spec fn is_handover(before: State, after: State, id: Text, former: Text, heir: Text) -> Bool {
+  before.designs(former, id)
+    and after.crew.row((id, former)) == :assistant
+    and before.crew.row((id, heir)) is not none
+    and after.designs(heir, id)
+    and identical(after, State { ..before, crew: after.crew })
+    and every key: (Text, Text) {
+      key == (id, former) or key == (id, heir) or after.crew.row(key) == before.crew.row(key)
+    }
+}
+
+spec fn State.designs(self, member_id: Text, sheet_id: Text) -> Bool {
+  @crew.row((sheet_id, member_id)) == :designer
 }
 
 // Tests each sheet whose cues or running order have changed.
