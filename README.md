@@ -16,7 +16,8 @@ least 512 MB of memory, so that one designer can't fill it. Back up that folder 
 since a build from before undo may refuse what this one saves.
 
 **Set `JOIN_CODE` wherever strangers can reach the server.** Without it, anyone can sign up, and a
-few accounts can fill the server and stop everyone's edits. Whoever knows the code can still do that.
+few accounts can fill the server and stop everyone's edits. Whoever knows the code can still do that,
+and so can one member who keeps filling sheets and handing them to others.
 The server won't start with a code of fewer than 16 characters. Choose a random one, since wrong
 guesses aren't slowed. Joining then needs exactly that `code`, or gets 403 `wrong_join_code` whether
 or not the name is taken. Logging in never needs it, so changing it shuts no member out.
@@ -45,8 +46,9 @@ The Ghost cue has been given a restoring level, and looks as it did:
 
 ## Routes
 
-Whoever starts a sheet is its designer, and chooses its crew. Assistants edit cues too, and
-operators only read. Channels are 1 to 1024, and levels are 0 to 100. `?` marks an optional field.
+Whoever starts a sheet is its designer until they hand it over, and the designer chooses its crew.
+Assistants edit cues too, and operators only read.
+Channels are 1 to 1024, and levels are 0 to 100. `?` marks an optional field.
 A field with no value, such as `was` or `from`, is left out of a reply.
 
 | Route | Takes | Does |
@@ -59,6 +61,7 @@ A field with no value, such as `was` or `from`, is left out of a reply.
 | `GET /sheets/S/crew` | | Lists the crew |
 | `POST /sheets/S/crew` | `name`, `role` | Makes a member an `assistant` or an `operator` |
 | `DELETE /sheets/S/crew/ID` | | Dismisses someone, or leaves the crew |
+| `POST /sheets/S/designer` | `name` | Hands the sheet to one of its crew, and returns their `id`, `name` and `role` |
 | `GET /sheets/S/cues` | | Lists the cues in order, with their explicit levels |
 | `GET /sheets/S/cues/ID` | | Returns the cue's complete `look`, and its `changes` from the cue before. A lamp that isn't in `look` is off |
 | `POST /sheets/S/cues` | `mode`, `before?`, `label?`, `barrier?`, `levels?` | Adds a cue before the one with that id, or else at the end |
@@ -111,6 +114,12 @@ are the original's. Its `effects` also list the levels `released` from other cue
 neither field. **To redo, undo the undo.** Each level that it released is put back, if that cue is
 there, doesn't set that lamp, and would look no different.
 
+**A handover takes effect at once,** and the former designer becomes an assistant like any other. It
+isn't an edit, so it has no revision or history entry, and can't be undone. Only the designer can send
+it. They get 422 `no_such_member` for a name that nobody has, 409 `not_on_crew` for a member who isn't
+on the crew, and 409 `is_designer` for their own name. The sheet then counts toward its new designer's
+limits, so a handover that would take them past 100 sheets or 250 MB gets 409 `conflict`.
+
 To retry a write safely, send it with an `Idempotency-Key` header.
 
 ## What's proved, and what's tested
@@ -156,7 +165,10 @@ Proved, for every route:
 - A sheet's title, cues and history can only be opened for someone on its crew. The check that lets
   them in passes just when their role has the right that the route asks for, and gives outsiders 404.
 - Only the designer and assistants change cues. Only the designer deletes a sheet or chooses its
-  crew, though others can leave. Whoever starts a sheet stays its only designer.
+  crew, though others can leave.
+- Whoever starts a sheet is its designer. That changes only when the designer hands it to one of its
+  crew and becomes an assistant, which changes no title, cue, revision or entry, and nobody else's role.
+- Each sheet has exactly one designer, in a store that began empty or where that was already so.
 - Each edit to a sheet's cues adds 1 to its revision, and its history has an entry for just the
   latest 5,000 revisions. That's for a store that began empty: data that's already saved isn't checked.
 - An entry never changes. It's removed only as the oldest of a full history, or with its sheet.
@@ -166,19 +178,22 @@ and saves nothing. Those about cues stop at the functions that the handlers call
 on what was sent, and saves and sends what comes back, is only tested.
 
 Checked before every save: the rules above on who changes what and on changing or removing an entry,
-that each edit adds the history's next entry, and that a member designs at most 100 sheets, which
-can't grow past an estimated 250 MB.
+that a sheet keeps exactly one designer, that each edit adds the history's next entry, and that a member
+designs at most 100 sheets, which can't grow past an estimated 250 MB by an edit or a handover.
 
 Only tested:
 - The handlers, JSON, most status codes, an entry's author, action, mode and `undoes`, and that the
   lists in `effects` are in order with no repeats. Random runs of edits and undos go through the routes,
   and the replies, an operator's view of every cue and the history have to match a plain model
   (src/model.tests).
-- That edits saved before there was an undo can be undone, in test/upgrade.stet.
+- When a handover is accepted, and that it goes to the member who was named. Random runs of handovers
+  and crew changes have to match a plain model of a crew.
+- That an old build's edits can be undone, and its sheets handed over, in test/upgrade.stet.
 - That the route for a cut checks its `seen_revision`, in the same transaction as it saves.
 - That no reply tells an outsider that a sheet exists or has changed. Timing isn't compared, and an
   assistant who reaches a designer's 250 MB can work out how much that designer's other sheets take.
-- That only a sheet's crew can list the crew, or get an edit's reply again by retrying it.
+  So can anyone who tries handing them a sheet, which also shows how many they design.
+- That only a sheet's crew can list the crew, or get an edit's or a handover's reply again by retrying it.
 - Reading the join code from its setting and from a request, and that it reaches no reply, log or file.
 - Accounts, paging, the size limits, simultaneous editors, retries, crashes and disk faults.
   test/run.stet fills the largest sheet on the built server.
