@@ -198,3 +198,4 @@ Only tested:
 - Accounts, paging, the size limits, simultaneous editors, retries, crashes and disk faults.
   test/run.stet fills the largest sheet on the built server.
 - That the estimate is near enough for one designer to leave the others room, in test/hoarder.stet.
+  slow/hoarder.sh runs its slow cases too.

@@ -115,6 +115,10 @@ fn check_others_have_room(name: Setting, fill: fn(web.Client, Str) fails Refused
 fn main() {
   check_others_have_room("cues", fill_cues)
   check_others_have_room("history", fill_history)
-  check_others_have_room("labels", fill_labels)
-  check_others_have_room("carried", fill_carried)
+
+  // With these it takes over a minute, so they're left to slow/hoarder.sh.
+  if Env.get("SLOW") is not none {
+    check_others_have_room("labels", fill_labels)
+    check_others_have_room("carried", fill_carried)
+  }
 }
