@@ -133,11 +133,9 @@ Proved, for every list of cues:
 - Moving a cue changes no cue's look, including its own.
 - An edit is accepted unless it names a cue that isn't there, adds to a full sheet, or would alter a
   lamp, explicit level, label or barrier that's no longer as `seen`. Those are refused, and change
-  nothing. Saving an accepted edit can still fail, as when its designer is out of room, and a cut
-  also has to pass the check of its `seen_revision`.
-- That check passes just when the sheet has reached the revision, the history has every later entry,
-  and none of them counts as altering the cue. An edit's `effects` count just when it added or cut
-  that cue, or left its label, barrier or explicit levels different.
+  nothing. A cut also has to pass the check of its `seen_revision`.
+- A `seen_revision` passes just when the sheet has reached it, the history has every later edit, and
+  none of those added or cut the cue, or left its label, barrier or explicit levels different.
 - An added or moved cue goes where it was asked to, a cut cue is gone, and the others stay in order.
   A new cue has what was written for it and an id that was never used.
 - A change sets what it names, and leaves the rest of its cue alone. Given the `levels` that were
@@ -150,12 +148,13 @@ Proved, for every list of cues:
   lamps, and its `changes` exactly those that move.
 - Cues that are saved load back the same for any of the crew, and other sheets' cues are left alone.
 
-Proved of an undo, given the original's entry and the order that the cues then had. Finding those in
-the history is only tested.
+Proved of an undo, once it has found the original edit and the order that the cues then had. Finding
+those in the history is only tested.
 - It's accepted just when the table above allows it and a returning cue has room. Otherwise it changes nothing.
 - It makes the opposite edit, and then releases and puts back just the levels described above.
 - If the cues are as an edit or an undo left them, undoing it is accepted, and gives back exactly the
-  cues from before it. So the latest edits can be undone, newest first.
+  cues from before it. So the latest edits can be undone, newest first, while the history still has
+  them. Each undo takes a place there too, so that's at most 2,500 in a row.
 - It never replaces or removes a label, barrier or level that's no longer as the original left it.
 - Undoing a `cue_only` edit changes no other cue's look, and undoing a move changes no look at all.
 
@@ -168,14 +167,19 @@ Proved, for every route:
   crew, though others can leave.
 - Whoever starts a sheet is its designer. That changes only when the designer hands it to one of its
   crew and becomes an assistant, which changes no title, cue, revision or entry, and nobody else's role.
-- Each sheet has exactly one designer, in a store that began empty or where that was already so.
+- Each sheet has exactly one designer.
 - Each edit to a sheet's cues adds 1 to its revision, and its history has an entry for just the
-  latest 5,000 revisions. That's for a store that began empty: data that's already saved isn't checked.
+  latest 5,000 revisions.
 - An entry never changes. It's removed only as the oldest of a full history, or with its sheet.
 
-The proofs trust the library's sign-in and store, and don't rule out a panic, which fails one request
-and saves nothing. Those about cues stop at the functions that the handlers call: that a handler passes
-on what was sent, and saves and sends what comes back, is only tested.
+Where the proofs stop:
+- "Accepted" only means that the rules about cues allow it. An edit or an undo can still be refused,
+  and save nothing, if its designer has reached 250 MB or the server is short of memory or disk.
+- Those about cues cover the functions that the handlers call. That a handler passes on what was
+  sent, and saves and sends what comes back, is only tested.
+- Those about every route show that no request breaks a rule. Data that's already saved isn't checked.
+- They trust the library's sign-in and store, and don't rule out a panic, which fails one request and
+  saves nothing.
 
 Checked before every save: the rules above on who changes what and on changing or removing an entry,
 that a sheet keeps exactly one designer, that each edit adds the history's next entry, and that a member
@@ -197,5 +201,6 @@ Only tested:
 - Reading the join code from its setting and from a request, and that it reaches no reply, log or file.
 - Accounts, paging, the size limits, simultaneous editors, retries, crashes and disk faults.
   test/run.stet fills the largest sheet on the built server.
-- That the estimate is near enough for one designer to leave the others room, in test/hoarder.stet.
-  slow/hoarder.sh runs its slow cases too.
+- That one designer at 250 MB leaves a 512 MB server room for another's sheet of 100 full cues, in
+  test/hoarder.stet. slow/hoarder.sh runs its slow cases too. Larger sheets, and edits that have an
+  `Idempotency-Key`, can need more memory than that (REVIEWS.md).
