@@ -65,3 +65,52 @@ I tried each of these, and README.md or NOTES.md already admits to it.
 - Retrying a handover after it was handed back, and after its sender was demoted or had left.
 - Strangers, odd names and labels, repeated JSON keys, nulls, numbers at and past their limits, and paging.
 - The largest sheet with one caller. Each read, move, undo and delete took about 0.1 s or less.
+
+## 2027-01-08, a second look, of 89b1bd4
+
+The code is the same, so the two bugs above still stand. I looked elsewhere, and found one more.
+
+### Bug 3: an assistant can freeze a small sheet for good, in about ten seconds
+**Input.** Ann's only sheet has 20 labeled cues of one lamp each. Bob, her assistant, does this:
+1. He adds a full cue (21) and an empty one (22), and cuts 21 with `cue_only`.
+2. He undoes the latest revision over and over, until he gets 409 (4,341 undos).
+3. He cuts 21, 22 and Ann's cue 20 with `carry`.
+4. He sends `PATCH /sheets/S/cues/1` with `{"mode":"carry"}` until he gets 409 (364 times).
+
+The sheet now has 19 one-lamp cues, at revision 4,731. Ann dismisses Bob, and sends
+`PATCH /sheets/S/cues/1` with `{"mode":"carry","levels":{"1":7}}`.
+
+**Right answer.** 200, or a refusal that she can end without deleting this show and its history.
+NOTES.md does allow a 409 at 250 MB, whoever makes the edit, but only "until the designer deletes a sheet
+or hands one over". Here there's no other sheet, and a handover doesn't help. Only the designer may
+delete a sheet, yet an assistant has left her no other choice.
+
+**What it did.** 409 `conflict`, "This designer's sheets are out of room. They can delete an old one to
+make more." That was after a restart, and the same with `STET_MEMORY` at 512M and at 4G.
+- All 154 changes, adds, moves and undos that I tried got it, including undoing the cut of cue 20.
+- She couldn't add a cue to a new sheet either, so she has nowhere to copy the show while she has it.
+- Handing it to a member with no sheets got 200, and all 154 then got 409 for him.
+- Reads and some cuts still work. Cutting all 19 cues made room for one empty cue, and no second.
+
+### Gaps that could hurt a user, for the owner to decide
+- **A cut ignores a `seen_revision` that's misplaced or misspelled.** Sent in a JSON body, where a change
+  takes its `seen`, or as `seenRevision=` in the query, a stale one got 200, and cut a cue that Bob had
+  since changed. README.md does put it in the query, but an unknown field in a change's body gets 400.
+- **`/healthz` says `ok` while nothing can be saved.** After I replaced the data folder under a running
+  server, each edit got 503 until a restart. No acknowledged edit was lost.
+- **A journal that's cut short after a kill is taken for a torn write.** With half of `state.1` gone, the
+  server started at revision 22 of 50, and said so only in its log. After a clean stop, it refuses to start.
+
+### What I tried, and found right
+- Each data file missing, empty, cut short or with a bit flipped, after a stop and after a kill. Apart from
+  the case above, the server either had every edit or refused to start.
+- A second server on one folder, a folder reached by a link, a file that can't grow (507, and then
+  recovery), and 40 copies taken during edits. Each copy had every edit acknowledged before it began.
+- The largest sheet with up to 100 editors or 199 readers at once, at 4G. Every request got 200, and
+  another designer's edits took at most 0.3 s. At 512M, 40 readers got some 503s but no crash. A server
+  that had refused edits for memory still restarted, logged members in and deleted a sheet.
+- Rows that might take more memory than is counted: 290,000 one-lamp changes to full cues, and 15,000
+  full cues that were then emptied. Neither took the server past 100 MB.
+- Join codes that are blank, accented, very long or not UTF-8. None opened sign-up.
+- Names that differ in case or Unicode form, 12 racing sign-ups for one name, and a logout before a kill.
+- Wrong content types, misspelled fields, repeated query fields, odd paths and cursors, and long keys.
