@@ -202,5 +202,5 @@ Only tested:
 - Accounts, paging, the size limits, simultaneous editors, retries, crashes and disk faults.
   test/run.stet fills the largest sheet on the built server.
 - That one designer at 250 MB leaves a 512 MB server room for another's sheet of 100 full cues, in
-  test/hoarder.stet. slow/hoarder.sh runs its slow cases too. Larger sheets, and edits that have an
+  test/hoard_*.stet. Larger sheets, and edits that have an
   `Idempotency-Key`, can need more memory than that (REVIEWS.md).

@@ -1,5 +1,5 @@
 // Roughly how many bytes of memory a sheet's rows take. A tiny request can make a large row, so a
-// limit on the number of rows isn't enough. test/hoarder.stet tries these figures on a real server.
+// limit on the number of rows isn't enough. test/hoard_*.stet try these figures on a real server.
 import server/private_rows { Private }
 import server/store
 import ./cue { Cue, CueId }
