@@ -8,6 +8,7 @@ data Login is Json { name: Text, password: Text }
 data Joined is Json { token: Text }
 data Sheet is Json { id: Text }
 data CueEdit is Json { mode: Text, levels: Map<Text, Int> }
+data Cues is Json { revision: Int }
 
 pub fn start(folder: Setting, memory: Setting) -> exec.Child {
   program = settings.program("PROGRAM") else panic("PROGRAM isn't set")
@@ -53,4 +54,17 @@ pub fn send(api: web.Client, method: Str, path: Url, body: Str = "") {
   status = api.send(path, web.Request { method, body: :bytes("application/json", body) }).status()
     else panic("the server didn't respond")
   if status >= 300 { fail Refused { status } }
+}
+
+// Sends one request for each round, until one gets the 409 for a designer's 250 MB.
+pub fn until_out_of_room(send_one: fn(Int) fails Refused) {
+  for round in 0..5_000 {
+    send_one(round) catch Refused { status: 409 } { return }
+  }
+
+  panic("the designer never ran out of room")
+}
+
+pub fn revision_of(api: web.Client, sheet: Str) -> Int {
+  api.get_json<Cues>("/sheets/{sheet}/cues").revision
 }
