@@ -68,3 +68,8 @@ pub fn until_out_of_room(send_one: fn(Int) fails Refused) {
 pub fn revision_of(api: web.Client, sheet: Str) -> Int {
   api.get_json<Cues>("/sheets/{sheet}/cues").revision
 }
+
+pub fn add_full_cues(api: web.Client, sheet: Str, count: Int) {
+  cue = cue_setting(1_024)
+  for _ in 0..count { send(api, "POST", "/sheets/{sheet}/cues", cue) }
+}
