@@ -15,8 +15,8 @@
 5. My edit doesn't wipe out what somebody else set on other lamps, and once it's acknowledged, it's
    saved and listed in the history.
 6. Only a sheet's crew can see it, and only its designer and assistants can change its cues.
-7. An entry in a history never changes, and is removed only as the oldest of a full history, or with
-   its sheet.
+7. An entry in a history never changes, and is removed only as the oldest of a full history, with
+   its sheet, or when the designer drops it.
 8. One designer's sheets can't grow past about 250 MB of memory, whether by an edit or a handover.
 9. While a join code is set, nobody gets an account without it.
 10. A cut that says which revision I saw never discards anything written in that cue since.
@@ -27,6 +27,8 @@
 14. Undoing a cue-only edit changes no other cue's look, and undoing a move changes no look at all.
 15. A sheet always has exactly one designer, and that changes only when they hand it to one of its crew.
 16. A handover changes no cue, no history entry and nobody else's role.
+17. A history that fills my room never forces me to delete my show. Dropping history takes only its oldest
+    entries, never the latest, changes no cue, and is the designer's choice alone.
 
 ## Other rules
 - The stage is dark before the first cue.
@@ -44,12 +46,13 @@
 - A cut's `seen_revision` isn't made stale by an edit that only repeats what its cue already has. It is
   by a move that gives the cue a restoring level. One that's empty, or 2^63 or more, gets 400.
 - Editing a cue that has been cut gets 404, and placing a cue before it gets 409.
-- For a day, a retry of an edit or a handover gets its first reply while its author is on the sheet's crew,
+- For a day, a retry of an edit, a drop or a handover gets its first reply while its author is on the crew,
   and otherwise 404. If memory was over half full, a reply of over 2,000 bytes becomes 409 `already_done`.
 - A retry of starting a sheet or choosing its crew gets its first reply even if its sender has since left.
 - An edit that changes nothing still gets a revision and an entry in the history.
 - A sheet's history keeps its latest 5,000 edits, so an editor can push one out with 5,000 more.
   Asking `since` an earlier revision gets 410.
+- A `through` of 2^63 or more gets 400, as such a `seen_revision` does.
 - An undo that would both conflict and overfill the sheet gets `edit_conflict`, since making room wouldn't help.
 - A change that altered nothing can be undone while its cue is there, and so can a move to the same
   place while the cue has those neighbors.
@@ -67,6 +70,6 @@
 - Someone who isn't on a sheet's crew gets 404, and someone whose role is too low gets 403.
 - A member designs at most 100 sheets, each with at most 1,000 cues and 200 crew. Going over gets 409.
 - An edit that would grow a designer's sheets past 250 MB gets 409, whoever makes it, until the designer
-  deletes a sheet or hands one over. That's room for 1,000 full cues and 5,000 history entries of 1,024
-  levels each.
+  drops history, deletes a sheet or hands one over. That's room for 1,000 full cues and 5,000 history
+  entries of 1,024 levels each.
 - A title or a label has at most 200 characters. A page has 50 items, or up to 200 sheets or 100 edits.

@@ -69,6 +69,7 @@ A field with no value, such as `was` or `from`, is left out of a reply.
 | `DELETE /sheets/S/cues/ID` | query: `mode`, `seen_revision?` | Cuts a cue |
 | `POST /sheets/S/cues/ID/move` | `before?` | Moves a cue before another, or else to the end |
 | `GET /sheets/S/history` | query: `since?`, `limit?` | Lists the edits after a revision. `next` is the following page's `since` |
+| `DELETE /sheets/S/history` | query: `through` | Drops the entries up to and including that revision |
 | `POST /sheets/S/history/R/undo` | | Undoes the edit with revision R, whoever made it |
 | `GET /healthz` | | Says whether the server is up |
 
@@ -114,6 +115,12 @@ are the original's. Its `effects` also list the levels `released` from other cue
 neither field. **To redo, undo the undo.** Each level that it released is put back, if that cue is
 there, doesn't set that lamp, and would look no different.
 
+**If a designer's sheets reach 250 MB,** edits that would grow them get 409. The designer can make room
+by dropping old history, with `DELETE /sheets/S/history?through=R`. That gets 204, even if the entries
+are already gone. They then count as having dropped out of the history, for good. It isn't an edit, so it
+changes no cue and has no revision. R is a whole number from 1. The latest entry always stays, so an R
+that isn't below the sheet's revision gets 409 `keeps_latest`.
+
 **A handover takes effect at once,** and the former designer becomes an assistant like any other. It
 isn't an edit, so it has no revision or history entry, and can't be undone. Only the designer can send
 it. They get 422 `no_such_member` for a name that nobody has, 409 `not_on_crew` for a member who isn't
@@ -146,6 +153,7 @@ Proved, for every list of cues:
   levels that changed in it, those that other cues gained or lost, and the cues that now look different.
 - The replies that show cues have each one as it's written. A cue's `look` lists exactly its lit
   lamps, and its `changes` exactly those that move.
+- Dropping history removes just that sheet's entries through the given revision, and changes nothing else.
 - Cues that are saved load back the same for any of the crew, and other sheets' cues are left alone.
 
 Proved of an undo, once it has found the original edit and the order that the cues then had. Finding
@@ -168,9 +176,10 @@ Proved, for every route:
 - Whoever starts a sheet is its designer. That changes only when the designer hands it to one of its
   crew and becomes an assistant, which changes no title, cue, revision or entry, and nobody else's role.
 - Each sheet has exactly one designer.
-- Each edit to a sheet's cues adds 1 to its revision, and its history has an entry for just the
-  latest 5,000 revisions.
-- An entry never changes. It's removed only as the oldest of a full history, or with its sheet.
+- Each edit to a sheet's cues adds 1 to its revision, and its history runs with no gap up to the latest
+  revision, and has at most 5,000 entries.
+- An entry never changes. It's removed only as the oldest of a full history, with its sheet, or when the
+  designer drops the oldest ones, which changes no cue or revision.
 
 Where the proofs stop:
 - "Accepted" only means that the rules about cues allow it. An edit or an undo can still be refused,
@@ -193,6 +202,7 @@ Only tested:
 - When a handover is accepted, and that it goes to the member who was named. Random runs of handovers
   and crew changes have to match a plain model of a crew.
 - That an old build's edits can be undone, and its sheets handed over, in test/upgrade.stet.
+- That dropping history frees a designer's room, in test/frozen.stet and test/hoard_*.stet.
 - That the route for a cut checks its `seen_revision`, in the same transaction as it saves.
 - That no reply tells an outsider that a sheet exists or has changed. Timing isn't compared, and an
   assistant who reaches a designer's 250 MB can work out how much that designer's other sheets take.

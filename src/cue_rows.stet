@@ -78,6 +78,6 @@ spec fn is_stored(state: State, viewer: Viewer, list: CueList) -> Bool {
   }
 }
 
-fn running_order(state: State, viewer: Viewer) -> RunningOrder {
+pub fn running_order(state: State, viewer: Viewer) -> RunningOrder {
   viewer.open(state.orders.get(viewer.sheet_id()) else panic("a sheet has a running order"))
 }

@@ -1,18 +1,20 @@
-// The record of a sheet's edits, and the route that lists it.
+// The record of a sheet's edits, and the routes that list it and drop its oldest entries.
 import error
 import format { Flat }
 import json { Json }
-import server/http { Request, SignedIn }
+import server/http { Request, Response, SignedIn }
 import server/private_rows { Private }
 import server/verbs { Verbs }
 import ./access { Viewer }
 import ./cue { CueId }
 import ./cue_list { CueList }
+import ./cue_rows
 import ./state { database, Edit, State, edits_kept }
 import ./undo { Original }
 
 pub fn add_routes(edit router: http.Router<Text>) {
   router.read("GET /sheets/:sheet_id/history", list)
+  router.write("DELETE /sheets/:sheet_id/history", drop_oldest)
 }
 
 pub data NumberedEdit is Json { revision: Int, details: Flat<Edit> }
@@ -106,4 +108,32 @@ fn revisions_on(state: State, sheet_id: Str, page: Page) -> List<Int> {
   }
 
   revisions
+}
+
+type EditRevision = Int where it >= 1
+data Cutoff is http.Query { through: EditRevision }
+
+fn drop_oldest(caller: SignedIn<Text>, request: Request, sheet_id: Str, query: Cutoff) -> Response {
+  // A retry skips the transaction, and the check that's inside it.
+  _ = access.admit(database.state(), caller, sheet_id, :view)
+
+  database.write(request, caller, (state, tx) => {
+    viewer = access.admit_writer(state, tx, sheet_id, :manage)
+    if query.through >= cue_rows.running_order(state, viewer).revision {
+      fail error.conflict("A history keeps its latest entry.", code: "keeps_latest")
+    }
+
+    drop_through(edit state, sheet_id, query.through)
+    http.empty(204)
+  })
+}
+
+fn drop_through(edit state: State, sheet_id: Str, through: Int) {
+  claim identical(state, State { ..old state, history: state.history })
+  claim every key: (Text, Int) {
+    is_dropped = key.0 == sheet_id and key.1 <= through
+    identical(state.history.row(key), if is_dropped { none } else { (old state).history.row(key) })
+  }
+
+  _ = state.history.remove_range(:between(sheet_id, (sheet_id, through + 1)))
 }

@@ -1173,6 +1173,79 @@ fn id_of(reader: TestClient, sheet: Str, name: Str) -> Text {
 
 fn refusal(reply: Reply) -> Text { "{reply.status()} {reply.text_at("error")}" }
 
+fn drop_history(sender: TestClient, sheet: Str, through: Int) -> Reply {
+  sender.delete("{sheet}/history?through={through}")
+}
+
+fn set_lamp_1(editor: TestClient, sheet: Str, level: Int) -> Reply {
+  editor.patch("{sheet}/cues/1", `{"mode":"carry","levels":{"1":` + "{level}}}")
+}
+
+test "entries that the designer drops count as having dropped out of the history" with scenarios {
+  with_server(() => {
+    (sheet, ann, _, _, _) = opening_night()
+    (cues, entries) =
+      ("{sheet}/cues", [60, 70, 80].map(level => set_lamp_1(ann, sheet, level).body))
+    was = ann.get(cues).body
+    for _ in 0..2 { expect drop_history(ann, sheet, 3).status() == 204 }
+    expect ann.get(cues).body == was and ann.get(cues).int_at("revision") == 5
+
+    start([])
+    for query in ["", "?since=3"] {
+      expect ann.get("{sheet}/history{query}").json_at("edits") == "[{entries[1]},{entries[2]}]"
+    }
+
+    expect refusal(ann.get("{sheet}/history?since=2")) == "410 history_gone"
+    expect refusal(undo(ann, cues, 3)) == "410 history_gone"
+    expect_conflict(ann, cues, () => cut(ann, cues, 2, seen: 2))
+    expect cut(ann, cues, 2, seen: 3).int_at("revision") == 6
+    expect undo(ann, cues, 5).int_at("revision") == 7 and look(ann, cues, 1) == `{"1":70}`
+  })
+}
+
+test "only the designer drops history, and never its latest entry" with scenarios {
+  with_server(() => {
+    (sheet, ann, bo, cy, di) = opening_night()
+    was = ann.get("{sheet}/history").body
+    expect [bo, cy, di].map(sender => drop_history(sender, sheet, 1).status()) == [403, 403, 404]
+    for through in [2, 3, Int.max_value()] {
+      expect refusal(drop_history(ann, sheet, through)) == "409 keeps_latest"
+    }
+
+    for query in ["?through=0", "?through=-1", "?through=1.5", "?through=", ""] {
+      expect ann.delete("{sheet}/history{query}").status() == 400
+    }
+
+    expect ann.get("{sheet}/history").body == was
+    expect refusal(drop_history(ann, new_sheet(ann), 1)) == "409 keeps_latest"
+  })
+}
+
+test "an undo that races a drop of its original is either made whole or told that it's gone"
+    with scenarios {
+  with_server(() => {
+    (sheet, ann, bo, _, _) = opening_night()
+    statuses = simulate(only: [], () => tasks.map_index(2, i => match i {
+      0 => drop_history(ann, sheet, 1).status()
+      else => undo(bo, "{sheet}/cues", 1).status()
+    }))
+
+    outcome = (statuses, order(bo, "{sheet}/cues"), bo.get("{sheet}/history").int_at("edits.size"))
+    expect outcome == ([204, 200], [2], 2) or outcome == ([204, 410], [1, 2], 1)
+  })
+}
+
+test "whatever fails, a drop is saved whole or not at all" with scenarios {
+  set_time_limit(5m)
+  with_server(() => {
+    (sheet, ann, _, _, _) = opening_night()
+    expect set_lamp_1(ann, sheet, 60).status() == 200
+    reply = simulate(() => drop_history(ann, sheet, 2))
+    first = ann.get("{sheet}/history").int_at("edits.0.revision")
+    expect first == 3 or (first == 1 and reply.end is not :status(204))
+  })
+}
+
 const ann_designs = "ann designer, bo assistant, cy operator"
 const bo_designs = "ann assistant, bo designer, cy operator"
 const cy_designs = "ann assistant, bo assistant, cy designer"
@@ -1448,6 +1521,7 @@ fn set_up_production(name: Str) -> Customer {
     json.object().put("mode", "carry").put("label", "A cue by {name}").finish(),
   )
   _ = undo(assistant, cues, 7)
+  _ = drop_history(designer, sheet, 1)
 
   // It's another sheet that's handed over, so that everyone keeps their role on the first.
   tour = new_sheet(designer)
@@ -1461,6 +1535,7 @@ fn set_up_production(name: Str) -> Customer {
       (operator, "POST PATCH DELETE /sheets/:sheet_id/*"),
       (assistant, "POST DELETE /sheets/:sheet_id/crew/*"),
       (assistant, "POST /sheets/:sheet_id/designer"),
+      (assistant, "DELETE /sheets/:sheet_id/history"),
       (assistant, "DELETE /sheets/:sheet_id"),
     ],
   }

@@ -116,15 +116,24 @@ pub State is saved_state.Stored {
     kept_is_fixed = tx.keeps_rule("the history is never rewritten", is_fixed)
     proved require kept_is_fixed
 
-    keeps_latest = history.all_changes(before.history, ((id, revision), _, now) => {
-      now is not none or not sheets.has(id) or history.has((id, revision + edits_kept))
+    edits_no_cue = each_edited_sheet(before, after, _ => false)
+    loses_oldest = history.all_changes(before.history, ((id, revision), _, now) => {
+      if now is not none or not sheets.has(id) { return true }
+      if history.has((id, revision + edits_kept)) { return true }
+      before.is_run_by(id, tx.user_id) and edits_no_cue and not history.has((id, revision - 1))
     })
 
-    kept_latest = tx.keeps_rule(
-      "only a full history's oldest entry, or a deleted sheet's, is removed",
-      keeps_latest,
+    kept_loses_oldest = tx.keeps_rule(
+      "a sheet loses only its oldest entries, when its history is full or its designer drops them",
+      loses_oldest,
     )
-    proved require kept_latest
+    proved require kept_loses_oldest
+
+    keeps_latest = history.all_changes(before.history, ((id, revision), _, _) => {
+      not sheets.has(id) or revision <= after.last_recorded(id)
+    })
+
+    tx.guard_rule("a history keeps its latest entry", keeps_latest)
 
     // Otherwise an entry that's far ahead could make the history seem full.
     is_in_order = history.all_changes(before.history, ((id, revision), was, _) => {
@@ -175,7 +184,7 @@ pub State is saved_state.Stored {
     tx.guard_rule(
       "a designer's sheets can't grow past 250 MB",
       each_edited_sheet(before, after, id => has_room(before, after, id, max_designer_bytes)),
-      message: "This designer's sheets are out of room. They can delete an old one to make more.",
+      message: "This designer's sheets are out of room. They can delete an old one, or drop old history by DELETE /sheets/S/history?through=R.",
     )
 
     tx.guard_rule(
@@ -204,14 +213,20 @@ pub State is saved_state.Stored {
   }
 }
 
-// Each sheet's history has an entry for each of its latest 5,000 revisions, and no others.
+// Each sheet's history runs with no gap up to its latest revision, and goes back at most 5,000.
 spec fn State.has_whole_histories(self) -> Bool {
   every sheet: Reader {
     every revision: Int {
-      (@history.row((sheet.owner, revision)) is not none)
-        == (max(@revision(sheet) - 5_000, 0) < revision <= @revision(sheet))
-    } and @revision(sheet) >= 0
+      if @keeps(sheet.owner, revision) {
+        max(@revision(sheet) - 5_000, 0) < revision <= @revision(sheet)
+          and (revision == @revision(sheet) or @keeps(sheet.owner, revision + 1))
+      }
+    } and (@revision(sheet) == 0 or @keeps(sheet.owner, @revision(sheet)))
   }
+}
+
+spec fn State.keeps(self, sheet_id: Text, revision: Int) -> Bool {
+  @history.row((sheet_id, revision)) is not none
 }
 
 pub proof fn histories_start_whole() { claim State {}.has_whole_histories() }

@@ -81,16 +81,34 @@ test "the history is never rewritten" {
   expect not is_allowed("ann", state => state.history.put(("hamlet", 1), edit_by("bo")))
 }
 
-test "only a full history's oldest entry is removed, to make room for a new one" {
+test "unless the designer drops it, only a full history's oldest entry goes, for a new one" {
   (size, removed, adds_one) = (each(4_999, 5_000), each(1, 2, 4_999), each(true, false))
   var before = hamlet()
   entry = edit_by("ann")
   for revision in 2..=size { before.history.insert(("hamlet", revision), entry) }
 
-  expected = size == 5_000 and removed == 1 and adds_one
-  expect expected == is_allowed_from(before, "ann", state => {
+  user_id = each("ann", "bo")
+  expected = removed == 1 and (user_id == "ann" or (size == 5_000 and adds_one))
+  expect expected == is_allowed_from(before, user_id, state => {
     state.history.remove(("hamlet", removed))
     if adds_one { state.history.insert(("hamlet", size + 1), entry) }
+  })
+}
+
+test "only the designer drops entries, only the oldest, never the latest, and not in an edit" {
+  (user_id, edits_cue) = (each("ann", "bo", "cy", "stranger"), each(true, false))
+  removed = [1, 2, 3].filter(_ => each(true, false))
+  if removed.is_empty() { return }
+  var before = hamlet()
+  for revision in [2, 3] { before.history.insert(("hamlet", revision), edit_by("ann")) }
+
+  expected = user_id == "ann" and not edits_cue and (removed == [1] or removed == [1, 2])
+  expect expected == is_allowed_from(before, user_id, state => {
+    for revision in removed { state.history.remove(("hamlet", revision)) }
+    if edits_cue {
+      state.cues.remove(("hamlet", 1))
+      state.history.insert(("hamlet", 4), edit_by("ann"))
+    }
   })
 }
 
