@@ -1387,6 +1387,21 @@ test "a handover can't give its new designer more than 100 sheets, and frees a p
   })
 }
 
+test "a member's 100 sheets can't be used up by handing them sheets unasked" with scenarios {
+  with_server(() => {
+    (di, bo) = (sign_up("di"), sign_up("bo"))
+    for _ in 0..100 {
+      sheet = new_sheet(di)
+      _ = appoint(di, sheet, "bo", "assistant")
+      expect hand_over(di, sheet, "bo").status() == 409
+    }
+
+    for _ in 0..100 {
+      expect bo.post("/sheets", `{"title":"My own"}`).status() == 201
+    }
+  })
+}
+
 test "of simultaneous handovers to someone with room for one sheet, just one is accepted"
     with scenarios {
   set_time_limit(5m)
