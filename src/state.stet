@@ -28,6 +28,8 @@ pub CrewIndexes is store.Indexes<(Text, Text), Role> {
   }
 }
 
+pub data Consent {}
+
 pub const edits_kept = 5_000            // In each sheet's history.
 const max_sheets = 100                  // That one member designs.
 const max_designer_bytes = 250_000_000  // For all the sheets that one member designs.
@@ -58,6 +60,8 @@ pub type State {
   // By sheet and revision.
   pub history: store.Table<(Text, Int), Private<Edit>, store.InMemory, HistoryIndexes> =
     store.Table(),
+  // By sheet and member. Each of these has agreed to be handed that sheet.
+  pub consents: store.Table<(Text, Text), Consent> = store.Table(),
 }
 
 pub State is store.Tables
@@ -72,12 +76,13 @@ pub fn State.add_sheet(edit self, sheet_id: Str, title: Title, designer_id: Str)
 
 pub fn State.remove_sheet(edit self, sheet_id: Str) {
   // A new table won't compile until it's listed here.
-  State { sheets: _, orders: _, cues: _, crew: _, history: _ } = self
+  State { sheets: _, orders: _, cues: _, crew: _, history: _, consents: _ } = self
   @sheets.remove(sheet_id)
   @orders.remove(sheet_id)
   _ = @cues.remove_range(:under(sheet_id))
   _ = @crew.remove_range(:under(sheet_id))
   _ = @history.remove_range(:under(sheet_id))
+  _ = @consents.remove_range(:under(sheet_id))
 }
 
 pub State is saved_state.Stored {
@@ -85,7 +90,7 @@ pub State is saved_state.Stored {
 
   fn rules(before: State, after: State, edit tx: Tx) {
     // A new table won't compile until it's listed here.
-    State { sheets, orders, cues, crew, history } = after
+    State { sheets, orders, cues, crew, history, consents } = after
 
     true_owner = sheets.all_changes(before.sheets, (id, _, row) => is_owned_by(row, id))
       and orders.all_changes(before.orders, (id, _, row) => is_owned_by(row, id))
@@ -168,6 +173,32 @@ pub State is saved_state.Stored {
       by_handover and has_designer,
     )
     proved require kept_designer
+
+    has_consent = each_handover(before, after, (id, heir) => before.consents.has((id, heir)))
+    kept_has_consent = tx.keeps_rule("nobody is handed a sheet without their consent", has_consent)
+    proved require kept_has_consent
+
+    own_consent = consents.all_changes(before.consents, ((id, member_id), _, now) => {
+      if after.is_helped_by(id, member_id) { member_id == tx.user_id } else { now is none }
+    })
+
+    kept_own_consent = tx.keeps_rule(
+      "assistants and operators give and withdraw their own consent, and nobody else's",
+      own_consent,
+    )
+    proved require kept_own_consent
+
+    consent_ends = crew.all_changes(before.crew, ((id, member_id), _, _) => {
+      not before.is_helped_by(id, member_id)
+        or after.is_helped_by(id, member_id)
+        or not consents.has((id, member_id))
+    })
+
+    kept_consent_ends = tx.keeps_rule(
+      "consent ends when its member leaves, is dismissed or is handed the sheet",
+      consent_ends,
+    )
+    proved require kept_consent_ends
 
     one_designer = crew.all_changes(before.crew, ((id, _), was, now) => {
       not sheets.has(id) or (was != :designer and now != :designer) or after.designer_count(id) == 1
@@ -274,13 +305,17 @@ spec fn keeps_designers_or_hands_over(before: State, after: State, user_id: Text
   }
 }
 
-// The designer becomes an assistant, one of the crew becomes the designer, and that's all.
+// The designer becomes an assistant, one of the crew uses up their consent to become the designer,
+// and that's all.
 spec fn is_handover(before: State, after: State, id: Text, former: Text, heir: Text) -> Bool {
   before.designs(former, id)
     and after.crew.row((id, former)) == :assistant
     and before.crew.row((id, heir)) is not none
     and after.designs(heir, id)
-    and identical(after, State { ..before, crew: after.crew })
+    and before.consents.row((id, heir)) is not none
+    and after.consents.row((id, heir)) is none
+    and after.consents.differs_only_at(before.consents, (id, heir))
+    and identical(after, State { ..before, crew: after.crew, consents: after.consents })
     and every key: (Text, Text) {
       key == (id, former) or key == (id, heir) or after.crew.row(key) == before.crew.row(key)
     }
@@ -339,6 +374,10 @@ fn State.designer_count(self, sheet_id: Str) -> Int {
 // Whoever starts a sheet runs it.
 fn State.is_run_by(self, sheet_id: Str, member_id: Str) -> Bool {
   not @sheets.has(sheet_id) or @crew.get((sheet_id, member_id)) == :designer
+}
+
+fn State.is_helped_by(self, sheet_id: Str, member_id: Str) -> Bool {
+  @crew.get((sheet_id, member_id)) is some(:assistant | :operator)
 }
 
 fn State.last_recorded(self, sheet_id: Str) -> Int {

@@ -135,14 +135,50 @@ test "without a handover, whoever starts a sheet stays its only designer" {
   })
 }
 
+fn with_consent_of(members: [Str]) -> State {
+  var state = hamlet()
+  for member in members { state.consents.put(("hamlet", member), Consent {}) }
+  state
+}
+
 test "only its designer hands a sheet over, to just one of its crew, and becomes an assistant" {
   (user_id, stays_as) = (each("ann", "bo"), each(none, some(Role.assistant), some(Role.operator)))
   heirs = ["bo", "cy", "stranger"].filter(_ => each(true, false))
   expected = user_id == "ann" and stays_as == :assistant and (heirs == ["bo"] or heirs == ["cy"])
-  expect expected == is_allowed(user_id, state => {
+  expect expected == is_allowed_from(with_consent_of(heirs), user_id, state => {
     state.crew.remove(("hamlet", "ann"))
     if stays_as is some(role) { state.crew.put(("hamlet", "ann"), role) }
-    for heir in heirs { state.crew.put(("hamlet", heir), :designer) }
+    for heir in heirs {
+      state.crew.put(("hamlet", heir), :designer)
+      state.consents.remove(("hamlet", heir))
+    }
+  })
+}
+
+test "a handover needs its receiver's consent, and uses it up" {
+  (consenting, uses_it_up) = (each("bo", "cy"), each(true, false))
+  expected = consenting == "bo" and uses_it_up
+  expect expected == is_allowed_from(with_consent_of([consenting]), "ann", state => {
+    state.crew.put(("hamlet", "ann"), :assistant)
+    state.crew.put(("hamlet", "bo"), :designer)
+    if uses_it_up { state.consents.remove(("hamlet", "bo")) }
+  })
+}
+
+test "assistants and operators give and withdraw their own consent, and nobody else's" {
+  (user_id, member) = (each("ann", "bo", "cy", "stranger"), each("ann", "bo", "cy", "stranger"))
+  expect (user_id == member and member is "bo" | "cy")
+    == is_allowed(user_id, state => state.consents.put(("hamlet", member), Consent {}))
+  expect (user_id == "bo") == is_allowed_from(with_consent_of(["bo"]), user_id, state => {
+    state.consents.remove(("hamlet", "bo"))
+  })
+}
+
+test "consent ends when its member leaves or is dismissed" {
+  (user_id, ends) = (each("ann", "bo"), each(true, false))
+  expect ends == is_allowed_from(with_consent_of(["bo"]), user_id, state => {
+    state.crew.remove(("hamlet", "bo"))
+    if ends { state.consents.remove(("hamlet", "bo")) }
   })
 }
 
@@ -205,10 +241,10 @@ test "the levels that an undo released count toward the limit, as restored ones 
 }
 
 test "removing a sheet removes all of its rows, and no others" {
-  var state = hamlet()
+  var state = with_consent_of(["bo"])
   state.add_sheet("hamlet 2", "The sequel", "ann")
   state.remove_sheet("hamlet")
   expect state.sheets.all().keys() == ["hamlet 2"] and state.crew.size() == 1
   expect state.orders.all().keys() == ["hamlet 2"]
-  expect state.cues.size() == 0 and state.history.size() == 0
+  expect state.cues.size() == 0 and state.history.size() == 0 and state.consents.size() == 0
 }
