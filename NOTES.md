@@ -1,11 +1,7 @@
 # Notes
 
 ## Open questions
-- Should a handover be able to take its new designer past 100 sheets or 250 MB? The ticket doesn't
-  mention either limit, so both stand, and such a handover gets 409.
-- Should a member have to agree to be handed a sheet? Today they don't, as the ticket says "at once",
-  and anyone can be put on a crew unasked. So one member can use up another's 100 sheets or 250 MB,
-  until that member deletes what they were handed. By doing so to several, one can fill the server.
+None.
 
 ## Rules that must always hold
 1. A lamp stays at its level until a cue tells it otherwise, and a barrier cue inherits nothing.
@@ -29,6 +25,7 @@
 16. A handover changes no cue, no history entry and nobody else's role.
 17. A history that fills my room never forces me to delete my show. Dropping history takes only its oldest
     entries, never the latest, changes no cue, and is the designer's choice alone.
+18. Nobody is handed a sheet without their consent.
 
 ## Other rules
 - The stage is dark before the first cue.
@@ -46,8 +43,9 @@
 - A cut's `seen_revision` isn't made stale by an edit that only repeats what its cue already has. It is
   by a move that gives the cue a restoring level. One that's empty, or 2^63 or more, gets 400.
 - Editing a cue that has been cut gets 404, and placing a cue before it gets 409.
-- For a day, a retry of an edit, a drop or a handover gets its first reply while its author is on the crew,
-  and otherwise 404. If memory was over half full, a reply of over 2,000 bytes becomes 409 `already_done`.
+- For a day, a retry of an edit, a drop of history, a handover, or giving or withdrawing consent gets its
+  first reply while its author is on the sheet's crew, and otherwise 404.
+  If memory was over half full, a reply of over 2,000 bytes becomes 409 `already_done`.
 - A retry of starting a sheet or choosing its crew gets its first reply even if its sender has since left.
 - An edit that changes nothing still gets a revision and an entry in the history.
 - A sheet's history keeps its latest 5,000 edits, so an editor can push one out with 5,000 more.
@@ -66,6 +64,8 @@
 - A name belongs to whoever signed up with it first. It isn't verified, even if it looks like an email address.
 - A designer can add any member by name without asking them, and they can leave.
 - A designer can't leave or be replaced until they hand the sheet over, even if they forget their password.
+- Several of a crew can consent at once. A handover to one of them leaves the others' consent standing,
+  and one that's refused uses up nobody's. No read shows who has consented.
 - A sheet counts toward the limits of whoever designs it now. One that has never been edited takes no room.
 - Someone who isn't on a sheet's crew gets 404, and someone whose role is too low gets 403.
 - A member designs at most 100 sheets, each with at most 1,000 cues and 200 crew. Going over gets 409.

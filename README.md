@@ -16,8 +16,7 @@ least 512 MB of memory, so that one designer can't fill it. Back up that folder 
 since a build from before undo may refuse what this one saves.
 
 **Set `JOIN_CODE` wherever strangers can reach the server.** Without it, anyone can sign up, and a
-few accounts can fill the server and stop everyone's edits. Whoever knows the code can still do that,
-and so can one member who keeps filling sheets and handing them to others.
+few accounts can fill the server and stop everyone's edits. Whoever knows the code can still do that.
 The server won't start with a code of fewer than 16 characters. Choose a random one, since wrong
 guesses aren't slowed. Joining then needs exactly that `code`, or gets 403 `wrong_join_code` whether
 or not the name is taken. Logging in never needs it, so changing it shuts no member out.
@@ -61,7 +60,9 @@ A field with no value, such as `was` or `from`, is left out of a reply.
 | `GET /sheets/S/crew` | | Lists the crew |
 | `POST /sheets/S/crew` | `name`, `role` | Makes a member an `assistant` or an `operator` |
 | `DELETE /sheets/S/crew/ID` | | Dismisses someone, or leaves the crew |
-| `POST /sheets/S/designer` | `name` | Hands the sheet to one of its crew, and returns their `id`, `name` and `role` |
+| `POST /sheets/S/designer` | `name` | Hands the sheet to one of its crew who has consented, and returns their `id`, `name` and `role` |
+| `POST /sheets/S/consent` | | Agrees to be handed the sheet |
+| `DELETE /sheets/S/consent` | | Withdraws that consent |
 | `GET /sheets/S/cues` | | Lists the cues in order, with their explicit levels |
 | `GET /sheets/S/cues/ID` | | Returns the cue's complete `look`, and its `changes` from the cue before. A lamp that isn't in `look` is off |
 | `POST /sheets/S/cues` | `mode`, `before?`, `label?`, `barrier?`, `levels?` | Adds a cue before the one with that id, or else at the end |
@@ -124,8 +125,13 @@ that isn't below the sheet's revision gets 409 `keeps_latest`.
 **A handover takes effect at once,** and the former designer becomes an assistant like any other. It
 isn't an edit, so it has no revision or history entry, and can't be undone. Only the designer can send
 it. They get 422 `no_such_member` for a name that nobody has, 409 `not_on_crew` for a member who isn't
-on the crew, and 409 `is_designer` for their own name. The sheet then counts toward its new designer's
-limits, so a handover that would take them past 100 sheets or 250 MB gets 409 `conflict`.
+on the crew, 409 `is_designer` for their own name, and then 409 `no_consent` unless that member has
+consented. The sheet counts toward its new designer's limits, so even with consent, a handover that would
+take them past 100 sheets or 250 MB gets 409 `conflict`.
+
+**An assistant or an operator gives or withdraws their own consent,** and gets 204, even if that changes
+nothing. The designer gets 409 `is_designer`. Consent is for that sheet alone, and outlasts a restart or
+a change between those two roles. It ends when its member leaves, is dismissed or is handed the sheet.
 
 To retry a write safely, send it with an `Idempotency-Key` header.
 
@@ -175,6 +181,8 @@ Proved, for every route:
   crew, though others can leave.
 - Whoever starts a sheet is its designer. That changes only when the designer hands it to one of its
   crew and becomes an assistant, which changes no title, cue, revision or entry, and nobody else's role.
+- Nobody is handed a sheet without their consent for that sheet. Only they can give it, as an assistant
+  or an operator. Nobody else can withdraw it, but it ends when they stop being either.
 - Each sheet has exactly one designer.
 - Each edit to a sheet's cues adds 1 to its revision, and its history runs with no gap up to the latest
   revision, and has at most 5,000 entries.
@@ -190,7 +198,7 @@ Where the proofs stop:
 - They trust the library's sign-in and store, and don't rule out a panic, which fails one request and
   saves nothing.
 
-Checked before every save: the rules above on who changes what and on changing or removing an entry,
+Checked before every save: the rules above on who changes what, on consent and on changing or removing an entry,
 that a sheet keeps exactly one designer, that each edit adds the history's next entry, and that a member
 designs at most 100 sheets, which can't grow past an estimated 250 MB by an edit or a handover.
 
@@ -199,14 +207,14 @@ Only tested:
   lists in `effects` are in order with no repeats. Random runs of edits and undos go through the routes,
   and the replies, an operator's view of every cue and the history have to match a plain model
   (src/model.tests).
-- When a handover is accepted, and that it goes to the member who was named. Random runs of handovers
-  and crew changes have to match a plain model of a crew.
+- When a handover is accepted, and that it goes to the member who was named. Random runs of handovers,
+  consents, withdrawals and crew changes have to match a plain model of a crew.
 - That an old build's edits can be undone, and its sheets handed over, in test/upgrade.stet.
 - That dropping history frees a designer's room, in test/frozen.stet and test/hoard_*.stet.
 - That the route for a cut checks its `seen_revision`, in the same transaction as it saves.
 - That no reply tells an outsider that a sheet exists or has changed. Timing isn't compared, and an
   assistant who reaches a designer's 250 MB can work out how much that designer's other sheets take.
-  So can anyone who tries handing them a sheet, which also shows how many they design.
+  So can anyone whose sheet they've consented to be handed, which also shows how many they design.
 - That only a sheet's crew can list the crew, or get an edit's or a handover's reply again by retrying it.
 - Reading the join code from its setting and from a request, and that it reaches no reply, log or file.
 - Accounts, paging, the size limits, simultaneous editors, retries, crashes and disk faults.

@@ -6,7 +6,7 @@ import server/members { Member }
 import server/saved_state { Tx }
 import server/verbs { Verbs }
 import ./access
-import ./state { database, Role, State }
+import ./state { database, Consent, Role, State }
 
 const max_crew = 200
 
@@ -15,6 +15,8 @@ pub fn add_routes(edit router: http.Router<Text>) {
   router.write("POST /sheets/:sheet_id/crew", appoint)
   router.write("DELETE /sheets/:sheet_id/crew/:member_id", dismiss)
   router.write("POST /sheets/:sheet_id/designer", hand_over)
+  router.write("POST /sheets/:sheet_id/consent", give_consent)
+  router.write("DELETE /sheets/:sheet_id/consent", withdraw_consent)
 }
 
 data CrewMember is Json { id: Text, name: Text, role: Role }
@@ -64,6 +66,7 @@ fn dismiss(caller: SignedIn<Text>, request: Request, sheet_id: Str, member_id: S
     if not state.crew.has((sheet_id, member_id)) { fail error.not_found() }
     refuse_designer(state, sheet_id, member_id)
     state.crew.remove((sheet_id, member_id))
+    state.consents.remove((sheet_id, member_id))
     http.empty(204)
   })
 }
@@ -89,9 +92,46 @@ fn hand_over(
       fail error.conflict("You're already its designer.", code: "is_designer")
     }
 
+    if not state.consents.has((sheet_id, member.id)) {
+      fail error.conflict("That member hasn't agreed to be handed this sheet.", code: "no_consent")
+    }
+
+    state.consents.remove((sheet_id, member.id))
     state.crew.put((sheet_id, tx.user_id), :assistant)
     state.crew.put((sheet_id, member.id), :designer)
     http.json_of(200, CrewMember { id: member.id, name: member.name, role: :designer })
+  })
+}
+
+fn give_consent(caller: SignedIn<Text>, request: Request, sheet_id: Str) -> Response {
+  set_consent(caller, request, sheet_id, is_given: true)
+}
+
+fn withdraw_consent(caller: SignedIn<Text>, request: Request, sheet_id: Str) -> Response {
+  set_consent(caller, request, sheet_id, is_given: false)
+}
+
+fn set_consent(
+  caller: SignedIn<Text>,
+  request: Request,
+  sheet_id: Str,
+  is_given: Bool,
+) -> Response {
+  // A retry skips the transaction, and the check that's inside it.
+  _ = access.admit(database.state(), caller, sheet_id, :view)
+
+  database.write(request, caller, (state, tx) => {
+    if access.admit_writer(state, tx, sheet_id, :view).role is :designer {
+      fail error.conflict("You're already its designer.", code: "is_designer")
+    }
+
+    if is_given {
+      state.consents.put((sheet_id, tx.user_id), Consent {})
+    } else {
+      state.consents.remove((sheet_id, tx.user_id))
+    }
+
+    http.empty(204)
   })
 }
 

@@ -1151,6 +1151,10 @@ fn opening_night() -> (Text, TestClient, TestClient, TestClient, TestClient) {
   (sheet, ann, bo, cy, di)
 }
 
+fn consent(member: TestClient, sheet: Str) {
+  expect member.post("{sheet}/consent", "").status() == 204
+}
+
 fn hand_over(sender: TestClient, sheet: Str, name: Str) -> Reply {
   sender.post("{sheet}/designer", json.object().put("name", name).finish())
 }
@@ -1254,6 +1258,7 @@ test "a handover changes two roles and nothing else, and outlasts a restart" wit
   restarts = each(false, true)
   with_server(() => {
     (sheet, ann, bo, cy, _) = opening_night()
+    consent(bo, sheet)
     paths = ["{sheet}/cues", "{sheet}/history"]
     was = paths.map(path => cy.get(path).body)
     heir = Colleague { id: id_of(ann, sheet, "bo"), name: "bo", role: "designer" }
@@ -1277,6 +1282,7 @@ test "a handover changes two roles and nothing else, and outlasts a restart" wit
 test "the former designer has an assistant's rights, and the new one a designer's" with scenarios {
   with_server(() => {
     (sheet, ann, bo, _, _) = opening_night()
+    consent(bo, sheet)
     add_di = `{"name":"di","role":"operator"}`
     expect hand_over(ann, sheet, "bo").status() == 200
     expect ann.delete(sheet).status() == 403 and ann.post("{sheet}/crew", add_di).status() == 403
@@ -1293,6 +1299,7 @@ test "the former designer has an assistant's rights, and the new one a designer'
 test "the former designer can leave, and keeps their other sheets" with scenarios {
   with_server(() => {
     (sheet, ann, bo, _, _) = opening_night()
+    consent(bo, sheet)
     other = new_sheet(ann)
     _ = appoint(ann, other, "bo", "assistant")
     expect hand_over(ann, sheet, "bo").status() == 200
@@ -1305,8 +1312,10 @@ test "the former designer can leave, and keeps their other sheets" with scenario
 test "an operator can be handed a sheet, and hand it back" with scenarios {
   with_server(() => {
     (sheet, ann, _, cy, _) = opening_night()
+    consent(cy, sheet)
     expect hand_over(ann, sheet, "cy").status() == 200
     expect cy.post("{sheet}/cues", `{"mode":"carry"}`).status() == 201
+    consent(ann, sheet)
     expect hand_over(cy, sheet, "ann").status() == 200
     expect roles(ann, sheet) == "ann designer, bo assistant, cy assistant"
   })
@@ -1328,12 +1337,93 @@ test "only the designer can hand a sheet over, and only to another of its crew" 
   })
 }
 
+fn expect_no_consent(designer: TestClient, sheet: Str, name: Str) {
+  expect refusal(hand_over(designer, sheet, name)) == "409 no_consent"
+}
+
+test "a handover needs its receiver's own consent, for that sheet, and still standing"
+    with scenarios {
+  with_server(() => {
+    (sheet, ann, bo, cy, di) = opening_night()
+    expect_no_consent(ann, sheet, "bo")
+    consent(cy, sheet)
+    expect_no_consent(ann, sheet, "bo")
+
+    other = new_sheet(ann)
+    _ = appoint(ann, other, "bo", "assistant")
+    consent(bo, other)
+    expect_no_consent(ann, sheet, "bo")
+
+    for _ in 0..2 { consent(bo, sheet) }
+    for _ in 0..2 { expect bo.delete("{sheet}/consent").status() == 204 }
+    expect_no_consent(ann, sheet, "bo")
+
+    for remover in [bo, ann] {
+      consent(bo, sheet)
+      expect remover.delete("{sheet}/crew/{id_of(bo, sheet, "bo")}").status() == 204
+      _ = appoint(ann, sheet, "bo", "assistant")
+      expect_no_consent(ann, sheet, "bo")
+    }
+
+    for method in ["POST", "DELETE"] {
+      expect refusal(ann.call(method, "{sheet}/consent", "")) == "409 is_designer"
+      expect di.call(method, "{sheet}/consent", "").status() == 404
+    }
+
+    expect refusal(hand_over(ann, sheet, "di")) == "409 not_on_crew"
+  })
+}
+
+test "consent outlasts a change of role and a restart, but not a handover" with scenarios {
+  with_server(() => {
+    (sheet, ann, bo, _, _) = opening_night()
+    consent(bo, sheet)
+    _ = appoint(ann, sheet, "bo", "operator")
+    start([])
+    expect hand_over(ann, sheet, "bo").status() == 200
+    expect_no_consent(bo, sheet, "ann")
+    consent(ann, sheet)
+    expect hand_over(bo, sheet, "ann").status() == 200
+    expect_no_consent(ann, sheet, "bo")
+  })
+}
+
+test "a retry doesn't give again a consent that has been withdrawn" with scenarios {
+  with_server(() => {
+    (sheet, ann, bo, _, _) = opening_night()
+    keyed = bo.with_header("idempotency-key", "consent")
+    consent(keyed, sheet)
+    expect bo.delete("{sheet}/consent").status() == 204
+    consent(keyed, sheet)
+    expect_no_consent(ann, sheet, "bo")
+
+    expect bo.delete("{sheet}/crew/{id_of(bo, sheet, "bo")}").status() == 204
+    expect keyed.post("{sheet}/consent", "").status() == 404
+  })
+}
+
+test "of a simultaneous handover and withdrawal of consent, just one is accepted" with scenarios {
+  with_server(() => {
+    (sheet, ann, bo, _, _) = opening_night()
+    consent(bo, sheet)
+    calls = [
+      ann.new_request("POST", "{sheet}/designer", `{"name":"bo"}`),
+      bo.new_request("DELETE", "{sheet}/consent", ""),
+    ]
+
+    statuses = simulate(only: [], () => tasks.map_index(2, i => calls[i].send().status()))
+    expect statuses == [200, 409] or statuses == [409, 204]
+    expect roles(ann, sheet) == if statuses[0] == 200 { bo_designs } else { ann_designs }
+  })
+}
+
 test "a handover reads a name as adding someone to the crew does" with scenarios {
   (typed, name) = each(("BO", "bo"), (" bo ", "bo"), ("Eve@Example.com", "eve@example.com"))
   with_server(() => {
-    (sheet, ann, _, _, _) = opening_night()
-    _ = sign_up("eve@example.com")
+    (sheet, ann, bo, _, _) = opening_night()
+    eve = sign_up("eve@example.com")
     place = appoint(ann, sheet, typed, "operator")
+    consent(if name == "bo" { bo } else { eve }, sheet)
     expect refusal(hand_over(ann, sheet, "ANN")) == "409 is_designer"
     reply = hand_over(ann, sheet, typed)
     expect place == "{sheet}/crew/{reply.text_at("id")}" and reply.text_at("name") == name
@@ -1344,14 +1434,17 @@ test "a retried handover gets the first reply while its sender is on the crew, a
     with scenarios {
   with_server(() => {
     (sheet, ann, bo, _, _) = opening_night()
+    consent(bo, sheet)
     keyed = ann.with_header("idempotency-key", "handover")
     (first, retry) = (hand_over(keyed, sheet, "bo"), hand_over(keyed, sheet, "bo"))
     expect first.status() == 200 and retry.status() == 200 and retry.body == first.body
     expect hand_over(ann, sheet, "bo").status() == 403
 
+    consent(ann, sheet)
     expect hand_over(bo, sheet, "ann").status() == 200
     expect hand_over(keyed, sheet, "bo").body == first.body and roles(ann, sheet) == ann_designs
 
+    consent(bo, sheet)
     expect hand_over(ann, sheet, "bo").status() == 200
     place = appoint(bo, sheet, "ann", "operator")
     expect hand_over(keyed, sheet, "bo").body == first.body
@@ -1361,7 +1454,8 @@ test "a retried handover gets the first reply while its sender is on the crew, a
 
 test "of simultaneous handovers, just one is accepted" with scenarios {
   with_server(() => {
-    (sheet, ann, _, _, _) = opening_night()
+    (sheet, ann, bo, cy, _) = opening_night()
+    for heir in [bo, cy] { consent(heir, sheet) }
     statuses = simulate(
       only: [],
       () => tasks.map_index(2, i => hand_over(ann, sheet, ["bo", "cy"][i]).status()),
@@ -1375,6 +1469,7 @@ test "a handover can't give its new designer more than 100 sheets, and frees a p
     with scenarios {
   with_server(() => {
     (sheet, ann, bo, _, _) = opening_night()
+    consent(bo, sheet)
     spare = new_sheet(bo)
     for _ in 1..100 { _ = (new_sheet(ann), new_sheet(bo)) }
     refused = hand_over(ann, sheet, "bo")
@@ -1390,15 +1485,19 @@ test "a handover can't give its new designer more than 100 sheets, and frees a p
 test "a member's 100 sheets can't be used up by handing them sheets unasked" with scenarios {
   with_server(() => {
     (di, bo) = (sign_up("di"), sign_up("bo"))
-    for _ in 0..100 {
-      sheet = new_sheet(di)
+    paths = List.filled_by(100, _ => new_sheet(di))
+    for sheet in paths {
       _ = appoint(di, sheet, "bo", "assistant")
-      expect hand_over(di, sheet, "bo").status() == 409
+      expect_no_consent(di, sheet, "bo")
     }
 
     for _ in 0..100 {
       expect bo.post("/sheets", `{"title":"My own"}`).status() == 201
     }
+
+    expect_no_consent(di, paths[0], "bo")
+    consent(bo, paths[0])
+    expect refusal(hand_over(di, paths[0], "bo")) == "409 conflict"
   })
 }
 
@@ -1409,6 +1508,7 @@ test "of simultaneous handovers to someone with room for one sheet, just one is 
     (designers, bo) = ([sign_up("ann"), sign_up("cy")], sign_up("bo"))
     paths = designers.map(designer => new_sheet(designer))
     for i in 0..2 { _ = appoint(designers[i], paths[i], "bo", "operator") }
+    for path in paths { consent(bo, path) }
     for _ in 0..99 { _ = new_sheet(bo) }
     statuses = simulate(only: [], () => tasks.map_index(2, i => {
       hand_over(designers[i], paths[i], "bo").status()
@@ -1422,6 +1522,7 @@ test "of simultaneous handovers to someone with room for one sheet, just one is 
 test "a sheet keeps a designer if it's handed to someone just as they leave" with scenarios {
   with_server(() => {
     (sheet, ann, bo, _, _) = opening_night()
+    consent(bo, sheet)
     calls = [
       ann.new_request("POST", "{sheet}/designer", `{"name":"bo"}`),
       bo.new_request("DELETE", "{sheet}/crew/{id_of(bo, sheet, "bo")}", ""),
@@ -1437,7 +1538,8 @@ test "a sheet keeps a designer if it's handed to someone just as they leave" wit
 test "whatever fails, a handover is saved whole or not at all, and can be retried" with scenarios {
   set_time_limit(5m)
   with_server(() => {
-    (sheet, ann, _, _, _) = opening_night()
+    (sheet, ann, bo, _, _) = opening_night()
+    consent(bo, sheet)
     keyed = ann.with_header("idempotency-key", "handover")
     reply = simulate(() => hand_over(keyed, sheet, "bo"))
     saved = roles(ann, sheet)
@@ -1447,34 +1549,41 @@ test "whatever fails, a handover is saved whole or not at all, and can be retrie
 }
 
 type Person = ann | bo | cy | di
-type CrewChange = handover | assistant | operator | dismissal
+type CrewChange = handover | assistant | operator | dismissal | consent | withdrawal
 
-// A step with no `sender` is sent by whoever is then the designer.
+// A step with no `sender` is sent by whoever is then the designer, or for consent, by `named`.
 data CrewStep { sender: Person?, change: CrewChange, named: Person }
 type CrewSteps = List<CrewStep> where it.size <= 20
 
 // A plain model of a crew, which has one designer by its shape.
-type Company { designer: Person, helpers: Map<Person, Text> }
+type Company { designer: Person, helpers: Map<Person, Text>, willing: Set<Person> }
 
 // Returns the status that the step should get.
 fn Company.take_step(edit self, sender: Person, change: CrewChange, named: Person) -> Int {
+  subject = if change is :consent | :withdrawal { sender } else { named }
   if sender != @designer {
     if not @helpers.has(sender) { return 404 }
-    if change is not :dismissal or named != sender { return 403 }
+    if change is :handover | :assistant | :operator or subject != sender { return 403 }
   }
 
-  if named == @designer { return 409 }
+  if subject == @designer { return 409 }
   match change {
-    :dismissal => return if @helpers.swap_remove(named) is none { 404 } else { 204 }
+    :consent => @willing.add(sender)
+    :withdrawal => _ = @willing.swap_remove(sender)
+    :dismissal => {
+      if @helpers.swap_remove(named) is none { return 404 }
+      _ = @willing.swap_remove(named)
+    }
     :assistant | :operator => @helpers[named] = change.name
     :handover => {
-      if @helpers.swap_remove(named) is none { return 409 }
+      if not @willing.has(named) or @helpers.swap_remove(named) is none { return 409 }
+      _ = @willing.swap_remove(named)
       @helpers[sender] = "assistant"
       @designer = named
     }
   }
 
-  200
+  if change is :handover | :assistant | :operator { 200 } else { 204 }
 }
 
 fn Company.roles(self) -> Text {
@@ -1494,16 +1603,22 @@ test "any run of handovers and crew changes goes as the model says, and touches 
     (people, paths) = ([ann, bo, cy, di], ["{sheet}/cues", "{sheet}/history", "{other}/crew"])
     was = paths.map(path => ann.get(path).body)
 
+    // Both start out willing, or few runs would get as far as a handover.
+    for helper in [bo, cy] { consent(helper, sheet) }
     var company = Company {
       designer: :ann,
       helpers: Map.of_pairs([(:bo, "assistant"), (:cy, "operator")]),
+      willing: Set.of([Person.bo, Person.cy]),
     }
 
     for step in steps {
-      sender = step.sender else company.designer
+      usual = if step.change is :consent | :withdrawal { step.named } else { company.designer }
+      sender = step.sender else usual
       (client, name) = (people[Int(sender)], step.named.name)
       reply = match step.change {
         :handover => hand_over(client, sheet, name)
+        :consent => client.post("{sheet}/consent", "")
+        :withdrawal => client.delete("{sheet}/consent")
         :dismissal => client.delete("{sheet}/crew/{ids[Int(step.named)]}")
         :assistant | :operator => {
           body = json.object().put("name", name).put("role", step.change.name).finish()
@@ -1537,17 +1652,20 @@ fn set_up_production(name: Str) -> Customer {
   )
   _ = undo(assistant, cues, 7)
   _ = drop_history(designer, sheet, 1)
+  for member in [spare, assistant, operator] { consent(member, sheet) }
+  _ = operator.delete("{sheet}/consent")
 
   // It's another sheet that's handed over, so that everyone keeps their role on the first.
   tour = new_sheet(designer)
-  _ = sign_up("{name}_heir")
+  heir = sign_up("{name}_heir")
   _ = appoint(designer, tour, "{name}_heir", "operator")
+  consent(heir, tour)
   _ = hand_over(designer, tour, "{name}_heir")
   Customer {
     people: [designer, assistant, operator],
     leavers: [(spare, designer.new_request("DELETE", spare_place, ""))],
     refused: [
-      (operator, "POST PATCH DELETE /sheets/:sheet_id/*"),
+      (operator, "POST PATCH DELETE /sheets/:sheet_id/* except /sheets/:sheet_id/consent"),
       (assistant, "POST DELETE /sheets/:sheet_id/crew/*"),
       (assistant, "POST /sheets/:sheet_id/designer"),
       (assistant, "DELETE /sheets/:sheet_id/history"),
@@ -1565,11 +1683,23 @@ test "each route keeps productions apart, and each role to its rights" with scen
   ])
 }
 
+// Shows `two_worlds` a consent, a withdrawal and a handover that work, for Bo to try elsewhere.
+fn hand_over_and_back(bo: TestClient, ann: TestClient) {
+  sheet = new_sheet(bo)
+  _ = appoint(bo, sheet, "ann", "operator")
+  consent(ann, sheet)
+  expect hand_over(bo, sheet, "ann").status() == 200
+  expect bo.delete("{sheet}/consent").status() == 204
+  consent(bo, sheet)
+  expect hand_over(ann, sheet, "bo").status() == 200
+}
+
 test "someone who isn't on a sheet's crew can't tell that it exists" with scenarios {
   set_time_limit(5m)
   two_worlds.run(with_server, worlds => {
     (ann, bo) = (sign_up("ann"), sign_up("bo"))
     _ = write_show(bo, new_sheet(bo))
+    hand_over_and_back(bo, ann)
     _ = worlds.secretly(owner: ann, outsiders: [bo, anonymous()], () => {
       created = ann.post("/sheets", `{"title":"Lear"}`)
       _ = write_show(ann, "/sheets/{created.text_at("id")}")
@@ -1589,6 +1719,7 @@ test "someone who has been dismissed can't tell that the sheet has changed since
     place = appoint(ann, sheet, "bo", "assistant")
     cues = write_show(bo, sheet)
     expect ann.delete(place).status() == 204
+    hand_over_and_back(bo, ann)
     _ = worlds.secretly(owner: ann, outsiders: [bo], () => {
       _ = appoint(ann, sheet, "cy", "operator")
       expect ann.delete("{cues}/1?mode=cue_only").status() == 200

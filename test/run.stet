@@ -110,9 +110,10 @@ fn main() {
   }))
 
   send(api, "POST", "/sheets/{sheet}/crew", `{"name":"bo","role":"operator"}`)
+  heir_api = web.Client { site: web.site(url), auth: web.bearer_from_secret(copy heir.token, url) }
+  send(heir_api, "POST", "/sheets/{sheet}/consent", "")
   send(api, "POST", "/sheets/{sheet}/designer", `{"name":"bo"}`)
-  api.auth = web.bearer_from_secret(copy heir.token, url)
-  _ = api.request("/sheets/{sheet}", web.Request { method: "DELETE" })
+  _ = heir_api.request("/sheets/{sheet}", web.Request { method: "DELETE" })
 
   if exec.stop(server, :term, 10s) is not :exited(0) { panic("the server didn't stop cleanly") }
 }

@@ -72,10 +72,16 @@ fn main() {
     `{"name":"heir","password":"a long password"}`,
   )
   _ = api.post_json<CrewMember>("/sheets/{sheet}/crew", `{"name":"heir","role":"operator"}`)
+  handover = web.Request { method: "POST", body: :json(`{"name":"heir"}`) }
+  if api.send("/sheets/{sheet}/designer", handover).status() != 409 {
+    panic("an old sheet was handed over without consent")
+  }
+
+  heir_api = web.Client { site: web.site(url), auth: web.bearer_from_secret(copy heir.token, url) }
+  _ = heir_api.request("/sheets/{sheet}/consent", post)
   _ = api.post_json<CrewMember>("/sheets/{sheet}/designer", `{"name":"heir"}`)
   check_role(api, sheet, "assistant")
-  api.auth = web.bearer_from_secret(copy heir.token, url)
-  check_role(api, sheet, "designer")
+  check_role(heir_api, sheet, "designer")
 
   if exec.stop(server, :term, 10s) is not :exited(0) { panic("the server didn't stop cleanly") }
 }

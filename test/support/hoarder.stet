@@ -4,8 +4,9 @@ import web
 import ./client { Refused, add_full_cues, join, new_sheet, revision_of, send }
 
 // The hoarder has no room for the sheet, so its designer keeps it.
-fn check_handover_refused(designer: web.Client, sheet: Str) {
+fn check_handover_refused(designer: web.Client, hoarder: web.Client, sheet: Str) {
   send(designer, "POST", "/sheets/{sheet}/crew", `{"name":"mal","role":"assistant"}`)
+  send(hoarder, "POST", "/sheets/{sheet}/consent")
   handover = web.Request { method: "POST", body: :json(`{"name":"mal"}`) }
   if designer.send("/sheets/{sheet}/designer", handover).status() != 409 {
     panic("a handover took the hoarder past the limit")
@@ -42,7 +43,7 @@ pub fn check_others_have_room(name: Setting, fill: fn(web.Client, Str) fails Ref
   }
 
   add_full_cues(other, sheet, 100)
-  check_handover_refused(other, sheet)
+  check_handover_refused(other, hoarder, sheet)
   check_room_comes_back(hoarder, hoards)
   client.stop(server)
 }
