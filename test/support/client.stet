@@ -8,7 +8,10 @@ data Login is Json { name: Text, password: Text }
 data Joined is Json { token: Text }
 data Sheet is Json { id: Text }
 data CueEdit is Json { mode: Text, levels: Map<Text, Int> }
-data Cues is Json { revision: Int }
+pub data Cues { revision: Int }
+pub Cues is Json
+
+pub const recommended_memory: Setting = "512M"  // As README.md says.
 
 pub fn start(folder: Setting, memory: Setting) -> exec.Child {
   program = settings.program("PROGRAM") else panic("PROGRAM isn't set")
