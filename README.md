@@ -9,11 +9,16 @@ sets, so a lamp stays at its level until told otherwise. A barrier cue inherits 
 ## Running it
 
     stet build
-    tmp/main
+    STET_MEMORY=2G tmp/main
 
-It listens on `HOST`:`PORT` (127.0.0.1:8080), and saves to the folder `DATA` (data/). Give it at
-least 512 MB of memory, so that one designer can't fill it. Back up that folder before you upgrade,
-since a build from before undo may refuse what this one saves.
+It listens on `HOST`:`PORT` (127.0.0.1:8080), and saves to the folder `DATA` (data/). Back up that folder
+before you upgrade, since an older build may refuse what this one saves.
+
+**Give it 2 GB of memory,** by setting `STET_MEMORY=2G` as above. Without that setting, its limit is the
+container's or the machine's memory. Give a container 3 GB, since its limit also counts the system's
+buffers. That's room for two designers at 250 MB, with the largest sheet being edited and read. Add
+500 MB for each further designer who may come near that limit. A server that's short of memory refuses
+edits with 503 or 507.
 
 **Set `JOIN_CODE` wherever strangers can reach the server.** Without it, anyone can sign up, and a
 few accounts can fill the server and stop everyone's edits. Whoever knows the code can still do that.
@@ -219,6 +224,7 @@ Only tested:
 - Reading the join code from its setting and from a request, and that it reaches no reply, log or file.
 - Accounts, paging, the size limits, simultaneous editors, retries, crashes and disk faults.
   test/run.stet fills the largest sheet on the built server.
+- That 2 GB has room for two designers' largest shows, in test/two_designers.stet and
+  slow/largest_sheet.stet. The scripts in slow/ take over a minute each, so only slow/run.sh runs them.
 - That one designer at 250 MB leaves a 512 MB server room for another's sheet of 100 full cues, in
-  test/hoard_*.stet. Larger sheets, and edits that have an
-  `Idempotency-Key`, can need more memory than that (REVIEWS.md).
+  test/hoard_*.stet. That checks the estimate of a sheet's size, and larger sheets need the 2 GB.

@@ -4,6 +4,7 @@ import exec
 import json { Json }
 import settings
 import web
+import ./support/client { recommended_memory }
 
 data Login is Json { name: Text, password: Text }
 data Joined is Json { token: Text }
@@ -14,15 +15,6 @@ data CueState is Json { look: Map<Text, Int> }
 
 const max_cues = 1_000
 const max_channel = 1_024
-
-// Starts the server, and waits until it says that it's ready.
-fn start() -> exec.Child {
-  program = settings.program("PROGRAM") else panic("PROGRAM isn't set")
-  options = exec.Start { output: :pipe, error: :inherit, overrides: exec.any_environment() }
-  :started(server) = exec.start(program, options) else panic("the server didn't start")
-  if Exec.stream(server, :output)?.next() is none { panic("the server didn't start") }
-  server
-}
 
 fn every_lamp<T: Copy>(level: T) -> Map<Text, T> {
   Map.of_pairs(List.filled_by(max_channel, index => ("{index + 1}", level)))
@@ -68,7 +60,7 @@ fn undo(api: web.Client, sheet: Str, revision: Int) {
 
 fn main() {
   url = settings.url("URL") else panic("URL isn't set")
-  var api = web.Client { site: web.site(url) }, server = start()
+  var api = web.Client { site: web.site(url) }, server = client.start("data", recommended_memory)
   login = Login { name: "ann", password: "a long password" }
   token = api.post_json<Joined>("/join", json.encode(login)).token
   api.auth = web.bearer_from_secret(copy token, url)
@@ -88,7 +80,7 @@ fn main() {
   })
 
   _ = exec.stop(server, :kill, 0s)
-  server = start()
+  server = client.start("data", recommended_memory)
   for (cue, level) in [(1, 1), (2, 1), (max_cues, max_cues % 101)] {
     check_look(api, sheet, cue, level)
   }

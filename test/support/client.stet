@@ -11,7 +11,7 @@ data CueEdit is Json { mode: Text, levels: Map<Text, Int> }
 pub data Cues { revision: Int }
 pub Cues is Json
 
-pub const recommended_memory: Setting = "512M"  // As README.md says.
+pub const recommended_memory: Setting = "2G"  // As README.md says.
 
 pub fn start(folder: Setting, memory: Setting) -> exec.Child {
   program = settings.program("PROGRAM") else panic("PROGRAM isn't set")

@@ -1,7 +1,7 @@
 // The largest sheet can be edited and read at once, at the memory that README.md recommends.
 import tasks
-import ./support/client { join, recommended_memory, send }
-import ./support/large_shows
+import /test/support/client { join, recommended_memory, send }
+import /test/support/large_shows
 
 fn main() {
   server = client.start("data", recommended_memory)
