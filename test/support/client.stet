@@ -1,4 +1,5 @@
 // Starts the built server and calls it, for the scripts that test how much it has room for.
+import codec
 import exec
 import json { Json }
 import settings
@@ -53,9 +54,12 @@ pub fn cue_setting(lamps: Size, level: Int = 50) -> Text {
 
 pub data Refused { status: Int }
 
-pub fn send(api: web.Client, method: Str, path: Url, body: Str = "") {
-  status = api.send(path, web.Request { method, body: :bytes("application/json", body) }).status()
-    else panic("the server didn't respond")
+// With `is_keyed`, the request has a new Idempotency-Key.
+pub fn send(api: web.Client, method: Str, path: Url, body: Str = "", is_keyed: Bool = false) {
+  key = codec.hex(Random.bytes(16))
+  headers: List<(Str, Str)> = if is_keyed { [("idempotency-key", key)] } else { [] }
+  request = web.Request { method, headers, body: :bytes("application/json", body) }
+  status = api.send(path, request).status() else panic("the server didn't respond")
   if status >= 300 { fail Refused { status } }
 }
 
@@ -72,7 +76,7 @@ pub fn revision_of(api: web.Client, sheet: Str) -> Int {
   api.get_json<Cues>("/sheets/{sheet}/cues").revision
 }
 
-pub fn add_full_cues(api: web.Client, sheet: Str, count: Int) {
+pub fn add_full_cues(api: web.Client, sheet: Str, count: Int, is_keyed: Bool = false) {
   cue = cue_setting(1_024)
-  for _ in 0..count { send(api, "POST", "/sheets/{sheet}/cues", cue) }
+  for _ in 0..count { send(api, "POST", "/sheets/{sheet}/cues", cue, is_keyed) }
 }
