@@ -45,7 +45,7 @@ None.
 - Editing a cue that has been cut gets 404, and placing a cue before it gets 409.
 - For a day, a retry of an edit, a drop of history, a handover, or giving or withdrawing consent gets its
   first reply while its author is on the sheet's crew, and otherwise 404.
-  If memory was over half full, a reply of over 2,000 bytes becomes 409 `already_done`.
+  If memory was over half full, or the disk nearly full, a reply of over 2,000 bytes becomes 409 `already_done`.
 - A retry of starting a sheet or choosing its crew gets its first reply even if its sender has since left.
 - An edit that changes nothing still gets a revision and an entry in the history.
 - A sheet's history keeps its latest 5,000 edits, so an editor can push one out with 5,000 more.

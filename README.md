@@ -12,7 +12,9 @@ sets, so a lamp stays at its level until told otherwise. A barrier cue inherits 
     STET_MEMORY=2G tmp/main
 
 It listens on `HOST`:`PORT` (127.0.0.1:8080), and saves to the folder `DATA` (data/). Back up that folder
-before you upgrade, since an older build may refuse what this one saves.
+before you upgrade, since an older build refuses what this one saves. **Stop the server before you copy
+the folder,** since a copy that's made during edits may not open. The server also sets aside up to 350 MB
+there, so that sheets can be deleted when the disk is full.
 
 **Give it 2 GB of memory,** by setting `STET_MEMORY=2G` as above. Without that setting, its limit is the
 container's or the machine's memory. Give a container 3 GB, since its limit also counts the system's
@@ -138,7 +140,8 @@ take them past 100 sheets or 250 MB gets 409 `conflict`.
 nothing. The designer gets 409 `is_designer`. Consent is for that sheet alone, and outlasts a restart or
 a change between those two roles. It ends when its member leaves, is dismissed or is handed the sheet.
 
-To retry a write safely, send it with an `Idempotency-Key` header.
+To retry a write safely, send it with an `Idempotency-Key` header. Its reply is kept on disk for a day,
+and takes none of the memory that sheets need.
 
 ## What's proved, and what's tested
 
@@ -226,5 +229,6 @@ Only tested:
   test/run.stet fills the largest sheet on the built server.
 - That 2 GB has room for two designers' largest shows, in test/two_designers.stet and
   slow/largest_sheet.stet. The scripts in slow/ take over a minute each, so only slow/run.sh runs them.
+- That keyed edits don't fill the server's memory, in test/hoard_keys.stet and slow/all_keys.stet.
 - That one designer at 250 MB leaves a 512 MB server room for another's sheet of 100 full cues, in
   test/hoard_*.stet. That checks the estimate of a sheet's size, and larger sheets need the 2 GB.

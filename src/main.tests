@@ -3,9 +3,8 @@ import json
 import tasks
 import server/access_test { Customer }
 import server/request_search
-import server/scenarios {
-  Reply, TestClient, anonymous, as_user, power_loss, start, stored_rows, wait,
-}
+import server/scenarios { Reply, TestClient, anonymous, as_user, power_loss, start, wait }
+import server/scenarios_disk { disk_store_rows }
 import server/two_worlds
 import ./model { Model, Place, Step, Writing }
 import ./model_json { Entry, expected_cue, expected_entry, expected_list }
@@ -100,7 +99,7 @@ test "any other code gets the same refusal whatever the name, and saves nothing"
   if guess == stage_door_key { return }
   with_join_code(() => {
     expect join("ann", stage_door_key).status() == 200
-    (rows, refused) = (stored_rows(), join("ann", none))
+    (rows, refused) = (disk_store_rows(), join("ann", none))
     for name in ["bo", "ann", ""] {
       form = "name={name}&password=a+long+password&code={guess.percent_encode()}"
       for reply in [join(name, guess), anonymous().post("/join", form, :form)] {
@@ -108,7 +107,7 @@ test "any other code gets the same refusal whatever the name, and saves nothing"
       }
     }
 
-    expect stored_rows() == rows
+    expect disk_store_rows() == rows
   })
 }
 
@@ -364,7 +363,7 @@ test "a cue is cut in either mode, and its id never comes back" with scenarios {
     cues = write_show(ann, new_sheet(ann))
     expect ann.delete("{cues}/2").status() == 400
     for id in [2, 5] { expect ann.delete("{cues}/{id}?mode={mode}").status() == 200 }
-    expect look(ann, cues, 3) == expected and stored_rows("cues").size == 3
+    expect look(ann, cues, 3) == expected and disk_store_rows("cues").size == 3
     expect ann.post(cues, `{"mode":"carry"}`).int_at("cue") == 6
     expect ann.patch("{cues}/5", `{"mode":"carry"}`).status() == 404
     expect ann.post("{cues}/1/move", `{"before":2}`).status() == 409
@@ -979,7 +978,7 @@ test "any run of edits is answered, shown to an operator and recorded as the mod
     }
 
     expect operator.get("{path}/history").json_at("edits") == "[{entries.join(",")}]"
-    expect stored_rows("cues").size == sheet.scenes.size
+    expect disk_store_rows("cues").size == sheet.scenes.size
   })
 }
 

@@ -61,7 +61,9 @@ pub type State {
   pub history: store.Table<(Text, Int), Private<Edit>, store.InMemory, HistoryIndexes> =
     store.Table(),
   // By sheet and member. Each of these has agreed to be handed that sheet.
-  pub consents: store.Table<(Text, Text), Consent> = store.Table(),
+  // This table is on disk because the store then keeps idempotency keys and their replies there
+  // too. In memory, one member's could crowd out everyone's sheets.
+  pub consents: store.Table<(Text, Text), Consent, store.OnDisk> = store.Table(),
 }
 
 pub State is store.Tables
