@@ -1249,6 +1249,31 @@ test "whatever fails, a drop is saved whole or not at all" with scenarios {
   })
 }
 
+test "a safeguard that's misspelled or misplaced stops the write" with scenarios {
+  with_server(() => {
+    (sheet, ann, bo, _, _) = opening_night()
+    expect set_lamp_1(bo, sheet, 80).status() == 200
+    for (method, path, body) in [
+      ("DELETE", "/cues/1?mode=carry&seenRevision=2", ""),
+      ("PATCH", "/cues/1?seen_revision=2", dim_lamp_1),
+      ("POST", "/cues?before=1", dim_lamp_1),
+      ("DELETE", "?cue=1", ""),
+      ("DELETE", "/cues/1?mode=carry", `{"seen_revision":2}`),
+      ("POST", "/history/3/undo", `{"seen_revision":2}`),
+      ("DELETE", "/history?thru=1", ""),
+    ] {
+      expect refusal(ann.call(method, "{sheet}{path}", body)) == "400 unknown_name"
+    }
+
+    expect ann.get("{sheet}/cues?x=1").int_at("revision") == 3
+    for query in ["mode=carry&seen_revision=2", "&mode=carry&seen%5Frevision=2&"] {
+      expect refusal(ann.delete("{sheet}/cues/1?{query}")) == "409 edit_conflict"
+    }
+
+    expect ann.post("{sheet}/history/3/undo", `{}`).status() == 200
+  })
+}
+
 const ann_designs = "ann designer, bo assistant, cy operator"
 const bo_designs = "ann assistant, bo designer, cy operator"
 const cy_designs = "ann assistant, bo assistant, cy designer"
