@@ -1,7 +1,8 @@
 # Notes
 
 ## Open questions
-None.
+- Should `/join`, `/login` and `/logout` also refuse a query name or a field that they don't take? The
+  ticket names only the writes at or under `/sheets`, so those three still ignore one.
 
 ## Rules that must always hold
 1. A lamp stays at its level until a cue tells it otherwise, and a barrier cue inherits nothing.
@@ -26,6 +27,8 @@ None.
 17. A history that fills my room never forces me to delete my show. Dropping history takes only its oldest
     entries, never the latest, changes no cue, and is the designer's choice alone.
 18. Nobody is handed a sheet without their consent.
+19. A write at or under `/sheets` is never carried out with part of its query or body ignored because it
+    wasn't recognized.
 
 ## Other rules
 - The stage is dark before the first cue.
@@ -57,6 +60,8 @@ None.
 - A level that a redo puts back is a restoring level that the redo gave, so undoing the redo releases it.
 - An undo takes a place in the history, so at most 2,500 edits can be undone in a row, newest first.
   It takes room too, so it can be refused at a designer's 250 MB.
+- A write's query and body are checked before its sender's role, so even an outsider gets that 400. A body
+  of only spaces isn't empty, and one of over 64 KiB gets 413.
 - Wrong join codes aren't slowed.
 - A `JOIN_CODE` that's set but empty is too short, so the server doesn't start.
 - While a join code is set, a join whose `code` can't be read as text gets 403, as a wrong one does.

@@ -81,6 +81,10 @@ A field with no value, such as `was` or `from`, is left out of a reply.
 | `POST /sheets/S/history/R/undo` | | Undoes the edit with revision R, whoever made it |
 | `GET /healthz` | | Says whether the server is up |
 
+**A write at or under `/sheets` refuses what it doesn't take,** and changes nothing. An unknown query name
+or body field gets 400 `unknown_name`. If it takes no body, any but an empty one or `{}` gets 400. Reads
+ignore unknown query names.
+
 **An edit responds with its history entry:** `revision`, `at`, `by`, `action`, `mode`, the `cue`'s id
 and `effects`. Those are the cue's position, label and barrier as it `was` and is `now`, the `levels`
 that changed in it, the levels `restored` in other cues, and the cues that it `carried_to`.
@@ -207,7 +211,7 @@ Where the proofs stop:
   saves nothing.
 
 Checked before every save: the rules above on who changes what, on consent and on changing or removing an entry,
-that a sheet keeps exactly one designer, that each edit adds the history's next entry, and that a member
+that a sheet keeps exactly one designer and its latest entry, that each edit adds the next, and that a member
 designs at most 100 sheets, which can't grow past an estimated 250 MB by an edit or a handover.
 
 Only tested:
@@ -218,6 +222,7 @@ Only tested:
 - When a handover is accepted, and that it goes to the member who was named. Random runs of handovers,
   consents, withdrawals and crew changes have to match a plain model of a crew.
 - That an old build's edits can be undone, and its sheets handed over, in test/upgrade.stet.
+- That every write at or under `/sheets` refuses a query name or a body that it doesn't take.
 - That dropping history frees a designer's room, in test/frozen.stet and test/hoard_*.stet.
 - That the route for a cut checks its `seen_revision`, in the same transaction as it saves.
 - That no reply tells an outsider that a sheet exists or has changed. Timing isn't compared, and an

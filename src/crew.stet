@@ -7,6 +7,7 @@ import server/saved_state { Tx }
 import server/verbs { Verbs }
 import ./access
 import ./state { database, Consent, Role, State }
+import ./strict { NoBody, NoQuery }
 
 const max_crew = 200
 
@@ -45,6 +46,7 @@ fn appoint(
   caller: SignedIn<Text>,
   request: Request,
   sheet_id: Str,
+  _: NoQuery,
   wanted: Appointment,
 ) -> Response {
   database.write(request, caller, (state, tx) => {
@@ -60,7 +62,14 @@ fn appoint(
   })
 }
 
-fn dismiss(caller: SignedIn<Text>, request: Request, sheet_id: Str, member_id: Str) -> Response {
+fn dismiss(
+  caller: SignedIn<Text>,
+  request: Request,
+  sheet_id: Str,
+  member_id: Str,
+  _: NoQuery,
+  _: NoBody,
+) -> Response {
   database.write(request, caller, (state, tx) => {
     _ = access.admit_writer(state, tx, sheet_id, access.right_to_dismiss(tx, member_id))
     if not state.crew.has((sheet_id, member_id)) { fail error.not_found() }
@@ -78,6 +87,7 @@ fn hand_over(
   caller: SignedIn<Text>,
   request: Request,
   sheet_id: Str,
+  _: NoQuery,
   wanted: Handover,
 ) -> Response {
   // A retry skips the transaction. Its sender is no longer the designer, but has to be on the crew.
@@ -103,11 +113,23 @@ fn hand_over(
   })
 }
 
-fn give_consent(caller: SignedIn<Text>, request: Request, sheet_id: Str) -> Response {
+fn give_consent(
+  caller: SignedIn<Text>,
+  request: Request,
+  sheet_id: Str,
+  _: NoQuery,
+  _: NoBody,
+) -> Response {
   set_consent(caller, request, sheet_id, is_given: true)
 }
 
-fn withdraw_consent(caller: SignedIn<Text>, request: Request, sheet_id: Str) -> Response {
+fn withdraw_consent(
+  caller: SignedIn<Text>,
+  request: Request,
+  sheet_id: Str,
+  _: NoQuery,
+  _: NoBody,
+) -> Response {
   set_consent(caller, request, sheet_id, is_given: false)
 }
 

@@ -13,6 +13,7 @@ import ./history { NumberedEdit, Revision }
 import ./levels_json { ChannelKey, by_channel }
 import ./merge { CueChange, Seen }
 import ./state { database, Action, Edit, State }
+import ./strict { NoBody, NoQuery, OnlyNamesOf }
 import ./tracking { Mode }
 
 pub fn add_routes(edit router: http.Router<Text>) {
@@ -31,7 +32,13 @@ data Addition is Json {
   levels: Map<ChannelKey, Level> = Map(),
 }
 
-fn add(caller: SignedIn<Text>, request: Request, sheet_id: Str, body: Addition) -> Response {
+fn add(
+  caller: SignedIn<Text>,
+  request: Request,
+  sheet_id: Str,
+  _: NoQuery,
+  body: Addition,
+) -> Response {
   new = NewCue { label: body.label, is_barrier: body.barrier, levels: by_channel(body.levels) }
   save_edit(caller, request, sheet_id, (list, _, _) => {
     Outline { action: :add, mode: body.mode, cue: list.add(new, body.before, body.mode) }
@@ -58,6 +65,7 @@ fn change(
   request: Request,
   sheet_id: Str,
   cue_id: CueId,
+  _: NoQuery,
   body: Change,
 ) -> Response {
   wanted = CueChange {
@@ -87,7 +95,9 @@ fn remove(
   request: Request,
   sheet_id: Str,
   cue_id: CueId,
+  _: OnlyNamesOf<Removal>,
   query: Removal,
+  _: NoBody,
 ) -> Response {
   save_edit(caller, request, sheet_id, (list, state, viewer) => {
     latest = list.revision
@@ -109,6 +119,7 @@ fn move(
   request: Request,
   sheet_id: Str,
   cue_id: CueId,
+  _: NoQuery,
   body: Move,
 ) -> Response {
   save_edit(caller, request, sheet_id, (list, _, _) => {
@@ -117,7 +128,14 @@ fn move(
   })
 }
 
-fn undo(caller: SignedIn<Text>, request: Request, sheet_id: Str, revision: Int) -> Response {
+fn undo(
+  caller: SignedIn<Text>,
+  request: Request,
+  sheet_id: Str,
+  revision: Int,
+  _: NoQuery,
+  _: NoBody,
+) -> Response {
   save_edit(caller, request, sheet_id, (list, state, viewer) => {
     original = history.original(state, viewer, revision, list)
     original.undo(edit list)

@@ -10,6 +10,7 @@ import ./cue { CueId }
 import ./cue_list { CueList }
 import ./cue_rows
 import ./state { database, Edit, State, edits_kept }
+import ./strict { NoBody, OnlyNamesOf }
 import ./undo { Original }
 
 pub fn add_routes(edit router: http.Router<Text>) {
@@ -113,7 +114,14 @@ fn revisions_on(state: State, sheet_id: Str, page: Page) -> List<Int> {
 type EditRevision = Int where it >= 1
 data Cutoff is http.Query { through: EditRevision }
 
-fn drop_oldest(caller: SignedIn<Text>, request: Request, sheet_id: Str, query: Cutoff) -> Response {
+fn drop_oldest(
+  caller: SignedIn<Text>,
+  request: Request,
+  sheet_id: Str,
+  _: OnlyNamesOf<Cutoff>,
+  query: Cutoff,
+  _: NoBody,
+) -> Response {
   // A retry skips the transaction, and the check that's inside it.
   _ = access.admit(database.state(), caller, sheet_id, :view)
 

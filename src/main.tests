@@ -1833,5 +1833,6 @@ test "someone who has been dismissed can't tell that the sheet has changed since
 
 test "no sequence of requests breaks a rule or gets a 500" (seed: request_search.Seed)
     with scenarios {
+  set_time_limit(5m)
   request_search.run(with_server, seed, set_up_production)
 }

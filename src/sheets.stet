@@ -4,6 +4,7 @@ import server/http { Created, Reply, Request, Response, SignedIn }
 import server/verbs { Verbs }
 import ./access
 import ./state { database, Role, Title }
+import ./strict { NoBody, NoQuery }
 
 pub fn add_routes(edit router: http.Router<Text>) {
   router.read("GET /sheets", list)
@@ -29,7 +30,7 @@ fn list(caller: SignedIn<Text>, request: Request, wanted: Page) -> SheetList {
 
 data NewSheet is Json { title: Title }
 
-fn create(caller: SignedIn<Text>, request: Request, new: NewSheet) -> Response {
+fn create(caller: SignedIn<Text>, request: Request, _: NoQuery, new: NewSheet) -> Response {
   database.write(request, caller, (state, tx) => {
     id = tx.new_id()
     state.add_sheet(id, new.title, tx.user_id)
@@ -37,7 +38,13 @@ fn create(caller: SignedIn<Text>, request: Request, new: NewSheet) -> Response {
   })
 }
 
-fn delete(caller: SignedIn<Text>, request: Request, sheet_id: Str) -> Response {
+fn delete(
+  caller: SignedIn<Text>,
+  request: Request,
+  sheet_id: Str,
+  _: NoQuery,
+  _: NoBody,
+) -> Response {
   database.write(request, caller, (state, tx) => {
     viewer = access.admit_writer(state, tx, sheet_id, :manage)
     state.remove_sheet(viewer.sheet_id())
