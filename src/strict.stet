@@ -25,7 +25,7 @@ pub OnlyNamesOf<Q: http.Query> is http.Input {
 const names_of<Q: http.Query>: List<Str> = format.names_of<Q, http.InQuery>()
 
 fn unknown_name(name: Str) -> error.Error {
-  error.with_field(error.bad_request("The query has an unknown name.", code: "unknown_name"), name)
+  error.with_field(error.bad_request("isn't a known query name", code: "unknown_name"), name)
 }
 
 pub data NoNames {}
