@@ -7,6 +7,7 @@ limits src/main.stet
   // `including` lets an operator link a subfolder to another disk, which they name in MORE_DATA.
   may edit ($DATA or data) including $MORE_DATA
   only src/join_code may use settings.Secret.expose
+  only src/strict may use http.Request.any_sent
   nobody may use members.add_account, members.sign_up_with_identity, members.sign_up_as_guest
   nobody may use members.add_admin_from_env, members.add_admin_from_env_with
   nobody may use saved_state.Tx.skip_proof
