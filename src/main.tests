@@ -4,7 +4,6 @@ import tasks
 import server/access_test { Customer }
 import server/request_search
 import server/scenarios { Reply, TestClient, anonymous, as_user, power_loss, start, wait }
-import server/scenarios_disk { disk_store_rows }
 import server/two_worlds
 import ./model { Model, Place, Step, Writing }
 import ./model_json { Entry, expected_cue, expected_entry, expected_list }
@@ -12,6 +11,20 @@ import ./state { Action }
 import ./tracking { Mode }
 
 fn with_server(scenario: fn()) { scenarios.run(main, scenario) }
+
+fn saved_files() -> Map<Text, List<u8>> { scenarios.main_host().edit_disk(disk => copy disk.files) }
+
+// Counts the rows of cues, even any that no route would show. The server is stopped meanwhile.
+fn saved_cue_count() -> Int {
+  scenarios.kill()
+  count = scenarios.main_host().run_function(() => {
+    opened = saved_state_disk.open_in(database, "data") catch _ { panic("the data doesn't open") }
+    with saved_state.Store = take opened { database.state().cues.size() }
+  })
+
+  start([])
+  count
+}
 
 fn sign_up(name: Str) -> TestClient {
   as_user(name).with_login(anonymous().post("/join", "name={name}&password={name}+password", :form))
@@ -99,7 +112,7 @@ test "any other code gets the same refusal whatever the name, and saves nothing"
   if guess == stage_door_key { return }
   with_join_code(() => {
     expect join("ann", stage_door_key).status() == 200
-    (rows, refused) = (disk_store_rows(), join("ann", none))
+    (files, refused) = (saved_files(), join("ann", none))
     for name in ["bo", "ann", ""] {
       form = "name={name}&password=a+long+password&code={guess.percent_encode()}"
       for reply in [join(name, guess), anonymous().post("/join", form, :form)] {
@@ -107,7 +120,8 @@ test "any other code gets the same refusal whatever the name, and saves nothing"
       }
     }
 
-    expect disk_store_rows() == rows
+    expect saved_files() == files
+    expect join("bo", stage_door_key).status() == 200 and saved_files() != files
   })
 }
 
@@ -363,7 +377,7 @@ test "a cue is cut in either mode, and its id never comes back" with scenarios {
     cues = write_show(ann, new_sheet(ann))
     expect ann.delete("{cues}/2").status() == 400
     for id in [2, 5] { expect ann.delete("{cues}/{id}?mode={mode}").status() == 200 }
-    expect look(ann, cues, 3) == expected and disk_store_rows("cues").size == 3
+    expect look(ann, cues, 3) == expected and saved_cue_count() == 3
     expect ann.post(cues, `{"mode":"carry"}`).int_at("cue") == 6
     expect ann.patch("{cues}/5", `{"mode":"carry"}`).status() == 404
     expect ann.post("{cues}/1/move", `{"before":2}`).status() == 409
@@ -978,7 +992,7 @@ test "any run of edits is answered, shown to an operator and recorded as the mod
     }
 
     expect operator.get("{path}/history").json_at("edits") == "[{entries.join(",")}]"
-    expect disk_store_rows("cues").size == sheet.scenes.size
+    expect saved_cue_count() == sheet.scenes.size
   })
 }
 
@@ -1329,7 +1343,7 @@ test "no write is carried out with part of its query or its body ignored" with s
       .replace(":member_id", id_of(ann, sheet, "cy"))
       .replace(":cue_id", "2")
       .replace(":revision", "2")
-    (target, rows) = ("{path}?{write.query}", disk_store_rows())
+    (target, files) = ("{path}?{write.query}", saved_files())
 
     for stray in stray_params.filter(param => not write.query.split('&').has(param)) {
       for query in ["{write.query}&{stray}", "{stray}&{write.query}"] {
@@ -1346,7 +1360,7 @@ test "no write is carried out with part of its query or its body ignored" with s
       }
     }
 
-    expect disk_store_rows() == rows
+    expect saved_files() == files
     accepted =
       sender.call(write.method, target, if write.body == "" { nothing } else { write.body })
     expect accepted.status() is 200 | 201 | 204
