@@ -17,10 +17,8 @@ the folder,** since a copy that's made during edits may not open. The server als
 there, so that sheets can be deleted when the disk is full.
 
 **Give it 2 GB of memory,** by setting `STET_MEMORY=2G` as above. Without that setting, its limit is the
-container's or the machine's memory. Give a container 3 GB, since its limit also counts the system's
-buffers. That's room for two designers at 250 MB, with the largest sheet being edited and read. Add
-500 MB for each further designer who may come near that limit. A server that's short of memory refuses
-edits with 503 or 507.
+container's or the machine's memory. 2 GB has room for two designers at 250 MB, with the largest sheet
+being edited and read. More designers that large can fill it, and edits then get 503 or 507.
 
 **Set `JOIN_CODE` wherever strangers can reach the server.** Without it, anyone can sign up, and a
 few accounts can fill the server and stop everyone's edits. Whoever knows the code can still do that.
@@ -145,7 +143,7 @@ nothing. The designer gets 409 `is_designer`. Consent is for that sheet alone, a
 a change between those two roles. It ends when its member leaves, is dismissed or is handed the sheet.
 
 To retry a write safely, send it with an `Idempotency-Key` header. Its reply is kept on disk for a day,
-and takes none of the memory that sheets need.
+so kept replies don't crowd sheets out of memory.
 
 ## What's proved, and what's tested
 
