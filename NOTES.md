@@ -1,78 +1,76 @@
 # Notes
 
-## Open questions
-- Should `/join`, `/login` and `/logout` also refuse a query name or a field that they don't take? The
-  ticket names only the writes at or under `/sheets`, so those three still ignore one.
-
 ## Rules that must always hold
 1. A lamp stays at its level until a cue tells it otherwise, and a barrier cue inherits nothing.
-2. A change to one cue only leaves every other cue looking exactly as it did.
+2. An edit to one cue only, or its undo, leaves every other cue looking exactly as it did.
 3. A carried change reaches each later cue up to the next explicit level or barrier, and no further.
-4. A cue that's moved looks as it did, and so does every other cue.
+4. After a move, or its undo, the moved cue looks as it did, and so does every other cue.
 5. My edit doesn't wipe out what somebody else set on other lamps, and once it's acknowledged, it's
    saved and listed in the history.
-6. Only a sheet's crew can see it, and only its designer and assistants can change its cues.
-7. An entry in a history never changes, and is removed only as the oldest of a full history, with
-   its sheet, or when the designer drops it.
-8. One designer's sheets can't grow past about 250 MB of memory, whether by an edit or a handover.
-9. While a join code is set, nobody gets an account without it.
-10. A cut that says which revision I saw never discards anything written in that cue since.
-11. A change that says which levels I saw never replaces or removes one that's no longer as I saw it.
-12. Undoing the latest edits, newest first, gives me back exactly the cues that I had: ids, order,
-    labels, barriers and explicit levels.
-13. An undo never replaces or removes a label, barrier or level that's no longer as the undone edit left it.
-14. Undoing a cue-only edit changes no other cue's look, and undoing a move changes no look at all.
-15. A sheet always has exactly one designer, and that changes only when they hand it to one of its crew.
-16. A handover changes no cue, no history entry and nobody else's role.
-17. A history that fills my room never forces me to delete my show. Dropping history takes only its oldest
-    entries, never the latest, changes no cue, and is the designer's choice alone.
-18. Nobody is handed a sheet without their consent.
-19. A write at or under `/sheets` is never carried out with part of its query or body ignored because it
+6. A cut that says which revision I saw never discards anything written in that cue since.
+7. A change that says which levels I saw never replaces or removes one that's no longer as I saw it.
+8. Undoing the latest edits, newest first, gives me back exactly the cues that I had: ids, order,
+   labels, barriers and explicit levels.
+9. An undo never replaces or removes a label, barrier or level that's no longer as the undone edit left it.
+10. An entry in a history never changes. While its sheet exists, a history loses only its oldest entries,
+    and never the latest, either because it's full or because the designer drops them. A drop changes
+    no cue, so a history that fills my room never forces me to delete my show.
+11. Only a sheet's crew can see it, and only its designer and assistants can change its cues.
+12. A sheet always has exactly one designer. That changes only when they hand it to one of its crew who
+    has consented, which changes no cue, no history entry and nobody else's role.
+13. One designer's sheets can't grow past about 250 MB of memory, whether by an edit or a handover.
+14. While a join code is set, nobody gets an account without it.
+15. A write at or under `/sheets` is never carried out with part of its query or body ignored because it
     wasn't recognized.
 
 ## Other rules
-- The stage is dark before the first cue.
+Neither SPEC.md nor README.md gives these.
+
+### Cues
 - An explicit level stops a carried change even if it's 0, or only repeats what the cue would inherit.
 - A restoring level is an explicit level like any other. It stays until an editor removes it, or undoes
   the edit that gave it. Reversing that edit by hand, as by moving a cue away and back, releases nothing.
 - A new cue inherits whatever comes before it, even a change that was made to that one cue only.
 - A cue that's made a barrier loses the light that it was inheriting, unless the same edit sets those lamps.
-- "What changed" has two answers: a cue lists the lamps that move from the cue before it, and a sheet lists its edits.
-- When two people set the same lamp in the same cue, the later edit wins, unless its `seen` is out of date.
-- Cue ids count up from 1 in each sheet and are never given to another cue. The number that a stage
-  manager calls goes in the label.
-- `seen` is compared with the edited cue alone, as it is now, so something that was changed and put
-  back doesn't conflict. Adding, cutting and moving don't take it.
-- A cut's `seen_revision` isn't made stale by an edit that only repeats what its cue already has. It is
-  by a move that gives the cue a restoring level. One that's empty, or 2^63 or more, gets 400.
+- Cue ids count up from 1 in each sheet. The number that a stage manager calls goes in the label.
 - Editing a cue that has been cut gets 404, and placing a cue before it gets 409.
-- For a day, a retry of an edit, a drop of history, a handover, or giving or withdrawing consent gets its
-  first reply while its author is on the sheet's crew, and otherwise 404.
-  If memory was over half full, or the disk nearly full, a reply of over 2,000 bytes becomes 409 `already_done`.
-- A retry of starting a sheet or choosing its crew gets its first reply even if its sender has since left.
-- An edit that changes nothing still gets a revision and an entry in the history.
+
+### Merging
+- When two people set the same lamp in the same cue, the later edit wins, unless its `seen` is out of date.
+- `seen` is compared with the edited cue alone, as it is now, so something that was changed and put
+  back doesn't conflict.
+- A cut's `seen_revision` isn't made stale by an edit that only repeats what its cue already has.
+
+### History and undo
+- An edit that changes nothing still gets a revision and an entry in the history. It can be undone while
+  its cue is there, and if it was a move, while the cue has those neighbors.
 - A sheet's history keeps its latest 5,000 edits, so an editor can push one out with 5,000 more.
   Asking `since` an earlier revision gets 410.
-- A `through` of 2^63 or more gets 400, as such a `seen_revision` does.
 - An undo that would both conflict and overfill the sheet gets `edit_conflict`, since making room wouldn't help.
-- A change that altered nothing can be undone while its cue is there, and so can a move to the same
-  place while the cue has those neighbors.
 - A level that a redo puts back is a restoring level that the redo gave, so undoing the redo releases it.
-- An undo takes a place in the history, so at most 2,500 edits can be undone in a row, newest first.
-  It takes room too, so it can be refused at a designer's 250 MB.
-- A write's query and body are checked before its sender's role, so even an outsider gets that 400. A body
-  of only spaces isn't empty, and one of over 64 KiB gets 413.
-- Wrong join codes aren't slowed.
+
+### Accounts and crews
 - A `JOIN_CODE` that's set but empty is too short, so the server doesn't start.
 - While a join code is set, a join whose `code` can't be read as text gets 403, as a wrong one does.
 - Accounts can't be deleted, and passwords can't be reset.
 - A name belongs to whoever signed up with it first. It isn't verified, even if it looks like an email address.
-- A designer can add any member by name without asking them, and they can leave.
+- A designer can add any member by name without asking them.
 - A designer can't leave or be replaced until they hand the sheet over, even if they forget their password.
 - Several of a crew can consent at once. A handover to one of them leaves the others' consent standing,
   and one that's refused uses up nobody's. No read shows who has consented.
-- A sheet counts toward the limits of whoever designs it now. One that has never been edited takes no room.
 - Someone who isn't on a sheet's crew gets 404, and someone whose role is too low gets 403.
+
+### Requests
+- A write's query and body are checked before its sender's role, so even an outsider gets that 400. A body
+  of only spaces isn't empty, and one of over 64 KiB gets 413.
+- A `seen_revision` or a `through` that's empty, or 2^63 or more, gets 400.
+- For a day, a retry of an edit, a drop of history, a handover, or giving or withdrawing consent gets its
+  first reply while its author is on the sheet's crew, and otherwise 404. A retry of starting a sheet or
+  choosing its crew gets its first reply even if its sender has since left.
+  If memory was over half full, or the disk nearly full, a reply of over 2,000 bytes becomes 409 `already_done`.
+
+### Limits
+- A sheet that has never been edited takes none of its designer's 250 MB.
 - A member designs at most 100 sheets, each with at most 1,000 cues and 200 crew. Going over gets 409.
 - An edit that would grow a designer's sheets past 250 MB gets 409, whoever makes it, until the designer
   drops history, deletes a sheet or hands one over. That's room for 1,000 full cues and 5,000 history
