@@ -84,7 +84,7 @@ fn join(name: Str, code: Str?) -> Reply {
 test "while a join code is set, joining needs it and logging in doesn't" with scenarios {
   with_join_code(() => {
     refused = join("ann", none)
-    expect refused.status() == 403 and refused.text_at("error") == "wrong_join_code"
+    expect refusal(refused) == "403 wrong_join_code"
     expect join("ann", "Stage-door-key-2027").status() == 403
     expect as_user("ann").with_login(join("ann", stage_door_key)).get("/sheets").status() == 200
 
@@ -138,7 +138,7 @@ test "a join code that's empty, padded or unreadable is a wrong one" with scenar
     ] {
       body = `{"name":"ann","password":"a long password","code":` + code + "}"
       refused = anonymous().post("/join", body)
-      expect refused.status() == 403 and refused.text_at("error") == "wrong_join_code"
+      expect refusal(refused) == "403 wrong_join_code"
     }
   })
 }
@@ -328,7 +328,7 @@ test "a cue that makes no sense is refused" with scenarios {
     }
 
     expect ann.post(cues, `{"levels":{"1":1}}`).status() == 400
-    expect ann.post(cues, `{"mode":"carry","before":7}`).text_at("error") == "no_such_cue"
+    expect refusal(ann.post(cues, `{"mode":"carry","before":7}`)) == "409 no_such_cue"
     expect ann.get(cues).body == `{"revision":0,"cues":[]}`
   })
 }
@@ -419,8 +419,7 @@ test "of simultaneous changes to one lamp, the one that's out of date is refused
     replies =
       simulate(only: [], () => tasks.map_index(2, i => editors[i].patch("{cues}/5", changes[i])))
     winner = if replies[0].status() == 200 { 0 } else { 1 }
-    expect replies[winner].status() == 200
-      and replies[1 - winner].text_at("error") == "edit_conflict"
+    expect replies[winner].status() == 200 and refusal(replies[1 - winner]) == "409 edit_conflict"
     expect look(editors[0], cues, 5) == [`{"4":10}`, `{"4":20}`][winner]
   })
 }
@@ -432,7 +431,7 @@ test "a cue that was seen dark is out of date once somebody lights it" with scen
     expect ann.post(cues, `{"mode":"carry","barrier":true}`).status() == 201
     expect ann.patch(blackout, `{"mode":"carry","levels":{"1":10}}`).status() == 200
     stale = bo.patch(blackout, `{"mode":"carry","levels":{"1":20},"seen":{"look":{}}}`)
-    expect stale.text_at("error") == "edit_conflict" and look(bo, cues, 6) == `{"1":10}`
+    expect refusal(stale) == "409 edit_conflict" and look(bo, cues, 6) == `{"1":10}`
   })
 }
 
@@ -448,7 +447,7 @@ test "a label or a barrier that has changed since it was seen isn't overwritten"
       `{"mode":"carry","barrier":false,"levels":{"9":10},"seen":{"barrier":false}}`,
     ] {
       refused = bo.patch(ghost, stale)
-      expect refused.status() == 409 and refused.text_at("error") == "edit_conflict"
+      expect refusal(refused) == "409 edit_conflict"
       expect bo.get(cues).body == after_ann
     }
 
@@ -483,7 +482,7 @@ fn expect_conflict(reader: TestClient, cues: Str, send_edit: fn() -> Reply) {
   paths = ["{cues}", cues.replace("/cues", "/history")]
   was = paths.map(path => reader.get(path).body)
   refused = send_edit()
-  expect refused.status() == 409 and refused.text_at("error") == "edit_conflict"
+  expect refusal(refused) == "409 edit_conflict"
   expect paths.map(path => reader.get(path).body) == was
 }
 
@@ -843,24 +842,20 @@ test "a moved cue gets back its own level too, and loses it if the redo is undon
   })
 }
 
-// Revision 4 cut cue 2 with `cue_only`, and revision 5 added an empty cue in its place.
-fn expect_replacement_undone(editor: TestClient, cues: Str) {
-  expect_conflict(editor, cues, () => undo(editor, cues, 4))
-  expect undo(editor, cues, 5).int_at("cue") == 4 and undo(editor, cues, 4).status() == 200
-  expect written(editor, cues)
-    == `[{"id":1,"label":"","barrier":false,"levels":{"1":50}},`
-      + `{"id":2,"label":"","barrier":false,"levels":{"2":70}},`
-      + `{"id":3,"label":"","barrier":false,"levels":{"3":20}}]`
-  expect editor.post(cues, `{"mode":"carry"}`).int_at("cue") == 5
-}
-
 test "a cut is undone after a restart, once the cue that took its place is gone" with scenarios {
   with_server(() => {
     (cues, ann, _) = short_rehearsal()
     expect ann.delete("{cues}/2?mode=cue_only").status() == 200
     expect ann.post(cues, `{"mode":"carry","before":3}`).status() == 201
     start([])
-    expect_replacement_undone(ann, cues)
+
+    expect_conflict(ann, cues, () => undo(ann, cues, 4))
+    expect undo(ann, cues, 5).int_at("cue") == 4 and undo(ann, cues, 4).status() == 200
+    expect written(ann, cues)
+      == `[{"id":1,"label":"","barrier":false,"levels":{"1":50}},`
+        + `{"id":2,"label":"","barrier":false,"levels":{"2":70}},`
+        + `{"id":3,"label":"","barrier":false,"levels":{"3":20}}]`
+    expect ann.post(cues, `{"mode":"carry"}`).int_at("cue") == 5
   })
 }
 
@@ -871,7 +866,7 @@ test "a cue can't return to a full sheet" with scenarios {
     expect ann.delete("{cues}/2?mode=carry").status() == 200
     for _ in 0..998 { expect bo.post(cues, `{"mode":"carry"}`).status() == 201 }
     refused = undo(ann, cues, 4)
-    expect refused.status() == 409 and refused.text_at("error") == "sheet_full"
+    expect refusal(refused) == "409 sheet_full"
     expect ann.delete("{cues}/1001?mode=carry").int_at("revision") == 1_003
     expect undo(ann, cues, 4).status() == 200
 
@@ -905,7 +900,7 @@ test "an edit can be undone until it drops out of the history" with scenarios {
     (cues, ann, bo) = short_rehearsal()
     relabel_often(bo, "{cues}/1", 4_999)
     gone = undo(ann, cues, 2)
-    expect gone.status() == 410 and gone.text_at("error") == "history_gone"
+    expect refusal(gone) == "410 history_gone"
     expect undo(ann, cues, 3).int_at("revision") == 5_003 and ann.get("{cues}/3").status() == 404
 
     // That pushed the original out, but a redo doesn't need it.
