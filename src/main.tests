@@ -61,11 +61,11 @@ test "members list and delete only their own sheets" with scenarios {
 test "a token stops working once its member logs out" with scenarios {
   with_server(() => {
     ann = sign_up("ann")
-    cues = "{new_sheet(ann)}/cues"
-    expect ann.post("/logout", "").status() == 204 and ann.get(cues).status() == 401
+    sheet = new_sheet(ann)
+    expect ann.post("/logout", "").status() == 204 and ann.get("{sheet}/cues").status() == 401
     expect anonymous().post("/login", "name=ann&password=wrong+password", :form).status() == 401
     login = anonymous().post("/login", "name=ann&password=ann+password", :form)
-    expect as_user("ann").with_login(login).get(cues).status() == 200
+    expect as_user("ann").with_login(login).get("{sheet}/cues").status() == 200
   })
 }
 
@@ -262,58 +262,76 @@ test "a crew has at most 200 people, whose roles can still change" with scenario
   })
 }
 
-// Returns the path of the cues, whose ids are 1 to 5.
-fn write_show(editor: TestClient, sheet: Str) -> Text {
-  for cue in [
-    `{"mode":"carry","label":"Preset","levels":{"2":30,"1":50}}`,
-    `{"mode":"carry","label":"Ghost","levels":{"3":70}}`,
-    `{"mode":"carry","label":"Watch"}`,
-    `{"mode":"carry","label":"Dawn","levels":{"1":90}}`,
-    `{"mode":"carry","label":"Act 2","barrier":true,"levels":{"4":100}}`,
-  ] {
-    expect editor.post("{sheet}/cues", cue).status() == 201
-  }
+const two_cues: List<Text> = [
+  `{"mode":"carry","levels":{"1":50}}`,
+  `{"mode":"carry","levels":{"2":70}}`,
+]
 
-  "{sheet}/cues"
+const three_cues: List<Text> = two_cues + [`{"mode":"carry","levels":{"3":20}}`]
+
+const five_cues: List<Text> = [
+  `{"mode":"carry","label":"Preset","levels":{"2":30,"1":50}}`,
+  `{"mode":"carry","label":"Ghost","levels":{"3":70}}`,
+  `{"mode":"carry","label":"Watch"}`,
+  `{"mode":"carry","label":"Dawn","levels":{"1":90}}`,
+  `{"mode":"carry","label":"Act 2","barrier":true,"levels":{"4":100}}`,
+]
+
+// On a new sheet, the cues' ids and their revisions both count up from 1.
+fn write_show(editor: TestClient, sheet: Str, show: [Text]) {
+  for cue in show { expect editor.post("{sheet}/cues", cue).status() == 201 }
 }
 
-fn look(client: TestClient, cues: Str, id: Int) -> Text {
-  client.get("{cues}/{id}").json_at("look")
+// Ann designs the sheet, Bo assists her, Cy is its operator, and Di isn't on the crew.
+data Rehearsal { sheet: Text, ann: TestClient, bo: TestClient, cy: TestClient, di: TestClient }
+
+fn rehearsal(show: [Text]) -> Rehearsal {
+  (ann, bo, cy, di) = (sign_up("ann"), sign_up("bo"), sign_up("cy"), sign_up("di"))
+  sheet = new_sheet(ann)
+  _ = appoint(ann, sheet, "bo", "assistant")
+  _ = appoint(ann, sheet, "cy", "operator")
+  write_show(ann, sheet, show)
+  Rehearsal { sheet, ann, bo, cy, di }
+}
+
+fn look(client: TestClient, sheet: Str, id: Int) -> Text {
+  client.get("{sheet}/cues/{id}").json_at("look")
 }
 
 test "an operator gets a cue's complete state and what changed, but can't edit" with scenarios {
   with_server(() => {
     (ann, cy) = (sign_up("ann"), sign_up("cy"))
     sheet = new_sheet(ann)
-    cues = write_show(ann, sheet)
-    expect cy.get(cues).status() == 404 and cy.get("{cues}/1").status() == 404
+    write_show(ann, sheet, five_cues)
+    expect cy.get("{sheet}/cues").status() == 404 and cy.get("{sheet}/cues/1").status() == 404
 
     _ = appoint(ann, sheet, "cy", "operator")
-    expect cy.get(cues).json_at("cues.0")
+    expect cy.get("{sheet}/cues").json_at("cues.0")
       == `{"id":1,"label":"Preset","barrier":false,"levels":{"1":50,"2":30}}`
-    expect look(cy, cues, 4) == `{"1":90,"2":30,"3":70}`
-    expect cy.get("{cues}/4").json_at("changes") == `[{"channel":1,"from":50,"to":90}]`
-    expect look(cy, cues, 5) == `{"4":100}` and cy.get("{cues}/5").int_at("changes.size") == 4
-    expect cy.get("{cues}/6").status() == 404
-    expect cy.post(cues, `{"mode":"carry"}`).status() == 403
+    expect look(cy, sheet, 4) == `{"1":90,"2":30,"3":70}`
+    expect cy.get("{sheet}/cues/4").json_at("changes") == `[{"channel":1,"from":50,"to":90}]`
+    expect look(cy, sheet, 5) == `{"4":100}`
+      and cy.get("{sheet}/cues/5").int_at("changes.size") == 4
+    expect cy.get("{sheet}/cues/6").status() == 404
+    expect cy.post("{sheet}/cues", `{"mode":"carry"}`).status() == 403
   })
 }
 
 test "a cue that's inserted for itself only leaves the later scenes alone" with scenarios {
   with_server(() => {
-    ann = sign_up("ann")
-    cues = write_show(ann, new_sheet(ann))
-    id = ann.post(cues, `{"mode":"cue_only","before":3,"levels":{"1":0,"9":100}}`).int_at("cue")
-    expect ann.get(cues).int_at("cues.2.id") == id
-    expect look(ann, cues, id) == `{"2":30,"3":70,"9":100}`
-    expect look(ann, cues, 3) == `{"1":50,"2":30,"3":70}`
+    Rehearsal { sheet, ann, .. } = rehearsal(five_cues)
+    id = ann.post("{sheet}/cues", `{"mode":"cue_only","before":3,"levels":{"1":0,"9":100}}`)
+      .int_at("cue")
+    expect ann.get("{sheet}/cues").int_at("cues.2.id") == id
+    expect look(ann, sheet, id) == `{"2":30,"3":70,"9":100}`
+    expect look(ann, sheet, 3) == `{"1":50,"2":30,"3":70}`
   })
 }
 
 test "a cue that makes no sense is refused" with scenarios {
   with_server(() => {
     ann = sign_up("ann")
-    cues = "{new_sheet(ann)}/cues"
+    sheet = new_sheet(ann)
     for levels in [
       `"0":1`,
       `"1025":1`,
@@ -324,48 +342,48 @@ test "a cue that makes no sense is refused" with scenarios {
       `"1":0.5`,
       `"1":1,"1":2`,
     ] {
-      expect ann.post(cues, `{"mode":"carry","levels":{` + levels + "}}").status() == 400
+      expect ann.post("{sheet}/cues", `{"mode":"carry","levels":{` + levels + "}}").status() == 400
     }
 
-    expect ann.post(cues, `{"levels":{"1":1}}`).status() == 400
-    expect refusal(ann.post(cues, `{"mode":"carry","before":7}`)) == "409 no_such_cue"
-    expect ann.get(cues).body == `{"revision":0,"cues":[]}`
+    expect ann.post("{sheet}/cues", `{"levels":{"1":1}}`).status() == 400
+    expect refusal(ann.post("{sheet}/cues", `{"mode":"carry","before":7}`)) == "409 no_such_cue"
+    expect ann.get("{sheet}/cues").body == `{"revision":0,"cues":[]}`
   })
 }
 
 test "a change carries forward or affects one cue, as its editor chooses" with scenarios {
   with_server(() => {
-    ann = sign_up("ann")
-    cues = write_show(ann, new_sheet(ann))
-    expect ann.patch("{cues}/2", `{"mode":"carry","levels":{"1":10,"2":20}}`).status() == 200
-    expect look(ann, cues, 3) == `{"1":10,"2":20,"3":70}`
-    expect look(ann, cues, 4) == `{"1":90,"2":20,"3":70}`
-    expect look(ann, cues, 5) == `{"4":100}`
+    Rehearsal { sheet, ann, .. } = rehearsal(five_cues)
+    expect ann.patch("{sheet}/cues/2", `{"mode":"carry","levels":{"1":10,"2":20}}`).status() == 200
+    expect look(ann, sheet, 3) == `{"1":10,"2":20,"3":70}`
+    expect look(ann, sheet, 4) == `{"1":90,"2":20,"3":70}`
+    expect look(ann, sheet, 5) == `{"4":100}`
 
-    expect ann.patch("{cues}/2", `{"mode":"cue_only","levels":{"1":null,"3":0}}`).status() == 200
-    expect look(ann, cues, 2) == `{"1":50,"2":20}`
-    expect look(ann, cues, 3) == `{"1":10,"2":20,"3":70}`
+    expect ann.patch("{sheet}/cues/2", `{"mode":"cue_only","levels":{"1":null,"3":0}}`).status()
+      == 200
+    expect look(ann, sheet, 2) == `{"1":50,"2":20}`
+    expect look(ann, sheet, 3) == `{"1":10,"2":20,"3":70}`
 
-    expect ann.patch("{cues}/5", `{"mode":"carry","barrier":false,"label":"On"}`).status() == 200
-    expect look(ann, cues, 5) == `{"1":90,"2":20,"3":70,"4":100}`
-    expect ann.get("{cues}/5").text_at("cue.label") == "On"
+    expect ann.patch("{sheet}/cues/5", `{"mode":"carry","barrier":false,"label":"On"}`).status()
+      == 200
+    expect look(ann, sheet, 5) == `{"1":90,"2":20,"3":70,"4":100}`
+    expect ann.get("{sheet}/cues/5").text_at("cue.label") == "On"
   })
 }
 
 test "a cue can move anywhere, and no look changes" with scenarios {
   with_server(() => {
-    ann = sign_up("ann")
-    cues = write_show(ann, new_sheet(ann))
-    looks = [1, 2, 3, 4, 5].map(id => look(ann, cues, id))
+    Rehearsal { sheet, ann, .. } = rehearsal(five_cues)
+    looks = [1, 2, 3, 4, 5].map(id => look(ann, sheet, id))
     for (body, place) in [
       ("\{}", 4),
       (`{"before":1}`, 0),
       (`{"before":3}`, 0),
       (`{"before":5}`, 3),
     ] {
-      expect ann.post("{cues}/3/move", body).status() == 200
-      expect ann.get(cues).int_at("cues.{place}.id") == 3
-      expect [1, 2, 3, 4, 5].map(id => look(ann, cues, id)) == looks
+      expect ann.post("{sheet}/cues/3/move", body).status() == 200
+      expect ann.get("{sheet}/cues").int_at("cues.{place}.id") == 3
+      expect [1, 2, 3, 4, 5].map(id => look(ann, sheet, id)) == looks
     }
   })
 }
@@ -373,74 +391,74 @@ test "a cue can move anywhere, and no look changes" with scenarios {
 test "a cue is cut in either mode, and its id never comes back" with scenarios {
   (mode, expected) = each(("carry", `{"1":50,"2":30}`), ("cue_only", `{"1":50,"2":30,"3":70}`))
   with_server(() => {
-    ann = sign_up("ann")
-    cues = write_show(ann, new_sheet(ann))
-    expect ann.delete("{cues}/2").status() == 400
-    for id in [2, 5] { expect ann.delete("{cues}/{id}?mode={mode}").status() == 200 }
-    expect look(ann, cues, 3) == expected and saved_cue_count() == 3
-    expect ann.post(cues, `{"mode":"carry"}`).int_at("cue") == 6
-    expect ann.patch("{cues}/5", `{"mode":"carry"}`).status() == 404
-    expect ann.post("{cues}/1/move", `{"before":2}`).status() == 409
-  })
-}
+    Rehearsal { sheet, ann, .. } = rehearsal(five_cues)
+    expect ann.delete("{sheet}/cues/2").status() == 400
+    for id in [2, 5] {
+      expect ann.delete("{sheet}/cues/{id}?mode={mode}").status() == 200
+    }
 
-// Returns the path of a show's cues, and its designer and assistant.
-fn rehearsal() -> (Text, List<TestClient>) {
-  (ann, bo) = (sign_up("ann"), sign_up("bo"))
-  sheet = new_sheet(ann)
-  _ = appoint(ann, sheet, "bo", "assistant")
-  (write_show(ann, sheet), [ann, bo])
+    expect look(ann, sheet, 3) == expected and saved_cue_count() == 3
+    expect ann.post("{sheet}/cues", `{"mode":"carry"}`).int_at("cue") == 6
+    expect ann.patch("{sheet}/cues/5", `{"mode":"carry"}`).status() == 404
+    expect ann.post("{sheet}/cues/1/move", `{"before":2}`).status() == 409
+  })
 }
 
 test "simultaneous changes to different lamps of one cue are both kept" with scenarios {
   with_server(() => {
-    (cues, editors) = rehearsal()
+    Rehearsal { sheet, ann, bo, .. } = rehearsal(five_cues)
+    editors = [ann, bo]
     changes = [
       `{"mode":"cue_only","levels":{"1":11},"seen":{"look":{"1":50,"2":30,"3":70}}}`,
       `{"mode":"carry","levels":{"2":22},"seen":{"look":{"1":50,"2":30,"3":70}}}`,
     ]
 
-    replies =
-      simulate(only: [], () => tasks.map_index(2, i => editors[i].patch("{cues}/2", changes[i])))
+    replies = simulate(
+      only: [],
+      () => tasks.map_index(2, i => editors[i].patch("{sheet}/cues/2", changes[i])),
+    )
     expect replies.all(reply => reply.status() == 200)
-    expect look(editors[0], cues, 2) == `{"1":11,"2":22,"3":70}`
-    expect look(editors[0], cues, 3) == `{"1":50,"2":22,"3":70}`
+    expect look(ann, sheet, 2) == `{"1":11,"2":22,"3":70}`
+    expect look(ann, sheet, 3) == `{"1":50,"2":22,"3":70}`
   })
 }
 
 test "of simultaneous changes to one lamp, the one that's out of date is refused" with scenarios {
   with_server(() => {
-    (cues, editors) = rehearsal()
+    Rehearsal { sheet, ann, bo, .. } = rehearsal(five_cues)
+    editors = [ann, bo]
     changes = [
       `{"mode":"carry","levels":{"4":10},"seen":{"look":{"4":100}}}`,
       `{"mode":"carry","levels":{"4":20},"seen":{"look":{"4":100}}}`,
     ]
 
-    replies =
-      simulate(only: [], () => tasks.map_index(2, i => editors[i].patch("{cues}/5", changes[i])))
+    replies = simulate(
+      only: [],
+      () => tasks.map_index(2, i => editors[i].patch("{sheet}/cues/5", changes[i])),
+    )
     winner = if replies[0].status() == 200 { 0 } else { 1 }
     expect replies[winner].status() == 200 and refusal(replies[1 - winner]) == "409 edit_conflict"
-    expect look(editors[0], cues, 5) == [`{"4":10}`, `{"4":20}`][winner]
+    expect look(ann, sheet, 5) == [`{"4":10}`, `{"4":20}`][winner]
   })
 }
 
 test "a cue that was seen dark is out of date once somebody lights it" with scenarios {
   with_server(() => {
-    (cues, editors) = rehearsal()
-    (ann, bo, blackout) = (editors[0], editors[1], "{cues}/6")
-    expect ann.post(cues, `{"mode":"carry","barrier":true}`).status() == 201
+    Rehearsal { sheet, ann, bo, .. } = rehearsal(five_cues)
+    blackout = "{sheet}/cues/6"
+    expect ann.post("{sheet}/cues", `{"mode":"carry","barrier":true}`).status() == 201
     expect ann.patch(blackout, `{"mode":"carry","levels":{"1":10}}`).status() == 200
     stale = bo.patch(blackout, `{"mode":"carry","levels":{"1":20},"seen":{"look":{}}}`)
-    expect refusal(stale) == "409 edit_conflict" and look(bo, cues, 6) == `{"1":10}`
+    expect refusal(stale) == "409 edit_conflict" and look(bo, sheet, 6) == `{"1":10}`
   })
 }
 
 test "a label or a barrier that has changed since it was seen isn't overwritten" with scenarios {
   with_server(() => {
-    (cues, editors) = rehearsal()
-    (ann, bo, ghost) = (editors[0], editors[1], "{cues}/2")
+    Rehearsal { sheet, ann, bo, .. } = rehearsal(five_cues)
+    ghost = "{sheet}/cues/2"
     expect ann.patch(ghost, `{"mode":"carry","label":"Storm","barrier":true}`).status() == 200
-    after_ann = bo.get(cues).body
+    after_ann = bo.get("{sheet}/cues").body
 
     for stale in [
       `{"mode":"carry","label":"Rain","levels":{"9":10},"seen":{"label":"Ghost"}}`,
@@ -448,7 +466,7 @@ test "a label or a barrier that has changed since it was seen isn't overwritten"
     ] {
       refused = bo.patch(ghost, stale)
       expect refusal(refused) == "409 edit_conflict"
-      expect bo.get(cues).body == after_ann
+      expect bo.get("{sheet}/cues").body == after_ann
     }
 
     // The first leaves Ann's work alone, the second agrees with it, and the third has seen it.
@@ -465,46 +483,34 @@ test "a label or a barrier that has changed since it was seen isn't overwritten"
   })
 }
 
-// Returns the path of three cues on a sheet that's at revision 3, and its designer and assistant.
-fn short_rehearsal() -> (Text, TestClient, TestClient) {
-  (ann, bo) = (sign_up("ann"), sign_up("bo"))
-  sheet = new_sheet(ann)
-  _ = appoint(ann, sheet, "bo", "assistant")
-  for levels in [`{"1":50}`, `{"2":70}`, `{"3":20}`] {
-    expect ann.post("{sheet}/cues", `{"mode":"carry","levels":` + levels + "}").status() == 201
-  }
-
-  ("{sheet}/cues", ann, bo)
-}
-
 // The edit is refused, and leaves the cues, the revision and the history as they were.
-fn expect_conflict(reader: TestClient, cues: Str, send_edit: fn() -> Reply) {
-  paths = ["{cues}", cues.replace("/cues", "/history")]
+fn expect_conflict(reader: TestClient, sheet: Str, send_edit: fn() -> Reply) {
+  paths = ["{sheet}/cues", "{sheet}/history"]
   was = paths.map(path => reader.get(path).body)
   refused = send_edit()
   expect refusal(refused) == "409 edit_conflict"
   expect paths.map(path => reader.get(path).body) == was
 }
 
-fn cut(editor: TestClient, cues: Str, id: Int, seen: Int, mode: Mode = :carry) -> Reply {
-  editor.delete("{cues}/{id}?mode={mode.name}&seen_revision={seen}")
+fn cut(editor: TestClient, sheet: Str, id: Int, seen: Int, mode: Mode = :carry) -> Reply {
+  editor.delete("{sheet}/cues/{id}?mode={mode.name}&seen_revision={seen}")
 }
 
 test "a cut is refused until its author has seen the cue's latest work" with scenarios {
   with_server(() => {
-    (cues, ann, bo) = short_rehearsal()
-    expect bo.patch("{cues}/2", `{"mode":"carry","levels":{"4":90}}`).status() == 200
+    Rehearsal { sheet, ann, bo, .. } = rehearsal(three_cues)
+    expect bo.patch("{sheet}/cues/2", `{"mode":"carry","levels":{"4":90}}`).status() == 200
     for seen in [0, 3, 5, Int.max_value()] {
-      expect_conflict(ann, cues, () => cut(ann, cues, 2, seen))
+      expect_conflict(ann, sheet, () => cut(ann, sheet, 2, seen))
     }
 
     for malformed in ["-1", "3.5", "four", ""] {
-      expect ann.delete("{cues}/2?mode=carry&seen_revision={malformed}").status() == 400
+      expect ann.delete("{sheet}/cues/2?mode=carry&seen_revision={malformed}").status() == 400
     }
 
-    expect cut(ann, cues, 2, seen: 4).int_at("revision") == 5
-    expect look(ann, cues, 3) == `{"1":50,"3":20}`
-    for seen in [3, 6] { expect cut(ann, cues, 2, seen).status() == 404 }
+    expect cut(ann, sheet, 2, seen: 4).int_at("revision") == 5
+    expect look(ann, sheet, 3) == `{"1":50,"3":20}`
+    for seen in [3, 6] { expect cut(ann, sheet, 2, seen).status() == 404 }
   })
 }
 
@@ -512,27 +518,27 @@ test "a restoring level stops a cut that hasn't seen it, but inherited light doe
     with scenarios {
   (mode, status) = each(("carry", 200), ("cue_only", 409))
   with_server(() => {
-    (cues, ann, bo) = short_rehearsal()
-    expect bo.patch("{cues}/1", `{"levels":{"1":80},"mode":"` + mode + `"}`).status() == 200
-    expect cut(ann, cues, 2, seen: 3).status() == status
+    Rehearsal { sheet, ann, bo, .. } = rehearsal(three_cues)
+    expect bo.patch("{sheet}/cues/1", `{"levels":{"1":80},"mode":"` + mode + `"}`).status() == 200
+    expect cut(ann, sheet, 2, seen: 3).status() == status
   })
 }
 
 test "a cut has to have seen its cue added, and a label that was put back" with scenarios {
   with_server(() => {
-    (cues, ann, bo) = short_rehearsal()
-    expect bo.patch("{cues}/2", `{"mode":"carry","label":"Storm"}`).status() == 200
-    expect bo.patch("{cues}/2", `{"mode":"carry","label":""}`).status() == 200
-    expect_conflict(ann, cues, () => cut(ann, cues, 2, seen: 3))
-    expect_conflict(ann, cues, () => cut(ann, cues, 3, seen: 2))
-    expect cut(ann, cues, 3, seen: 3).status() == 200
+    Rehearsal { sheet, ann, bo, .. } = rehearsal(three_cues)
+    expect bo.patch("{sheet}/cues/2", `{"mode":"carry","label":"Storm"}`).status() == 200
+    expect bo.patch("{sheet}/cues/2", `{"mode":"carry","label":""}`).status() == 200
+    expect_conflict(ann, sheet, () => cut(ann, sheet, 2, seen: 3))
+    expect_conflict(ann, sheet, () => cut(ann, sheet, 3, seen: 2))
+    expect cut(ann, sheet, 3, seen: 3).status() == 200
   })
 }
 
-fn relabel_often(editor: TestClient, cue: Str, edits: Int) {
+fn relabel_often(editor: TestClient, sheet: Str, edits: Int) {
   for number in 0..edits {
     relabel = json.object().put("mode", "carry").put("label", "Take {number}").finish()
-    expect editor.patch(cue, relabel).status() == 200
+    expect editor.patch("{sheet}/cues/1", relabel).status() == 200
   }
 }
 
@@ -540,18 +546,18 @@ test "a cut is refused once the history has lost an edit that it hasn't seen" wi
   set_time_limit(5m)
   (edits, status) = each((5_000, 200), (5_001, 409))
   with_server(() => {
-    (cues, ann, bo) = short_rehearsal()
-    relabel_often(bo, "{cues}/1", edits)
-    expect cut(ann, cues, 2, seen: 3).status() == status
+    Rehearsal { sheet, ann, bo, .. } = rehearsal(three_cues)
+    relabel_often(bo, sheet, edits)
+    expect cut(ann, sheet, 2, seen: 3).status() == status
   })
 }
 
 test "of a simultaneous change and cut of one cue, just one is accepted" with scenarios {
   with_server(() => {
-    (cues, ann, bo) = short_rehearsal()
+    Rehearsal { sheet, ann, bo, .. } = rehearsal(three_cues)
     calls = [
-      bo.new_request("PATCH", "{cues}/2", `{"mode":"carry","levels":{"4":90}}`),
-      ann.new_request("DELETE", "{cues}/2?mode=carry&seen_revision=3", ""),
+      bo.new_request("PATCH", "{sheet}/cues/2", `{"mode":"carry","levels":{"4":90}}`),
+      ann.new_request("DELETE", "{sheet}/cues/2?mode=carry&seen_revision=3", ""),
     ]
 
     statuses = simulate(only: [], () => tasks.map_index(2, i => calls[i].send().status()))
@@ -559,31 +565,31 @@ test "of a simultaneous change and cut of one cue, just one is accepted" with sc
   })
 }
 
-fn set_levels(editor: TestClient, cue: Str, levels: Str, seen: Str) -> Reply {
-  editor.patch(cue, `{"mode":"carry","levels":` + levels + `,"seen":{"levels":` + seen + "}}")
+fn set_levels(editor: TestClient, sheet: Str, id: Int, levels: Str, seen: Str) -> Reply {
+  body = `{"mode":"carry","levels":` + levels + `,"seen":{"levels":` + seen + "}}"
+  editor.patch("{sheet}/cues/{id}", body)
 }
 
 test "a stale null doesn't remove a level that was fixed at its inherited value" with scenarios {
   with_server(() => {
-    (cues, ann, bo) = short_rehearsal()
-    (cue, stale) = ("{cues}/2", `{"2":70}`)
+    Rehearsal { sheet, ann, bo, .. } = rehearsal(three_cues)
+    (cue, stale) = ("{sheet}/cues/2", `{"2":70}`)
     expect bo.patch(cue, `{"mode":"carry","levels":{"1":50}}`).status() == 200
-    expect_conflict(ann, cues, () => set_levels(ann, cue, `{"1":null}`, stale))
-    expect set_levels(ann, cue, `{"1":50}`, stale).status() == 200
-    expect set_levels(ann, cue, `{"2":60}`, stale).status() == 200
-    expect set_levels(ann, cue, `{"1":null}`, seen: `{"1":50,"2":60}`).status() == 200
+    expect_conflict(ann, sheet, () => set_levels(ann, sheet, 2, `{"1":null}`, stale))
+    expect set_levels(ann, sheet, 2, `{"1":50}`, stale).status() == 200
+    expect set_levels(ann, sheet, 2, `{"2":60}`, stale).status() == 200
+    expect set_levels(ann, sheet, 2, `{"1":null}`, seen: `{"1":50,"2":60}`).status() == 200
     expect ann.get(cue).json_at("cue.levels") == `{"2":60}`
   })
 }
 
 test "a lamp that's missing from the levels that were seen had no explicit level" with scenarios {
   with_server(() => {
-    (cues, ann, bo) = short_rehearsal()
-    cue = "{cues}/2"
-    expect bo.patch(cue, `{"mode":"carry","levels":{"2":null}}`).status() == 200
-    expect_conflict(ann, cues, () => set_levels(ann, cue, `{"2":60}`, seen: `{"2":70}`))
-    expect set_levels(ann, cue, `{"2":60}`, seen: `{}`).status() == 200
-    expect_conflict(ann, cues, () => set_levels(ann, cue, `{"2":65}`, seen: `{}`))
+    Rehearsal { sheet, ann, bo, .. } = rehearsal(three_cues)
+    expect bo.patch("{sheet}/cues/2", `{"mode":"carry","levels":{"2":null}}`).status() == 200
+    expect_conflict(ann, sheet, () => set_levels(ann, sheet, 2, `{"2":60}`, seen: `{"2":70}`))
+    expect set_levels(ann, sheet, 2, `{"2":60}`, seen: `{}`).status() == 200
+    expect_conflict(ann, sheet, () => set_levels(ann, sheet, 2, `{"2":65}`, seen: `{}`))
   })
 }
 
@@ -591,26 +597,26 @@ test "either the levels or the look that was seen can refuse a change" with scen
   id = each(1, 2)
   with_server(() => {
     // In cue 1, this alters only cue 2's look. In cue 2, it alters only its explicit levels.
-    (cues, ann, bo) = short_rehearsal()
+    Rehearsal { sheet, ann, bo, .. } = rehearsal(three_cues)
     levels = if id == 1 { `{"1":80}` } else { `{"1":50}` }
-    expect bo.patch("{cues}/{id}", `{"mode":"carry","levels":` + levels + "}").status() == 200
+    expect bo.patch("{sheet}/cues/{id}", `{"mode":"carry","levels":` + levels + "}").status() == 200
     stale = `{"mode":"carry","levels":{"1":10},"seen":{"levels":{"2":70},"look":{"1":50,"2":70}}}`
-    expect_conflict(ann, cues, () => ann.patch("{cues}/2", stale))
+    expect_conflict(ann, sheet, () => ann.patch("{sheet}/cues/2", stale))
   })
 }
 
 test "the history says who changed what, a page at a time" with scenarios {
   with_server(() => {
-    (cues, editors) = rehearsal()
-    (ann, bo, path) = (editors[0], editors[1], cues.replace("/cues", "/history"))
+    Rehearsal { sheet, ann, bo, .. } = rehearsal(five_cues)
+    path = "{sheet}/history"
     wait(1h)
-    saved = bo.patch("{cues}/2", `{"mode":"cue_only","levels":{"3":40}}`)
+    saved = bo.patch("{sheet}/cues/2", `{"mode":"cue_only","levels":{"3":40}}`)
     expect saved.text_at("at").starts_with("2027-03-01T10:00:")  // A scene starts at 09:00.
     expect saved.text_at("by") == "bo" and saved.text_at("action") == "change"
     expect saved.json_at("effects.levels") == `[{"channel":3,"from":70,"to":40}]`
     expect saved.json_at("effects.restored") == `[{"cue":3,"channel":3,"level":70}]`
-    expect bo.patch("{cues}/9", `{"mode":"carry"}`).status() == 404
-    expect ann.patch("{cues}/1", `{"mode":"carry","levels":{"1":5}}`).status() == 200
+    expect bo.patch("{sheet}/cues/9", `{"mode":"carry"}`).status() == 404
+    expect ann.patch("{sheet}/cues/1", `{"mode":"carry","levels":{"1":5}}`).status() == 200
 
     first = ann.get("{path}?since=5&limit=1")
     expect first.json_at("edits") == "[{saved.body}]"
@@ -620,22 +626,22 @@ test "the history says who changed what, a page at a time" with scenarios {
   })
 }
 
-fn undo(editor: TestClient, cues: Str, revision: Int) -> Reply {
-  editor.post(cues.replace("/cues", "/history/{revision}/undo"), "")
+fn undo(editor: TestClient, sheet: Str, revision: Int) -> Reply {
+  editor.post("{sheet}/history/{revision}/undo", "")
 }
 
 test "a change is undone once what it altered is as it left it, and the rest of its cue stays"
     with scenarios {
   with_server(() => {
-    (cues, ann, bo) = short_rehearsal()
-    cue = "{cues}/2"
+    Rehearsal { sheet, ann, bo, .. } = rehearsal(three_cues)
+    cue = "{sheet}/cues/2"
     expect ann.patch(cue, `{"mode":"carry","label":"Storm","levels":{"2":40}}`).status() == 200
     expect bo.patch(cue, `{"mode":"carry","levels":{"5":90}}`).status() == 200
     expect bo.patch(cue, `{"mode":"carry","levels":{"2":45}}`).status() == 200
-    expect_conflict(ann, cues, () => undo(ann, cues, 4))
-    expect undo(ann, cues, 6).status() == 200
+    expect_conflict(ann, sheet, () => undo(ann, sheet, 4))
+    expect undo(ann, sheet, 6).status() == 200
 
-    undone = undo(ann, cues, 4)
+    undone = undo(ann, sheet, 4)
     expect undone.text_at("action") == "undo" and undone.int_at("undoes") == 4
     expect undone.json_at("effects.carried_to") == "[3]"
     expect ann.get(cue).json_at("cue")
@@ -649,69 +655,68 @@ test "a later change stops an undo just if it altered the same thing, and so doe
   originals = [`"label":"Storm"`, `"barrier":true`, `"levels":{"2":null}`]
   later = [`"label":"Rain"`, `"barrier":false`, `"levels":{"2":0}`]
   with_server(() => {
-    (cues, ann, bo) = short_rehearsal()
+    Rehearsal { sheet, ann, bo, .. } = rehearsal(three_cues)
     for part in [originals[first], later[second]] {
-      expect bo.patch("{cues}/2", `{"mode":"carry",` + part + "}").status() == 200
+      expect bo.patch("{sheet}/cues/2", `{"mode":"carry",` + part + "}").status() == 200
     }
 
-    if first != second { expect undo(ann, cues, 4).status() == 200 }
-    expect_conflict(ann, cues, () => undo(ann, cues, 4))
-    expect bo.delete("{cues}/2?mode=carry").status() == 200
-    expect_conflict(ann, cues, () => undo(ann, cues, 5))
+    if first != second { expect undo(ann, sheet, 4).status() == 200 }
+    expect_conflict(ann, sheet, () => undo(ann, sheet, 4))
+    expect bo.delete("{sheet}/cues/2?mode=carry").status() == 200
+    expect_conflict(ann, sheet, () => undo(ann, sheet, 5))
   })
 }
 
 test "an add is undone only while its cue is as it was added" with scenarios {
   with_server(() => {
-    (cues, ann, bo) = short_rehearsal()
-    expect bo.patch("{cues}/2", `{"mode":"carry","levels":{"4":90}}`).status() == 200
-    expect_conflict(ann, cues, () => undo(ann, cues, 2))
-    expect undo(ann, cues, 1).json_at("effects.carried_to") == "[2,3]"
-    for revision in [4, 2] { expect undo(ann, cues, revision).status() == 200 }
-    expect ann.get(cues).int_at("cues.size") == 1 and look(ann, cues, 3) == `{"3":20}`
+    Rehearsal { sheet, ann, bo, .. } = rehearsal(three_cues)
+    expect bo.patch("{sheet}/cues/2", `{"mode":"carry","levels":{"4":90}}`).status() == 200
+    expect_conflict(ann, sheet, () => undo(ann, sheet, 2))
+    expect undo(ann, sheet, 1).json_at("effects.carried_to") == "[2,3]"
+    for revision in [4, 2] { expect undo(ann, sheet, revision).status() == 200 }
+    expect ann.get("{sheet}/cues").int_at("cues.size") == 1 and look(ann, sheet, 3) == `{"3":20}`
   })
 }
 
-fn written(reader: TestClient, cues: Str) -> Text { reader.get(cues).json_at("cues") }
+fn written(reader: TestClient, sheet: Str) -> Text { reader.get("{sheet}/cues").json_at("cues") }
 
-fn order(reader: TestClient, cues: Str) -> List<Int> {
-  listed = reader.get(cues)
+fn order(reader: TestClient, sheet: Str) -> List<Int> {
+  listed = reader.get("{sheet}/cues")
   List.filled_by(listed.int_at("cues.size"), at => listed.int_at("cues.{at}.id"))
 }
 
 test "a cut cue returns as it was, but only once" with scenarios {
   id = each(1, 2, 5)
   with_server(() => {
-    ann = sign_up("ann")
-    cues = write_show(ann, new_sheet(ann))
-    show = written(ann, cues)
-    expect ann.delete("{cues}/{id}?mode=carry").status() == 200
-    expect undo(ann, cues, 6).status() == 200 and written(ann, cues) == show
-    expect_conflict(ann, cues, () => undo(ann, cues, 6))
-    expect_conflict(ann, cues, () => cut(ann, cues, id, seen: 6))
+    Rehearsal { sheet, ann, .. } = rehearsal(five_cues)
+    show = written(ann, sheet)
+    expect ann.delete("{sheet}/cues/{id}?mode=carry").status() == 200
+    expect undo(ann, sheet, 6).status() == 200 and written(ann, sheet) == show
+    expect_conflict(ann, sheet, () => undo(ann, sheet, 6))
+    expect_conflict(ann, sheet, () => cut(ann, sheet, id, seen: 6))
   })
 }
 
 test "a cue returns between its old neighbors wherever they are, but not if they've swapped"
     with scenarios {
   with_server(() => {
-    (cues, ann, bo) = short_rehearsal()
-    expect ann.delete("{cues}/2?mode=carry").status() == 200
-    expect bo.post(cues, `{"mode":"carry","before":1}`).status() == 201
-    expect bo.post("{cues}/1/move", `{}`).status() == 200
-    expect_conflict(ann, cues, () => undo(ann, cues, 4))
-    expect bo.post("{cues}/3/move", `{}`).status() == 200
-    expect undo(ann, cues, 4).status() == 200 and order(ann, cues) == [4, 1, 2, 3]
+    Rehearsal { sheet, ann, bo, .. } = rehearsal(three_cues)
+    expect ann.delete("{sheet}/cues/2?mode=carry").status() == 200
+    expect bo.post("{sheet}/cues", `{"mode":"carry","before":1}`).status() == 201
+    expect bo.post("{sheet}/cues/1/move", `{}`).status() == 200
+    expect_conflict(ann, sheet, () => undo(ann, sheet, 4))
+    expect bo.post("{sheet}/cues/3/move", `{}`).status() == 200
+    expect undo(ann, sheet, 4).status() == 200 and order(ann, sheet) == [4, 1, 2, 3]
   })
 }
 
 test "each end of the sheet counts as a neighbor" with scenarios {
   (id, added) = each((1, `{"mode":"carry","before":2}`), (3, `{"mode":"carry"}`))
   with_server(() => {
-    (cues, ann, bo) = short_rehearsal()
-    expect ann.delete("{cues}/{id}?mode=carry").status() == 200
-    expect bo.post(cues, added).status() == 201
-    expect_conflict(ann, cues, () => undo(ann, cues, 4))
+    Rehearsal { sheet, ann, bo, .. } = rehearsal(three_cues)
+    expect ann.delete("{sheet}/cues/{id}?mode=carry").status() == 200
+    expect bo.post("{sheet}/cues", added).status() == 201
+    expect_conflict(ann, sheet, () => undo(ann, sheet, 4))
   })
 }
 
@@ -719,13 +724,12 @@ test "a move is undone unless a cue has come between its old neighbors or its ne
     with scenarios {
   (before, status) = each((1, 200), (3, 409), (4, 200), (2, 409), (5, 409))
   with_server(() => {
-    ann = sign_up("ann")
-    cues = write_show(ann, new_sheet(ann))
-    expect ann.post("{cues}/2/move", `{"before":5}`).status() == 200
+    Rehearsal { sheet, ann, .. } = rehearsal(five_cues)
+    expect ann.post("{sheet}/cues/2/move", `{"before":5}`).status() == 200
     added = json.object().put("mode", "carry").put("before", before).finish()
-    expect ann.post(cues, added).status() == 201
-    expect undo(ann, cues, 6).status() == status
-    expect order(ann, cues).filter(id => id != 6).is_sorted() == (status == 200)
+    expect ann.post("{sheet}/cues", added).status() == 201
+    expect undo(ann, sheet, 6).status() == status
+    expect order(ann, sheet).filter(id => id != 6).is_sorted() == (status == 200)
   })
 }
 
@@ -735,11 +739,11 @@ const dim_lamp_1 = `{"mode":"carry","levels":{"1":30}}`
 test "undoing a cue-only change releases its restoring level, so a later change carries"
     with scenarios {
   with_server(() => {
-    (cues, ann, _) = short_rehearsal()
-    (show, tried) = (written(ann, cues), ann.patch("{cues}/2", try_in_one_cue))
+    Rehearsal { sheet, ann, .. } = rehearsal(three_cues)
+    (show, tried) = (written(ann, sheet), ann.patch("{sheet}/cues/2", try_in_one_cue))
     expect not tried.contains("undoes") and not tried.contains("released")
 
-    undone = undo(ann, cues, 4)
+    undone = undo(ann, sheet, 4)
     expect undone.status() == 200 and undone.int_at("revision") == 5
     expect undone.text_at("action") == "undo" and undone.int_at("undoes") == 4
     expect undone.int_at("cue") == 2 and undone.text_at("mode") == "cue_only"
@@ -747,33 +751,32 @@ test "undoing a cue-only change releases its restoring level, so a later change 
     expect undone.json_at("effects.released") == `[{"cue":3,"channel":1,"level":50}]`
     expect undone.json_at("effects.restored") == "[]"
     expect undone.json_at("effects.carried_to") == "[]"
-    expect written(ann, cues) == show
-    expect ann.get(cues.replace("/cues", "/history?since=3")).json_at("edits")
-      == "[{tried.body},{undone.body}]"
+    expect written(ann, sheet) == show
+    expect ann.get("{sheet}/history?since=3").json_at("edits") == "[{tried.body},{undone.body}]"
 
-    expect_conflict(ann, cues, () => undo(ann, cues, 4))
-    expect_conflict(ann, cues, () => cut(ann, cues, 3, seen: 4))
-    expect ann.patch("{cues}/1", dim_lamp_1).json_at("effects.carried_to") == "[2,3]"
+    expect_conflict(ann, sheet, () => undo(ann, sheet, 4))
+    expect_conflict(ann, sheet, () => cut(ann, sheet, 3, seen: 4))
+    expect ann.patch("{sheet}/cues/1", dim_lamp_1).json_at("effects.carried_to") == "[2,3]"
   })
 }
 
 test "a restoring level stays if its cue would look different without it" with scenarios {
   with_server(() => {
-    (cues, ann, _) = short_rehearsal()
-    expect ann.patch("{cues}/2", try_in_one_cue).status() == 200
-    expect ann.patch("{cues}/1", dim_lamp_1).status() == 200
-    expect undo(ann, cues, 4).json_at("effects.released") == "[]"
-    expect look(ann, cues, 2) == `{"1":30,"2":70}`
-    expect ann.get("{cues}/3").json_at("cue.levels") == `{"1":50,"3":20}`
+    Rehearsal { sheet, ann, .. } = rehearsal(three_cues)
+    expect ann.patch("{sheet}/cues/2", try_in_one_cue).status() == 200
+    expect ann.patch("{sheet}/cues/1", dim_lamp_1).status() == 200
+    expect undo(ann, sheet, 4).json_at("effects.released") == "[]"
+    expect look(ann, sheet, 2) == `{"1":30,"2":70}`
+    expect ann.get("{sheet}/cues/3").json_at("cue.levels") == `{"1":50,"3":20}`
   })
 }
 
 test "an undo gives restoring levels to a cue that has been added since" with scenarios {
   with_server(() => {
-    (cues, ann, _) = short_rehearsal()
-    expect ann.patch("{cues}/2", try_in_one_cue).status() == 200
-    expect ann.post(cues, `{"mode":"carry","before":3}`).status() == 201
-    undone = undo(ann, cues, 4)
+    Rehearsal { sheet, ann, .. } = rehearsal(three_cues)
+    expect ann.patch("{sheet}/cues/2", try_in_one_cue).status() == 200
+    expect ann.post("{sheet}/cues", `{"mode":"carry","before":3}`).status() == 201
+    undone = undo(ann, sheet, 4)
     expect undone.json_at("effects.restored") == `[{"cue":4,"channel":1,"level":80}]`
     expect undone.json_at("effects.released") == "[]"
   })
@@ -782,32 +785,32 @@ test "an undo gives restoring levels to a cue that has been added since" with sc
 test "a needless level is released only if the original gave it, with that value" with scenarios {
   (level, expected) = each((50, `{"2":70,"3":20}`), (30, `{"1":30,"2":70,"3":20}`))
   with_server(() => {
-    (cues, ann, bo) = short_rehearsal()
-    expect ann.patch("{cues}/2", try_in_one_cue).status() == 200
+    Rehearsal { sheet, ann, bo, .. } = rehearsal(three_cues)
+    expect ann.patch("{sheet}/cues/2", try_in_one_cue).status() == 200
     fixed = `{"mode":"carry","levels":{"2":70,"1":` + "{level}}}"
-    for id in [1, 3] { expect bo.patch("{cues}/{id}", fixed).status() == 200 }
-    expect undo(ann, cues, 4).status() == 200
-    expect ann.get("{cues}/3").json_at("cue.levels") == expected
+    for id in [1, 3] { expect bo.patch("{sheet}/cues/{id}", fixed).status() == 200 }
+    expect undo(ann, sheet, 4).status() == 200
+    expect ann.get("{sheet}/cues/3").json_at("cue.levels") == expected
   })
 }
 
 test "undoing a move releases the moved cue's own levels too, and undoing that redoes it"
     with scenarios {
   with_server(() => {
-    (cues, ann, _) = short_rehearsal()
-    show = written(ann, cues)
-    expect ann.post("{cues}/1/move", `{}`).status() == 200
-    expect ann.get("{cues}/1").json_at("cue.levels") == `{"1":50,"2":0,"3":0}`
-    expect ann.get("{cues}/2").json_at("cue.levels") == `{"1":50,"2":70}`
+    Rehearsal { sheet, ann, .. } = rehearsal(three_cues)
+    show = written(ann, sheet)
+    expect ann.post("{sheet}/cues/1/move", `{}`).status() == 200
+    expect ann.get("{sheet}/cues/1").json_at("cue.levels") == `{"1":50,"2":0,"3":0}`
+    expect ann.get("{sheet}/cues/2").json_at("cue.levels") == `{"1":50,"2":70}`
 
-    (moved, undone) = (written(ann, cues), undo(ann, cues, 4))
-    expect not undone.body.contains("mode") and written(ann, cues) == show
+    (moved, undone) = (written(ann, sheet), undo(ann, sheet, 4))
+    expect not undone.body.contains("mode") and written(ann, sheet) == show
     expect undone.json_at("effects.levels") == `[{"channel":2,"from":0},{"channel":3,"from":0}]`
     expect undone.json_at("effects.released") == `[{"cue":2,"channel":1,"level":50}]`
 
-    expect undo(ann, cues, 5).status() == 200 and written(ann, cues) == moved
-    expect ann.post("{cues}/1/move", `{"before":3}`).status() == 200
-    expect_conflict(ann, cues, () => undo(ann, cues, 6))
+    expect undo(ann, sheet, 5).status() == 200 and written(ann, sheet) == moved
+    expect ann.post("{sheet}/cues/1/move", `{"before":3}`).status() == 200
+    expect_conflict(ann, sheet, () => undo(ann, sheet, 6))
   })
 }
 
@@ -820,123 +823,126 @@ test "a redo puts back a level that it doesn't need, unless the cue has one or w
   )
 
   with_server(() => {
-    (cues, ann, bo) = short_rehearsal()
-    expect ann.patch("{cues}/2", try_in_one_cue).status() == 200
-    expect undo(ann, cues, 4).status() == 200
-    expect bo.post(cues, `{"mode":"carry","before":3}`).status() == 201
-    expect bo.patch("{cues}/{id}", `{"mode":"carry","levels":` + levels + "}").status() == 200
-    expect undo(ann, cues, 5).status() == 200
-    expect ann.get("{cues}/3").json_at("cue.levels") == expected
+    Rehearsal { sheet, ann, bo, .. } = rehearsal(three_cues)
+    expect ann.patch("{sheet}/cues/2", try_in_one_cue).status() == 200
+    expect undo(ann, sheet, 4).status() == 200
+    expect bo.post("{sheet}/cues", `{"mode":"carry","before":3}`).status() == 201
+    expect bo.patch("{sheet}/cues/{id}", `{"mode":"carry","levels":` + levels + "}").status() == 200
+    expect undo(ann, sheet, 5).status() == 200
+    expect ann.get("{sheet}/cues/3").json_at("cue.levels") == expected
   })
 }
 
 test "a moved cue gets back its own level too, and loses it if the redo is undone" with scenarios {
   with_server(() => {
-    (cues, ann, bo) = short_rehearsal()
-    expect ann.post("{cues}/1/move", `{}`).status() == 200 and undo(ann, cues, 4).status() == 200
-    expect bo.patch("{cues}/3", `{"mode":"carry","levels":{"3":0}}`).status() == 200
+    Rehearsal { sheet, ann, bo, .. } = rehearsal(three_cues)
+    expect ann.post("{sheet}/cues/1/move", `{}`).status() == 200
+      and undo(ann, sheet, 4).status() == 200
+    expect bo.patch("{sheet}/cues/3", `{"mode":"carry","levels":{"3":0}}`).status() == 200
     for (revision, levels) in [(5, `{"1":50,"2":0,"3":0}`), (7, `{"1":50}`)] {
-      expect undo(ann, cues, revision).status() == 200
-      expect ann.get("{cues}/1").json_at("cue.levels") == levels
+      expect undo(ann, sheet, revision).status() == 200
+      expect ann.get("{sheet}/cues/1").json_at("cue.levels") == levels
     }
   })
 }
 
 test "a cut is undone after a restart, once the cue that took its place is gone" with scenarios {
   with_server(() => {
-    (cues, ann, _) = short_rehearsal()
-    expect ann.delete("{cues}/2?mode=cue_only").status() == 200
-    expect ann.post(cues, `{"mode":"carry","before":3}`).status() == 201
+    Rehearsal { sheet, ann, .. } = rehearsal(three_cues)
+    expect ann.delete("{sheet}/cues/2?mode=cue_only").status() == 200
+    expect ann.post("{sheet}/cues", `{"mode":"carry","before":3}`).status() == 201
     start([])
 
-    expect_conflict(ann, cues, () => undo(ann, cues, 4))
-    expect undo(ann, cues, 5).int_at("cue") == 4 and undo(ann, cues, 4).status() == 200
-    expect written(ann, cues)
+    expect_conflict(ann, sheet, () => undo(ann, sheet, 4))
+    expect undo(ann, sheet, 5).int_at("cue") == 4 and undo(ann, sheet, 4).status() == 200
+    expect written(ann, sheet)
       == `[{"id":1,"label":"","barrier":false,"levels":{"1":50}},`
         + `{"id":2,"label":"","barrier":false,"levels":{"2":70}},`
         + `{"id":3,"label":"","barrier":false,"levels":{"3":20}}]`
-    expect ann.post(cues, `{"mode":"carry"}`).int_at("cue") == 5
+    expect ann.post("{sheet}/cues", `{"mode":"carry"}`).int_at("cue") == 5
   })
 }
 
 test "a cue can't return to a full sheet" with scenarios {
   set_time_limit(5m)
   with_server(() => {
-    (cues, ann, bo) = short_rehearsal()
-    expect ann.delete("{cues}/2?mode=carry").status() == 200
-    for _ in 0..998 { expect bo.post(cues, `{"mode":"carry"}`).status() == 201 }
-    refused = undo(ann, cues, 4)
+    Rehearsal { sheet, ann, bo, .. } = rehearsal(three_cues)
+    expect ann.delete("{sheet}/cues/2?mode=carry").status() == 200
+    for _ in 0..998 {
+      expect bo.post("{sheet}/cues", `{"mode":"carry"}`).status() == 201
+    }
+
+    refused = undo(ann, sheet, 4)
     expect refusal(refused) == "409 sheet_full"
-    expect ann.delete("{cues}/1001?mode=carry").int_at("revision") == 1_003
-    expect undo(ann, cues, 4).status() == 200
+    expect ann.delete("{sheet}/cues/1001?mode=carry").int_at("revision") == 1_003
+    expect undo(ann, sheet, 4).status() == 200
 
     // The sheet is full again, but making room wouldn't help.
-    expect_conflict(ann, cues, () => undo(ann, cues, 4))
+    expect_conflict(ann, sheet, () => undo(ann, sheet, 4))
   })
 }
 
 test "only an editor can undo, only an edit that was made, and a retry doesn't repeat it"
     with scenarios {
   with_server(() => {
-    (cues, ann, bo) = short_rehearsal()
-    cy = sign_up("cy")
-    expect undo(cy, cues, 3).status() == 404
-    _ = appoint(ann, cues.trim_suffix("/cues"), "cy", "operator")
-    expect undo(cy, cues, 3).status() == 403
+    Rehearsal { sheet, ann, bo, cy, di } = rehearsal(three_cues)
+    expect undo(di, sheet, 3).status() == 404
+    expect undo(cy, sheet, 3).status() == 403
     for revision in [Int.min_value(), -1, 0, 4, Int.max_value()] {
-      expect undo(ann, cues, revision).status() == 404
+      expect undo(ann, sheet, revision).status() == 404
     }
 
     keyed = bo.with_header("idempotency-key", "undo")
-    first = undo(keyed, cues, 3)
-    expect first.status() == 200 and undo(keyed, cues, 3).body == first.body
-    expect ann.get(cues).int_at("revision") == 4
+    first = undo(keyed, sheet, 3)
+    expect first.status() == 200 and undo(keyed, sheet, 3).body == first.body
+    expect ann.get("{sheet}/cues").int_at("revision") == 4
   })
 }
 
 test "an edit can be undone until it drops out of the history" with scenarios {
   set_time_limit(5m)
   with_server(() => {
-    (cues, ann, bo) = short_rehearsal()
-    relabel_often(bo, "{cues}/1", 4_999)
-    gone = undo(ann, cues, 2)
+    Rehearsal { sheet, ann, bo, .. } = rehearsal(three_cues)
+    relabel_often(bo, sheet, 4_999)
+    gone = undo(ann, sheet, 2)
     expect refusal(gone) == "410 history_gone"
-    expect undo(ann, cues, 3).int_at("revision") == 5_003 and ann.get("{cues}/3").status() == 404
+    expect undo(ann, sheet, 3).int_at("revision") == 5_003
+      and ann.get("{sheet}/cues/3").status() == 404
 
     // That pushed the original out, but a redo doesn't need it.
-    expect undo(ann, cues, 3).status() == 410 and undo(ann, cues, 5_003).status() == 200
-    expect ann.get("{cues}/3").json_at("cue.levels") == `{"3":20}`
+    expect undo(ann, sheet, 3).status() == 410 and undo(ann, sheet, 5_003).status() == 200
+    expect ann.get("{sheet}/cues/3").json_at("cue.levels") == `{"3":20}`
   })
 }
 
 test "of simultaneous undos just one is accepted, and neither loses a change that's made meanwhile"
     with scenarios {
   with_server(() => {
-    (cues, ann, bo) = short_rehearsal()
-    expect ann.patch("{cues}/2", try_in_one_cue).status() == 200
+    Rehearsal { sheet, ann, bo, .. } = rehearsal(three_cues)
+    expect ann.patch("{sheet}/cues/2", try_in_one_cue).status() == 200
     statuses = simulate(only: [], () => tasks.map_index(3, i => match i {
-      0 => undo(ann, cues, 4).status()
-      1 => undo(bo, cues, 4).status()
-      else => bo.patch("{cues}/3", dim_lamp_1).status()
+      0 => undo(ann, sheet, 4).status()
+      1 => undo(bo, sheet, 4).status()
+      else => bo.patch("{sheet}/cues/3", dim_lamp_1).status()
     }))
 
     expect statuses == [200, 409, 200] or statuses == [409, 200, 200]
-    expect look(ann, cues, 2) == `{"1":50,"2":70}`
-    expect ann.get("{cues}/3").json_at("cue.levels") == `{"1":30,"3":20}`
+    expect look(ann, sheet, 2) == `{"1":50,"2":70}`
+    expect ann.get("{sheet}/cues/3").json_at("cue.levels") == `{"1":30,"3":20}`
   })
 }
 
 test "whatever fails, an undo is saved whole or not at all, and only once" with scenarios {
   set_time_limit(5m)
   with_server(() => {
-    (cues, ann, _) = short_rehearsal()
-    (show, keyed) = (written(ann, cues), ann.with_header("idempotency-key", "undo"))
-    expect ann.patch("{cues}/2", try_in_one_cue).status() == 200
-    tried = written(ann, cues)
-    reply = simulate(() => undo(keyed, cues, 4))
-    saved = written(ann, cues)
+    Rehearsal { sheet, ann, .. } = rehearsal(three_cues)
+    (show, keyed) = (written(ann, sheet), ann.with_header("idempotency-key", "undo"))
+    expect ann.patch("{sheet}/cues/2", try_in_one_cue).status() == 200
+    tried = written(ann, sheet)
+    reply = simulate(() => undo(keyed, sheet, 4))
+    saved = written(ann, sheet)
     expect saved == show or (saved == tried and reply.end is not :status(200))
-    expect undo(keyed, cues, 4).int_at("revision") == 5 and written(ann, cues) == show
+    expect undo(keyed, sheet, 4).int_at("revision") == 5 and written(ann, sheet) == show
   })
 }
 
@@ -952,42 +958,39 @@ test "any run of edits is answered, shown to an operator and recorded as the mod
 ) with scenarios {
   set_time_limit(5m)
   with_server(() => {
-    (editors, operator) = ([sign_up("ann"), sign_up("bo")], sign_up("cy"))
-    path = new_sheet(editors[0])
-    _ = appoint(editors[0], path, "bo", "assistant")
-    _ = appoint(editors[0], path, "cy", "operator")
+    Rehearsal { sheet, ann, bo, cy, .. } = rehearsal([])
+    editors = [ann, bo]
 
     // Random steps cut as often as they add, so they start from a show that has some cues.
     first_turns = opening.map(writing => Turn { editor: :ann, step: :add(0, writing, :carry) })
-    var sheet = Model {}, entries = List<Text>()
+    var modeled = Model {}, entries = List<Text>()
     for turn in first_turns + turns {
-      (editor, cues) = (editors[Int(turn.editor)], "{path}/cues")
-      call = sheet.take_step(turn.step) else continue
+      editor = editors[Int(turn.editor)]
+      call = modeled.take_step(turn.step) else continue
       if call is :conflicting_undo(_) {
-        expect_conflict(operator, cues, () => model_json.send(editor, cues, call))
+        expect_conflict(cy, sheet, () => model_json.send(editor, sheet, call))
         continue
       }
 
-      reply = model_json.send(editor, cues, call)
+      reply = model_json.send(editor, sheet, call)
       entries.push(reply.body)
       revision = entries.size
       expect reply.status() == if call is :add(..) { 201 } else { 200 }
-      expect json.decode<Entry>(reply.body) == expected_entry(sheet, call, turn.editor.name)
+      expect json.decode<Entry>(reply.body) == expected_entry(modeled, call, turn.editor.name)
 
       if revision == power_loss_at {
         power_loss()
         start([])
       }
 
-      expect operator.get("{path}/cues").body == expected_list(sheet.scenes, revision)
-      for at, scene in sheet.scenes {
-        expect operator.get("{path}/cues/{scene.id}").body
-          == expected_cue(sheet.scenes, at, revision)
+      expect cy.get("{sheet}/cues").body == expected_list(modeled.scenes, revision)
+      for at, scene in modeled.scenes {
+        expect cy.get("{sheet}/cues/{scene.id}").body == expected_cue(modeled.scenes, at, revision)
       }
     }
 
-    expect operator.get("{path}/history").json_at("edits") == "[{entries.join(",")}]"
-    expect saved_cue_count() == sheet.scenes.size
+    expect cy.get("{sheet}/history").json_at("edits") == "[{entries.join(",")}]"
+    expect saved_cue_count() == modeled.scenes.size
   })
 }
 
@@ -998,80 +1001,77 @@ test "a cut is accepted just from the revision that last altered its cue, up to 
 ) with scenarios {
   set_time_limit(5m)
   with_server(() => {
-    editors = [sign_up("ann"), sign_up("bo")]
-    path = new_sheet(editors[0])
-    _ = appoint(editors[0], path, "bo", "assistant")
+    Rehearsal { sheet, ann, bo, .. } = rehearsal([])
+    editors = [ann, bo]
 
     first_turns = opening.map(writing => Turn { editor: :ann, step: :add(0, writing, :carry) })
     last_turns = closing.map(((place, mode)) => Turn { editor: :ann, step: :remove(place, mode) })
-    var sheet = Model {}, revision = 0, altered_at = Map<Int, Int>()
+    var modeled = Model {}, revision = 0, altered_at = Map<Int, Int>()
     for turn in first_turns + turns + last_turns {
-      (editor, cues, was) = (editors[Int(turn.editor)], "{path}/cues", copy sheet.scenes)
-      call = sheet.take_step(turn.step) else continue
+      (editor, was) = (editors[Int(turn.editor)], copy modeled.scenes)
+      call = modeled.take_step(turn.step) else continue
       if call is :conflicting_undo(_) { continue }
       reply = if call is :remove(id, mode) {
         for seen in [0, altered_at[id] - 1, revision + 1] {
-          expect_conflict(editor, cues, () => cut(editor, cues, id, seen, mode))
+          expect_conflict(editor, sheet, () => cut(editor, sheet, id, seen, mode))
         }
 
-        cut(editor, cues, id, altered_at[id], mode)
+        cut(editor, sheet, id, altered_at[id], mode)
       } else {
-        model_json.send(editor, cues, call)
+        model_json.send(editor, sheet, call)
       }
 
       revision += 1
       expect reply.int_at("revision") == revision
-      expect editor.get(cues).body == expected_list(sheet.scenes, revision)
-      for id in model_json.rewritten(was, sheet.scenes) { altered_at[id] = revision }
+      expect editor.get("{sheet}/cues").body == expected_list(modeled.scenes, revision)
+      for id in model_json.rewritten(was, modeled.scenes) { altered_at[id] = revision }
     }
   })
 }
 
-fn flash(editor: TestClient, cues: Str, i: Int) -> Reply {
+fn flash(editor: TestClient, sheet: Str, i: Int) -> Reply {
   body = [`{"mode":"cue_only","levels":{"1":100}}`, `{"mode":"cue_only","levels":{"2":100}}`][i]
-  editor.with_header("idempotency-key", "flash-{i}").patch("{cues}/2", body)
+  editor.with_header("idempotency-key", "flash-{i}").patch("{sheet}/cues/2", body)
 }
 
 // Each run has a different fault, such as a crash, a power loss, a full disk or a failed sync.
 test "whatever fails, an acknowledged edit is kept and a retry doesn't repeat it" with scenarios {
   set_time_limit(5m)
   with_server(() => {
-    (cues, editors) = rehearsal()
-    replies = simulate(() => tasks.map_index(2, i => flash(editors[i], cues, i)))
+    Rehearsal { sheet, ann, bo, .. } = rehearsal(five_cues)
+    editors = [ann, bo]
+    replies = simulate(() => tasks.map_index(2, i => flash(editors[i], sheet, i)))
     for i, reply in replies {
       if reply.end is :status(200) {
-        expect editors[i].get("{cues}/2").int_at("look.{i + 1}") == 100
+        expect editors[i].get("{sheet}/cues/2").int_at("look.{i + 1}") == 100
       }
     }
 
-    expect look(editors[0], cues, 3) == `{"1":50,"2":30,"3":70}`
+    expect look(ann, sheet, 3) == `{"1":50,"2":30,"3":70}`
 
-    for i in 0..2 { expect flash(editors[i], cues, i).status() == 200 }
-    expect look(editors[0], cues, 2) == `{"1":100,"2":100,"3":70}`
-    expect editors[0].get(cues.replace("/cues", "/history?since=5")).int_at("edits.size") == 2
+    for i in 0..2 { expect flash(editors[i], sheet, i).status() == 200 }
+    expect look(ann, sheet, 2) == `{"1":100,"2":100,"3":70}`
+    expect ann.get("{sheet}/history?since=5").int_at("edits.size") == 2
   })
 }
 
 test "a retry doesn't show an edit again to someone who has been dismissed" with scenarios {
   with_server(() => {
-    (ann, bo) = (sign_up("ann"), sign_up("bo"))
-    sheet = new_sheet(ann)
-    (place, cues) = (appoint(ann, sheet, "bo", "assistant"), write_show(ann, sheet))
-    expect flash(bo, cues, 0).contains("restored")
-    expect ann.delete(place).status() == 204
-    expect not flash(bo, cues, 0).contains("restored")
-    expect ann.get(cues).int_at("revision") == 6
+    Rehearsal { sheet, ann, bo, .. } = rehearsal(five_cues)
+    expect flash(bo, sheet, 0).contains("restored")
+    expect dismiss(ann, sheet, "bo").status() == 204
+    expect not flash(bo, sheet, 0).contains("restored")
+    expect ann.get("{sheet}/cues").int_at("revision") == 6
   })
 }
 
 test "a stranger can't spoil a retry by adding its author to a crew and dismissing them"
     with scenarios {
   with_server(() => {
-    (ann, mal) = (sign_up("ann"), sign_up("mal"))
-    cues = write_show(ann, new_sheet(ann))
-    first = flash(ann, cues, 0)
-    expect mal.delete(appoint(mal, new_sheet(mal), "ann", "operator")).status() == 204
-    expect flash(ann, cues, 0).body == first.body
+    Rehearsal { sheet, ann, di, .. } = rehearsal(five_cues)
+    first = flash(ann, sheet, 0)
+    expect di.delete(appoint(di, new_sheet(di), "ann", "operator")).status() == 204
+    expect flash(ann, sheet, 0).body == first.body
   })
 }
 
@@ -1079,14 +1079,14 @@ type Production = edited | other
 type Upheaval = made_assistant | made_operator | dismissed | leaves | sheet_deleted
 type Upheavals = List<(Production, Upheaval)> where it.size <= 6
 
-fn keyed_edit(editor: TestClient, cues: Str, action: Action) -> Reply {
+fn keyed_edit(editor: TestClient, sheet: Str, action: Action) -> Reply {
   keyed = editor.with_header("idempotency-key", "edit")
   match action {
-    :add => keyed.post(cues, `{"mode":"carry"}`)
-    :change => keyed.patch("{cues}/2", `{"mode":"cue_only","levels":{"1":100}}`)
-    :remove => keyed.delete("{cues}/2?mode=cue_only")
-    :move => keyed.post("{cues}/2/move", `{"before":1}`)
-    :undo => undo(keyed, cues, 5)
+    :add => keyed.post("{sheet}/cues", `{"mode":"carry"}`)
+    :change => keyed.patch("{sheet}/cues/2", `{"mode":"cue_only","levels":{"1":100}}`)
+    :remove => keyed.delete("{sheet}/cues/2?mode=cue_only")
+    :move => keyed.post("{sheet}/cues/2/move", `{"before":1}`)
+    :undo => undo(keyed, sheet, 5)
   }
 }
 
@@ -1099,8 +1099,9 @@ test "a retry gets the first reply just while its author is on that sheet's crew
     (designers, bo) = ([sign_up("ann"), sign_up("mal")], sign_up("bo"))
     paths = designers.map(designer => new_sheet(designer))
     places = [0, 1].map(i => appoint(designers[i], paths[i], "bo", "assistant"))
-    cues = write_show(bo, paths[0])
-    first = keyed_edit(bo, cues, action)
+    sheet = paths[0]
+    write_show(bo, sheet, five_cues)
+    first = keyed_edit(bo, sheet, action)
     expect first.int_at("revision") == 6
 
     var is_on_crew = true, is_deleted = false
@@ -1119,10 +1120,10 @@ test "a retry gets the first reply just while its author is on that sheet's crew
         is_deleted = is_deleted or upheaval is :sheet_deleted
       }
 
-      retry = keyed_edit(bo, cues, action)
+      retry = keyed_edit(bo, sheet, action)
       if is_on_crew and not is_deleted {
         expect retry.status() == first.status() and retry.body == first.body
-        expect bo.get(cues).int_at("revision") == 6
+        expect bo.get("{sheet}/cues").int_at("revision") == 6
       } else {
         expect retry.status() == 404
       }
@@ -1136,27 +1137,14 @@ test "a change of role applies to the very next edit" with scenarios {
     (ann, bo) = (sign_up("ann"), sign_up("bo"))
     sheet = new_sheet(ann)
     _ = appoint(ann, sheet, "bo", "assistant")
-    cues = write_show(bo, sheet)
+    write_show(bo, sheet, five_cues)
 
     _ = appoint(ann, sheet, "bo", "operator")
-    expect keyed_edit(bo, cues, action).status() == 403 and bo.get(cues).int_at("revision") == 5
+    expect keyed_edit(bo, sheet, action).status() == 403
+      and bo.get("{sheet}/cues").int_at("revision") == 5
     _ = appoint(ann, sheet, "bo", "assistant")
-    expect keyed_edit(bo, cues, action).int_at("revision") == 6
+    expect keyed_edit(bo, sheet, action).int_at("revision") == 6
   })
-}
-
-// Ann designs a sheet that has two cues, Bo assists her, Cy runs the desk, and Di isn't on the
-// crew.
-fn opening_night() -> (Text, TestClient, TestClient, TestClient, TestClient) {
-  (ann, bo, cy, di) = (sign_up("ann"), sign_up("bo"), sign_up("cy"), sign_up("di"))
-  sheet = new_sheet(ann)
-  _ = appoint(ann, sheet, "bo", "assistant")
-  _ = appoint(ann, sheet, "cy", "operator")
-  for levels in [`{"1":50}`, `{"2":70}`] {
-    expect ann.post("{sheet}/cues", `{"mode":"carry","levels":` + levels + "}").status() == 201
-  }
-
-  (sheet, ann, bo, cy, di)
 }
 
 fn consent(member: TestClient, sheet: Str) {
@@ -1183,6 +1171,10 @@ fn id_of(reader: TestClient, sheet: Str, name: Str) -> Text {
     else panic("they aren't on the crew")
 }
 
+fn dismiss(sender: TestClient, sheet: Str, name: Str) -> Reply {
+  sender.delete("{sheet}/crew/{id_of(sender, sheet, name)}")
+}
+
 fn refusal(reply: Reply) -> Text { "{reply.status()} {reply.text_at("error")}" }
 
 fn drop_history(sender: TestClient, sheet: Str, through: Int) -> Reply {
@@ -1195,12 +1187,11 @@ fn set_lamp_1(editor: TestClient, sheet: Str, level: Int) -> Reply {
 
 test "entries that the designer drops count as having dropped out of the history" with scenarios {
   with_server(() => {
-    (sheet, ann, _, _, _) = opening_night()
-    (cues, entries) =
-      ("{sheet}/cues", [60, 70, 80].map(level => set_lamp_1(ann, sheet, level).body))
-    was = ann.get(cues).body
+    Rehearsal { sheet, ann, .. } = rehearsal(two_cues)
+    entries = [60, 70, 80].map(level => set_lamp_1(ann, sheet, level).body)
+    was = ann.get("{sheet}/cues").body
     for _ in 0..2 { expect drop_history(ann, sheet, 3).status() == 204 }
-    expect ann.get(cues).body == was and ann.get(cues).int_at("revision") == 5
+    expect ann.get("{sheet}/cues").body == was and ann.get("{sheet}/cues").int_at("revision") == 5
 
     start([])
     for query in ["", "?since=3"] {
@@ -1208,16 +1199,16 @@ test "entries that the designer drops count as having dropped out of the history
     }
 
     expect refusal(ann.get("{sheet}/history?since=2")) == "410 history_gone"
-    expect refusal(undo(ann, cues, 3)) == "410 history_gone"
-    expect_conflict(ann, cues, () => cut(ann, cues, 2, seen: 2))
-    expect cut(ann, cues, 2, seen: 3).int_at("revision") == 6
-    expect undo(ann, cues, 5).int_at("revision") == 7 and look(ann, cues, 1) == `{"1":70}`
+    expect refusal(undo(ann, sheet, 3)) == "410 history_gone"
+    expect_conflict(ann, sheet, () => cut(ann, sheet, 2, seen: 2))
+    expect cut(ann, sheet, 2, seen: 3).int_at("revision") == 6
+    expect undo(ann, sheet, 5).int_at("revision") == 7 and look(ann, sheet, 1) == `{"1":70}`
   })
 }
 
 test "only the designer drops history, and never its latest entry" with scenarios {
   with_server(() => {
-    (sheet, ann, bo, cy, di) = opening_night()
+    Rehearsal { sheet, ann, bo, cy, di } = rehearsal(two_cues)
     was = ann.get("{sheet}/history").body
     expect [bo, cy, di].map(sender => drop_history(sender, sheet, 1).status()) == [403, 403, 404]
     for through in [2, 3, Int.max_value()] {
@@ -1236,13 +1227,13 @@ test "only the designer drops history, and never its latest entry" with scenario
 test "an undo that races a drop of its original is either made whole or told that it's gone"
     with scenarios {
   with_server(() => {
-    (sheet, ann, bo, _, _) = opening_night()
+    Rehearsal { sheet, ann, bo, .. } = rehearsal(two_cues)
     statuses = simulate(only: [], () => tasks.map_index(2, i => match i {
       0 => drop_history(ann, sheet, 1).status()
-      else => undo(bo, "{sheet}/cues", 1).status()
+      else => undo(bo, sheet, 1).status()
     }))
 
-    outcome = (statuses, order(bo, "{sheet}/cues"), bo.get("{sheet}/history").int_at("edits.size"))
+    outcome = (statuses, order(bo, sheet), bo.get("{sheet}/history").int_at("edits.size"))
     expect outcome == ([204, 200], [2], 2) or outcome == ([204, 410], [1, 2], 1)
   })
 }
@@ -1250,7 +1241,7 @@ test "an undo that races a drop of its original is either made whole or told tha
 test "whatever fails, a drop is saved whole or not at all" with scenarios {
   set_time_limit(5m)
   with_server(() => {
-    (sheet, ann, _, _, _) = opening_night()
+    Rehearsal { sheet, ann, .. } = rehearsal(two_cues)
     expect set_lamp_1(ann, sheet, 60).status() == 200
     reply = simulate(() => drop_history(ann, sheet, 2))
     first = ann.get("{sheet}/history").int_at("edits.0.revision")
@@ -1260,7 +1251,7 @@ test "whatever fails, a drop is saved whole or not at all" with scenarios {
 
 test "a safeguard that's misspelled or misplaced stops the write" with scenarios {
   with_server(() => {
-    (sheet, ann, bo, _, _) = opening_night()
+    Rehearsal { sheet, ann, bo, .. } = rehearsal(two_cues)
     expect set_lamp_1(bo, sheet, 80).status() == 200
     for (method, path, body) in [
       ("DELETE", "/cues/1?mode=carry&seenRevision=2", ""),
@@ -1330,7 +1321,7 @@ test "no write is carried out with part of its query or its body ignored" with s
   set_time_limit(5m)
   (write, nothing) = (each(writes), each("", `{}`, " \{ }\n"))
   with_server(() => {
-    (sheet, ann, bo, _, _) = opening_night()
+    Rehearsal { sheet, ann, bo, .. } = rehearsal(two_cues)
     consent(bo, sheet)
     sender = if write.route.ends_with("/consent") { bo } else { ann }
     path = write.route
@@ -1369,7 +1360,7 @@ const cy_designs = "ann assistant, bo assistant, cy designer"
 test "a handover changes two roles and nothing else, and outlasts a restart" with scenarios {
   restarts = each(false, true)
   with_server(() => {
-    (sheet, ann, bo, cy, _) = opening_night()
+    Rehearsal { sheet, ann, bo, cy, .. } = rehearsal(two_cues)
     consent(bo, sheet)
     paths = ["{sheet}/cues", "{sheet}/history"]
     was = paths.map(path => cy.get(path).body)
@@ -1393,29 +1384,29 @@ test "a handover changes two roles and nothing else, and outlasts a restart" wit
 
 test "the former designer has an assistant's rights, and the new one a designer's" with scenarios {
   with_server(() => {
-    (sheet, ann, bo, _, _) = opening_night()
+    Rehearsal { sheet, ann, bo, .. } = rehearsal(two_cues)
     consent(bo, sheet)
     add_di = `{"name":"di","role":"operator"}`
     expect hand_over(ann, sheet, "bo").status() == 200
     expect ann.delete(sheet).status() == 403 and ann.post("{sheet}/crew", add_di).status() == 403
-    expect ann.delete("{sheet}/crew/{id_of(ann, sheet, "cy")}").status() == 403
+    expect dismiss(ann, sheet, "cy").status() == 403
     expect hand_over(ann, sheet, "cy").status() == 403
     expect ann.patch("{sheet}/cues/1", `{"mode":"carry","label":"Dusk"}`).int_at("revision") == 3
 
-    expect undo(bo, "{sheet}/cues", 2).status() == 200
+    expect undo(bo, sheet, 2).status() == 200
     expect bo.post("{sheet}/crew", add_di).status() == 200
-    expect refusal(bo.delete("{sheet}/crew/{id_of(bo, sheet, "bo")}")) == "409 is_designer"
+    expect refusal(dismiss(bo, sheet, "bo")) == "409 is_designer"
   })
 }
 
 test "the former designer can leave, and keeps their other sheets" with scenarios {
   with_server(() => {
-    (sheet, ann, bo, _, _) = opening_night()
+    Rehearsal { sheet, ann, bo, .. } = rehearsal(two_cues)
     consent(bo, sheet)
     other = new_sheet(ann)
     _ = appoint(ann, other, "bo", "assistant")
     expect hand_over(ann, sheet, "bo").status() == 200
-    expect ann.delete("{sheet}/crew/{id_of(ann, sheet, "ann")}").status() == 204
+    expect dismiss(ann, sheet, "ann").status() == 204
     expect ann.get("{sheet}/cues").status() == 404 and bo.delete(sheet).status() == 204
     expect roles(ann, other) == "ann designer, bo assistant"
   })
@@ -1423,7 +1414,7 @@ test "the former designer can leave, and keeps their other sheets" with scenario
 
 test "an operator can be handed a sheet, and hand it back" with scenarios {
   with_server(() => {
-    (sheet, ann, _, cy, _) = opening_night()
+    Rehearsal { sheet, ann, cy, .. } = rehearsal(two_cues)
     consent(cy, sheet)
     expect hand_over(ann, sheet, "cy").status() == 200
     expect cy.post("{sheet}/cues", `{"mode":"carry"}`).status() == 201
@@ -1435,7 +1426,7 @@ test "an operator can be handed a sheet, and hand it back" with scenarios {
 
 test "only the designer can hand a sheet over, and only to another of its crew" with scenarios {
   with_server(() => {
-    (sheet, ann, bo, cy, di) = opening_night()
+    Rehearsal { sheet, ann, bo, cy, di } = rehearsal(two_cues)
     for name in ["ann", "bo", "cy", "di", "nobody", ""] {
       expect [bo, cy, di].map(sender => hand_over(sender, sheet, name).status()) == [403, 403, 404]
     }
@@ -1456,7 +1447,7 @@ fn expect_no_consent(designer: TestClient, sheet: Str, name: Str) {
 test "a handover needs its receiver's own consent, for that sheet, and still standing"
     with scenarios {
   with_server(() => {
-    (sheet, ann, bo, cy, di) = opening_night()
+    Rehearsal { sheet, ann, bo, cy, di } = rehearsal(two_cues)
     expect_no_consent(ann, sheet, "bo")
     consent(cy, sheet)
     expect_no_consent(ann, sheet, "bo")
@@ -1472,7 +1463,7 @@ test "a handover needs its receiver's own consent, for that sheet, and still sta
 
     for remover in [bo, ann] {
       consent(bo, sheet)
-      expect remover.delete("{sheet}/crew/{id_of(bo, sheet, "bo")}").status() == 204
+      expect dismiss(remover, sheet, "bo").status() == 204
       _ = appoint(ann, sheet, "bo", "assistant")
       expect_no_consent(ann, sheet, "bo")
     }
@@ -1488,7 +1479,7 @@ test "a handover needs its receiver's own consent, for that sheet, and still sta
 
 test "consent outlasts a change of role and a restart, but not a handover" with scenarios {
   with_server(() => {
-    (sheet, ann, bo, _, _) = opening_night()
+    Rehearsal { sheet, ann, bo, .. } = rehearsal(two_cues)
     consent(bo, sheet)
     _ = appoint(ann, sheet, "bo", "operator")
     start([])
@@ -1502,21 +1493,21 @@ test "consent outlasts a change of role and a restart, but not a handover" with 
 
 test "a retry doesn't give again a consent that has been withdrawn" with scenarios {
   with_server(() => {
-    (sheet, ann, bo, _, _) = opening_night()
+    Rehearsal { sheet, ann, bo, .. } = rehearsal(two_cues)
     keyed = bo.with_header("idempotency-key", "consent")
     consent(keyed, sheet)
     expect bo.delete("{sheet}/consent").status() == 204
     consent(keyed, sheet)
     expect_no_consent(ann, sheet, "bo")
 
-    expect bo.delete("{sheet}/crew/{id_of(bo, sheet, "bo")}").status() == 204
+    expect dismiss(bo, sheet, "bo").status() == 204
     expect keyed.post("{sheet}/consent", "").status() == 404
   })
 }
 
 test "of a simultaneous handover and withdrawal of consent, just one is accepted" with scenarios {
   with_server(() => {
-    (sheet, ann, bo, _, _) = opening_night()
+    Rehearsal { sheet, ann, bo, .. } = rehearsal(two_cues)
     consent(bo, sheet)
     calls = [
       ann.new_request("POST", "{sheet}/designer", `{"name":"bo"}`),
@@ -1532,7 +1523,7 @@ test "of a simultaneous handover and withdrawal of consent, just one is accepted
 test "a handover reads a name as adding someone to the crew does" with scenarios {
   (typed, name) = each(("BO", "bo"), (" bo ", "bo"), ("Eve@Example.com", "eve@example.com"))
   with_server(() => {
-    (sheet, ann, bo, _, _) = opening_night()
+    Rehearsal { sheet, ann, bo, .. } = rehearsal(two_cues)
     eve = sign_up("eve@example.com")
     place = appoint(ann, sheet, typed, "operator")
     consent(if name == "bo" { bo } else { eve }, sheet)
@@ -1545,7 +1536,7 @@ test "a handover reads a name as adding someone to the crew does" with scenarios
 test "a retried handover gets the first reply while its sender is on the crew, and isn't repeated"
     with scenarios {
   with_server(() => {
-    (sheet, ann, bo, _, _) = opening_night()
+    Rehearsal { sheet, ann, bo, .. } = rehearsal(two_cues)
     consent(bo, sheet)
     keyed = ann.with_header("idempotency-key", "handover")
     (first, retry) = (hand_over(keyed, sheet, "bo"), hand_over(keyed, sheet, "bo"))
@@ -1566,7 +1557,7 @@ test "a retried handover gets the first reply while its sender is on the crew, a
 
 test "of simultaneous handovers, just one is accepted" with scenarios {
   with_server(() => {
-    (sheet, ann, bo, cy, _) = opening_night()
+    Rehearsal { sheet, ann, bo, cy, .. } = rehearsal(two_cues)
     for heir in [bo, cy] { consent(heir, sheet) }
     statuses = simulate(
       only: [],
@@ -1580,7 +1571,7 @@ test "of simultaneous handovers, just one is accepted" with scenarios {
 test "a handover can't give its new designer more than 100 sheets, and frees a place for the former"
     with scenarios {
   with_server(() => {
-    (sheet, ann, bo, _, _) = opening_night()
+    Rehearsal { sheet, ann, bo, .. } = rehearsal(two_cues)
     consent(bo, sheet)
     spare = new_sheet(bo)
     for _ in 1..100 { _ = (new_sheet(ann), new_sheet(bo)) }
@@ -1633,7 +1624,7 @@ test "of simultaneous handovers to someone with room for one sheet, just one is 
 
 test "a sheet keeps a designer if it's handed to someone just as they leave" with scenarios {
   with_server(() => {
-    (sheet, ann, bo, _, _) = opening_night()
+    Rehearsal { sheet, ann, bo, .. } = rehearsal(two_cues)
     consent(bo, sheet)
     calls = [
       ann.new_request("POST", "{sheet}/designer", `{"name":"bo"}`),
@@ -1650,7 +1641,7 @@ test "a sheet keeps a designer if it's handed to someone just as they leave" wit
 test "whatever fails, a handover is saved whole or not at all, and can be retried" with scenarios {
   set_time_limit(5m)
   with_server(() => {
-    (sheet, ann, bo, _, _) = opening_night()
+    Rehearsal { sheet, ann, bo, .. } = rehearsal(two_cues)
     consent(bo, sheet)
     keyed = ann.with_header("idempotency-key", "handover")
     reply = simulate(() => hand_over(keyed, sheet, "bo"))
@@ -1708,7 +1699,7 @@ test "any run of handovers and crew changes goes as the model says, and touches 
 ) with scenarios {
   set_time_limit(5m)
   with_server(() => {
-    (sheet, ann, bo, cy, di) = opening_night()
+    Rehearsal { sheet, ann, bo, cy, di } = rehearsal(two_cues)
     other = new_sheet(ann)
     for name in ["bo", "cy", "di"] { _ = appoint(ann, other, name, "operator") }
     ids = Person.all.map(person => id_of(ann, other, person.name))
@@ -1755,14 +1746,14 @@ fn set_up_production(name: Str) -> Customer {
   _ = appoint(designer, sheet, "{name}_assistant", "assistant")
   _ = appoint(designer, sheet, "{name}_operator", "operator")
   spare_place = appoint(designer, sheet, "{name}_spare", "assistant")
-  cues = write_show(designer, sheet)
-  _ = designer.patch("{cues}/2", `{"mode":"cue_only","levels":{"1":10,"2":20}}`)
-  _ = set_levels(designer, "{cues}/1", `{"1":50,"2":30}`, seen: `{"1":50,"2":30}`)
+  write_show(designer, sheet, five_cues)
+  _ = designer.patch("{sheet}/cues/2", `{"mode":"cue_only","levels":{"1":10,"2":20}}`)
+  _ = set_levels(designer, sheet, 1, `{"1":50,"2":30}`, seen: `{"1":50,"2":30}`)
   _ = assistant.patch(
-    "{cues}/1",
+    "{sheet}/cues/1",
     json.object().put("mode", "carry").put("label", "A cue by {name}").finish(),
   )
-  _ = undo(assistant, cues, 7)
+  _ = undo(assistant, sheet, 7)
   _ = drop_history(designer, sheet, 1)
   for member in [spare, assistant, operator] { consent(member, sheet) }
   _ = operator.delete("{sheet}/consent")
@@ -1810,15 +1801,15 @@ test "someone who isn't on a sheet's crew can't tell that it exists" with scenar
   set_time_limit(5m)
   two_worlds.run(with_server, worlds => {
     (ann, bo) = (sign_up("ann"), sign_up("bo"))
-    _ = write_show(bo, new_sheet(bo))
+    write_show(bo, new_sheet(bo), five_cues)
     hand_over_and_back(bo, ann)
     _ = worlds.secretly(owner: ann, outsiders: [bo, anonymous()], () => {
       created = ann.post("/sheets", `{"title":"Lear"}`)
-      _ = write_show(ann, "/sheets/{created.text_at("id")}")
+      write_show(ann, "/sheets/{created.text_at("id")}", five_cues)
       created
     })
 
-    _ = write_show(bo, new_sheet(bo))
+    write_show(bo, new_sheet(bo), five_cues)
     worlds.also_get(["/sheets?limit=1"])
   })
 }
@@ -1829,13 +1820,13 @@ test "someone who has been dismissed can't tell that the sheet has changed since
     (ann, bo, _) = (sign_up("ann"), sign_up("bo"), sign_up("cy"))
     sheet = new_sheet(ann)
     place = appoint(ann, sheet, "bo", "assistant")
-    cues = write_show(bo, sheet)
+    write_show(bo, sheet, five_cues)
     expect ann.delete(place).status() == 204
     hand_over_and_back(bo, ann)
     _ = worlds.secretly(owner: ann, outsiders: [bo], () => {
       _ = appoint(ann, sheet, "cy", "operator")
-      expect ann.delete("{cues}/1?mode=cue_only").status() == 200
-      ann.post(cues, `{"mode":"carry","label":"Surprise"}`)
+      expect ann.delete("{sheet}/cues/1?mode=cue_only").status() == 200
+      ann.post("{sheet}/cues", `{"mode":"carry","label":"Surprise"}`)
     })
   })
 }

@@ -29,7 +29,7 @@ fn body(writing: Writing, mode: Str, before: Int?) -> Text {
   })
 }
 
-pub fn send(editor: TestClient, cues: Str, call: Call) -> Reply {
+pub fn send(editor: TestClient, sheet: Str, call: Call) -> Reply {
   match call {
     :add(_, before, writing, mode) => {
       // A new cue has no level to remove, so it takes no null.
@@ -38,13 +38,13 @@ pub fn send(editor: TestClient, cues: Str, call: Call) -> Reply {
         if setting is :inherit { setting = :unnamed }
       }
 
-      editor.post(cues, body(new, mode.name, before))
+      editor.post("{sheet}/cues", body(new, mode.name, before))
     }
-    :change(id, writing, mode) => editor.patch("{cues}/{id}", body(writing, mode.name, none))
-    :remove(id, mode) => editor.delete("{cues}/{id}?mode={mode.name}")
-    :move(id, before) => editor.post("{cues}/{id}/move", json.encode(Destination { before }))
+    :change(id, writing, mode) => editor.patch("{sheet}/cues/{id}", body(writing, mode.name, none))
+    :remove(id, mode) => editor.delete("{sheet}/cues/{id}?mode={mode.name}")
+    :move(id, before) => editor.post("{sheet}/cues/{id}/move", json.encode(Destination { before }))
     :undo(revision) | :conflicting_undo(revision) =>
-      editor.post(cues.replace("/cues", "/history/{revision}/undo"), "")
+      editor.post("{sheet}/history/{revision}/undo", "")
   }
 }
 
