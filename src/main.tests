@@ -9,13 +9,28 @@ import ./model { Model, Place, Step, Writing }
 import ./model_json { Entry, expected_cue, expected_entry, expected_list }
 import ./state { Action }
 import ./tracking { Mode }
+import ./scenes/helpers {
+  Colleague, Rehearsal, ann_designs, appoint, bo_designs, consent, cut, cy_designs, dim_lamp_1,
+  dismiss, drop_history, expect_conflict, expect_no_consent, five_cues, hand_over, id_of,
+  keyed_edit, look, new_sheet, order, refusal, rehearsal, relabel_often, roles, set_lamp_1,
+  set_levels, sign_up, three_cues, two_cues, undo, write_show, written,
+}
 
-fn with_server(scenario: fn()) { scenarios.run(main, scenario) }
+pub fn with_server(scenario: fn()) { scenarios.run(main, scenario) }
 
-fn saved_files() -> Map<Text, List<u8>> { scenarios.main_host().edit_disk(disk => copy disk.files) }
+pub fn with_settings(variables: [Str], scenario: fn()) {
+  scenarios.run(main, settings: variables, scenario)
+}
+
+// The scenario has to start the server itself.
+pub fn with_stopped_server(scenario: fn()) { scenarios.run(main, autostart: false, scenario) }
+
+pub fn saved_files() -> Map<Text, List<u8>> {
+  scenarios.main_host().edit_disk(disk => copy disk.files)
+}
 
 // Counts the rows of cues, even any that no route would show. The server is stopped meanwhile.
-fn saved_cue_count() -> Int {
+pub fn saved_cue_count() -> Int {
   scenarios.kill()
   count = scenarios.main_host().run_function(() => {
     opened = saved_state_disk.open_in(database, "data") catch _ { panic("the data doesn't open") }
@@ -26,10 +41,6 @@ fn saved_cue_count() -> Int {
   count
 }
 
-fn sign_up(name: Str) -> TestClient {
-  as_user(name).with_login(anonymous().post("/join", "name={name}&password={name}+password", :form))
-}
-
 test "a member can start a sheet that has a title" with scenarios {
   with_server(() => {
     ann = sign_up("ann")
@@ -38,11 +49,6 @@ test "a member can start a sheet that has a title" with scenarios {
     expect ann.post("/sheets", `{"title":""}`).status() == 400
     expect anonymous().post("/sheets", `{"title":"Hamlet"}`).status() == 401
   })
-}
-
-// Starts a sheet, and returns its path.
-fn new_sheet(designer: TestClient) -> Text {
-  "/sheets/{designer.post("/sheets", `{"title":"Hamlet"}`).text_at("id")}"
 }
 
 test "members list and delete only their own sheets" with scenarios {
@@ -71,9 +77,7 @@ test "a token stops working once its member logs out" with scenarios {
 
 const stage_door_key = "stage-door-key-2027"
 
-fn with_join_code(scenario: fn()) {
-  scenarios.run(main, settings: ["JOIN_CODE={stage_door_key}"], scenario)
-}
+fn with_join_code(scenario: fn()) { with_settings(["JOIN_CODE={stage_door_key}"], scenario) }
 
 data Applicant is json.Json { name: Text, password: Text = "a long password", code: Text? }
 
@@ -145,7 +149,7 @@ test "a join code that's empty, padded or unreadable is a wrong one" with scenar
 
 test "the server starts only if its join code has 16 characters, and says so" with scenarios {
   (letter, too_few) = (each("k", "é"), each(0, 15))
-  scenarios.run(main, autostart: false, () => {
+  with_stopped_server(() => {
     refused = scenarios.run_command("JOIN_CODE={letter.repeat(too_few)}")
     expect refused.exit_code == 2
     expect refused.stderr.contains("JOIN_CODE: must have at least 16 characters")
@@ -157,7 +161,7 @@ test "the server starts only if its join code has 16 characters, and says so" wi
 }
 
 test "the join code reaches no reply, log or file" with scenarios {
-  scenarios.run(main, autostart: false, () => {
+  with_stopped_server(() => {
     since = scenarios.checkpoint()
     start(["JOIN_CODE={stage_door_key}"])
     keyed = anonymous().with_header("idempotency-key", "join")
@@ -208,12 +212,6 @@ test "titles, labels, pages and a designer's sheets may reach their limits, but 
   })
 }
 
-// Returns the member's path in the crew.
-fn appoint(designer: TestClient, sheet: Str, name: Str, role: Str) -> Text {
-  body = json.object().put("name", name).put("role", role).finish()
-  "{sheet}/crew/{designer.post("{sheet}/crew", body).text_at("id")}"
-}
-
 test "the designer chooses the crew, and the others can only leave" with scenarios {
   with_server(() => {
     (ann, bo, cy) = (sign_up("ann"), sign_up("bo"), sign_up("cy"))
@@ -260,42 +258,6 @@ test "a crew has at most 200 people, whose roles can still change" with scenario
     expect ann.post("{sheet}/crew", `{"name":"hand1","role":"assistant"}`).status() == 200
     expect ann.get("{sheet}/crew").int_at("crew.size") == 200
   })
-}
-
-const two_cues: List<Text> = [
-  `{"mode":"carry","levels":{"1":50}}`,
-  `{"mode":"carry","levels":{"2":70}}`,
-]
-
-const three_cues: List<Text> = two_cues + [`{"mode":"carry","levels":{"3":20}}`]
-
-const five_cues: List<Text> = [
-  `{"mode":"carry","label":"Preset","levels":{"2":30,"1":50}}`,
-  `{"mode":"carry","label":"Ghost","levels":{"3":70}}`,
-  `{"mode":"carry","label":"Watch"}`,
-  `{"mode":"carry","label":"Dawn","levels":{"1":90}}`,
-  `{"mode":"carry","label":"Act 2","barrier":true,"levels":{"4":100}}`,
-]
-
-// On a new sheet, the cues' ids and their revisions both count up from 1.
-fn write_show(editor: TestClient, sheet: Str, show: [Text]) {
-  for cue in show { expect editor.post("{sheet}/cues", cue).status() == 201 }
-}
-
-// Ann designs the sheet, Bo assists her, Cy is its operator, and Di isn't on the crew.
-data Rehearsal { sheet: Text, ann: TestClient, bo: TestClient, cy: TestClient, di: TestClient }
-
-fn rehearsal(show: [Text]) -> Rehearsal {
-  (ann, bo, cy, di) = (sign_up("ann"), sign_up("bo"), sign_up("cy"), sign_up("di"))
-  sheet = new_sheet(ann)
-  _ = appoint(ann, sheet, "bo", "assistant")
-  _ = appoint(ann, sheet, "cy", "operator")
-  write_show(ann, sheet, show)
-  Rehearsal { sheet, ann, bo, cy, di }
-}
-
-fn look(client: TestClient, sheet: Str, id: Int) -> Text {
-  client.get("{sheet}/cues/{id}").json_at("look")
 }
 
 test "an operator gets a cue's complete state and what changed, but can't edit" with scenarios {
@@ -483,19 +445,6 @@ test "a label or a barrier that has changed since it was seen isn't overwritten"
   })
 }
 
-// The edit is refused, and leaves the cues, the revision and the history as they were.
-fn expect_conflict(reader: TestClient, sheet: Str, send_edit: fn() -> Reply) {
-  paths = ["{sheet}/cues", "{sheet}/history"]
-  was = paths.map(path => reader.get(path).body)
-  refused = send_edit()
-  expect refusal(refused) == "409 edit_conflict"
-  expect paths.map(path => reader.get(path).body) == was
-}
-
-fn cut(editor: TestClient, sheet: Str, id: Int, seen: Int, mode: Mode = :carry) -> Reply {
-  editor.delete("{sheet}/cues/{id}?mode={mode.name}&seen_revision={seen}")
-}
-
 test "a cut is refused until its author has seen the cue's latest work" with scenarios {
   with_server(() => {
     Rehearsal { sheet, ann, bo, .. } = rehearsal(three_cues)
@@ -535,13 +484,6 @@ test "a cut has to have seen its cue added, and a label that was put back" with 
   })
 }
 
-fn relabel_often(editor: TestClient, sheet: Str, edits: Int) {
-  for number in 0..edits {
-    relabel = json.object().put("mode", "carry").put("label", "Take {number}").finish()
-    expect editor.patch("{sheet}/cues/1", relabel).status() == 200
-  }
-}
-
 test "a cut is refused once the history has lost an edit that it hasn't seen" with scenarios {
   set_time_limit(5m)
   (edits, status) = each((5_000, 200), (5_001, 409))
@@ -563,11 +505,6 @@ test "of a simultaneous change and cut of one cue, just one is accepted" with sc
     statuses = simulate(only: [], () => tasks.map_index(2, i => calls[i].send().status()))
     expect statuses == [200, 409] or statuses == [404, 200]
   })
-}
-
-fn set_levels(editor: TestClient, sheet: Str, id: Int, levels: Str, seen: Str) -> Reply {
-  body = `{"mode":"carry","levels":` + levels + `,"seen":{"levels":` + seen + "}}"
-  editor.patch("{sheet}/cues/{id}", body)
 }
 
 test "a stale null doesn't remove a level that was fixed at its inherited value" with scenarios {
@@ -626,10 +563,6 @@ test "the history says who changed what, a page at a time" with scenarios {
   })
 }
 
-fn undo(editor: TestClient, sheet: Str, revision: Int) -> Reply {
-  editor.post("{sheet}/history/{revision}/undo", "")
-}
-
 test "a change is undone once what it altered is as it left it, and the rest of its cue stays"
     with scenarios {
   with_server(() => {
@@ -676,13 +609,6 @@ test "an add is undone only while its cue is as it was added" with scenarios {
     for revision in [4, 2] { expect undo(ann, sheet, revision).status() == 200 }
     expect ann.get("{sheet}/cues").int_at("cues.size") == 1 and look(ann, sheet, 3) == `{"3":20}`
   })
-}
-
-fn written(reader: TestClient, sheet: Str) -> Text { reader.get("{sheet}/cues").json_at("cues") }
-
-fn order(reader: TestClient, sheet: Str) -> List<Int> {
-  listed = reader.get("{sheet}/cues")
-  List.filled_by(listed.int_at("cues.size"), at => listed.int_at("cues.{at}.id"))
 }
 
 test "a cut cue returns as it was, but only once" with scenarios {
@@ -734,7 +660,6 @@ test "a move is undone unless a cue has come between its old neighbors or its ne
 }
 
 const try_in_one_cue = `{"mode":"cue_only","levels":{"1":80}}`
-const dim_lamp_1 = `{"mode":"carry","levels":{"1":30}}`
 
 test "undoing a cue-only change releases its restoring level, so a later change carries"
     with scenarios {
@@ -1079,17 +1004,6 @@ type Production = edited | other
 type Upheaval = made_assistant | made_operator | dismissed | leaves | sheet_deleted
 type Upheavals = List<(Production, Upheaval)> where it.size <= 6
 
-fn keyed_edit(editor: TestClient, sheet: Str, action: Action) -> Reply {
-  keyed = editor.with_header("idempotency-key", "edit")
-  match action {
-    :add => keyed.post("{sheet}/cues", `{"mode":"carry"}`)
-    :change => keyed.patch("{sheet}/cues/2", `{"mode":"cue_only","levels":{"1":100}}`)
-    :remove => keyed.delete("{sheet}/cues/2?mode=cue_only")
-    :move => keyed.post("{sheet}/cues/2/move", `{"before":1}`)
-    :undo => undo(keyed, sheet, 5)
-  }
-}
-
 test "a retry gets the first reply just while its author is on that sheet's crew" (
   action: Action,
   upheavals: Upheavals,
@@ -1145,44 +1059,6 @@ test "a change of role applies to the very next edit" with scenarios {
     _ = appoint(ann, sheet, "bo", "assistant")
     expect keyed_edit(bo, sheet, action).int_at("revision") == 6
   })
-}
-
-fn consent(member: TestClient, sheet: Str) {
-  expect member.post("{sheet}/consent", "").status() == 204
-}
-
-fn hand_over(sender: TestClient, sheet: Str, name: Str) -> Reply {
-  sender.post("{sheet}/designer", json.object().put("name", name).finish())
-}
-
-data Colleague is json.Json { id: Text, name: Text, role: Text }
-
-fn crew_of(reader: TestClient, sheet: Str) -> List<Colleague> {
-  json.try_decode<List<Colleague>>(reader.get("{sheet}/crew").json_at("crew"))
-    else panic("the crew can't be read")
-}
-
-fn roles(reader: TestClient, sheet: Str) -> Text {
-  crew_of(reader, sheet).map(member => "{member.name} {member.role}").sorted().join(", ")
-}
-
-fn id_of(reader: TestClient, sheet: Str, name: Str) -> Text {
-  crew_of(reader, sheet).first_where(member => member.name == name)?.id
-    else panic("they aren't on the crew")
-}
-
-fn dismiss(sender: TestClient, sheet: Str, name: Str) -> Reply {
-  sender.delete("{sheet}/crew/{id_of(sender, sheet, name)}")
-}
-
-fn refusal(reply: Reply) -> Text { "{reply.status()} {reply.text_at("error")}" }
-
-fn drop_history(sender: TestClient, sheet: Str, through: Int) -> Reply {
-  sender.delete("{sheet}/history?through={through}")
-}
-
-fn set_lamp_1(editor: TestClient, sheet: Str, level: Int) -> Reply {
-  editor.patch("{sheet}/cues/1", `{"mode":"carry","levels":{"1":` + "{level}}}")
 }
 
 test "entries that the designer drops count as having dropped out of the history" with scenarios {
@@ -1353,10 +1229,6 @@ test "no write is carried out with part of its query or its body ignored" with s
   })
 }
 
-const ann_designs = "ann designer, bo assistant, cy operator"
-const bo_designs = "ann assistant, bo designer, cy operator"
-const cy_designs = "ann assistant, bo assistant, cy designer"
-
 test "a handover changes two roles and nothing else, and outlasts a restart" with scenarios {
   restarts = each(false, true)
   with_server(() => {
@@ -1438,10 +1310,6 @@ test "only the designer can hand a sheet over, and only to another of its crew" 
     expect ann.post("{sheet}/crew", `{"name":"bo","role":"designer"}`).status() == 400
     expect roles(ann, sheet) == ann_designs
   })
-}
-
-fn expect_no_consent(designer: TestClient, sheet: Str, name: Str) {
-  expect refusal(hand_over(designer, sheet, name)) == "409 no_consent"
 }
 
 test "a handover needs its receiver's own consent, for that sheet, and still standing"
