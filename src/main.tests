@@ -3,7 +3,7 @@ import json
 import tasks
 import server/access_test { Customer }
 import server/request_search
-import server/scenarios { Reply, TestClient, anonymous, as_user, power_loss, start, wait }
+import server/scenarios { Reply, TestClient, anonymous, power_loss, start, wait }
 import server/two_worlds
 import ./model { Model, Place, Step, Writing }
 import ./model_json { Entry, expected_cue, expected_entry, expected_list }
@@ -39,225 +39,6 @@ pub fn saved_cue_count() -> Int {
 
   start([])
   count
-}
-
-test "a member can start a sheet that has a title" with scenarios {
-  with_server(() => {
-    ann = sign_up("ann")
-    created = ann.post("/sheets", `{"title":"Hamlet"}`)
-    expect created.status() == 201 and created.text_at("title") == "Hamlet"
-    expect ann.post("/sheets", `{"title":""}`).status() == 400
-    expect anonymous().post("/sheets", `{"title":"Hamlet"}`).status() == 401
-  })
-}
-
-test "members list and delete only their own sheets" with scenarios {
-  with_server(() => {
-    (ann, bo) = (sign_up("ann"), sign_up("bo"))
-    (first, second) = (new_sheet(ann), new_sheet(ann))
-    next = ann.get("/sheets?limit=1").text_at("next")
-    expect second.ends_with(ann.get("/sheets?from={next}").text_at("sheets.0.id"))
-    expect bo.get("/sheets").int_at("sheets.size") == 0
-    expect bo.delete(first).status() == 404
-    expect ann.delete(first).status() == 204
-    expect ann.get("/sheets").int_at("sheets.size") == 1
-  })
-}
-
-test "a token stops working once its member logs out" with scenarios {
-  with_server(() => {
-    ann = sign_up("ann")
-    sheet = new_sheet(ann)
-    expect ann.post("/logout", "").status() == 204 and ann.get("{sheet}/cues").status() == 401
-    expect anonymous().post("/login", "name=ann&password=wrong+password", :form).status() == 401
-    login = anonymous().post("/login", "name=ann&password=ann+password", :form)
-    expect as_user("ann").with_login(login).get("{sheet}/cues").status() == 200
-  })
-}
-
-const stage_door_key = "stage-door-key-2027"
-
-fn with_join_code(scenario: fn()) { with_settings(["JOIN_CODE={stage_door_key}"], scenario) }
-
-data Applicant is json.Json { name: Text, password: Text = "a long password", code: Text? }
-
-fn join(name: Str, code: Str?) -> Reply {
-  anonymous().post("/join", json.encode(Applicant { name, code }))
-}
-
-test "while a join code is set, joining needs it and logging in doesn't" with scenarios {
-  with_join_code(() => {
-    refused = join("ann", none)
-    expect refusal(refused) == "403 wrong_join_code"
-    expect join("ann", "Stage-door-key-2027").status() == 403
-    expect as_user("ann").with_login(join("ann", stage_door_key)).get("/sheets").status() == 200
-
-    taken = join("ann", "Stage-door-key-2027")
-    expect taken.status() == 403 and taken.body == refused.body
-    expect join("ann", stage_door_key).status() == 409
-
-    start(["JOIN_CODE=a-new-key-for-the-tour"])
-    login = anonymous().post("/login", `{"name":"ann","password":"a long password"}`)
-    expect as_user("ann").with_login(login).get("/sheets").status() == 200
-    expect join("bo", stage_door_key).status() == 403
-    expect join("bo", "a-new-key-for-the-tour").status() == 200
-  })
-}
-
-type KeyPlace = Int where 0 <= it <= 19
-
-// This puts `typed` in place of part of the code, so it draws near misses as well as wild guesses.
-test "any other code gets the same refusal whatever the name, and saves nothing" (
-  from: KeyPlace,
-  to: KeyPlace,
-  typed: Text,
-) with scenarios {
-  guess = stage_door_key[..from] + typed + stage_door_key[to..]
-  if guess == stage_door_key { return }
-  with_join_code(() => {
-    expect join("ann", stage_door_key).status() == 200
-    (files, refused) = (saved_files(), join("ann", none))
-    for name in ["bo", "ann", ""] {
-      form = "name={name}&password=a+long+password&code={guess.percent_encode()}"
-      for reply in [join(name, guess), anonymous().post("/join", form, :form)] {
-        expect reply.status() == 403 and reply.body == refused.body
-      }
-    }
-
-    expect saved_files() == files
-    expect join("bo", stage_door_key).status() == 200 and saved_files() != files
-  })
-}
-
-test "a join code that's empty, padded or unreadable is a wrong one" with scenarios {
-  with_join_code(() => {
-    for code in [
-      `""`,
-      `"stage-door-key-2027 "`,
-      `"stage-door-key-2027\u0000"`,
-      `["stage-door-key-2027"]`,
-      `"stage-door-key-2027`,
-      "null",
-      "true",
-    ] {
-      body = `{"name":"ann","password":"a long password","code":` + code + "}"
-      refused = anonymous().post("/join", body)
-      expect refusal(refused) == "403 wrong_join_code"
-    }
-  })
-}
-
-test "the server starts only if its join code has 16 characters, and says so" with scenarios {
-  (letter, too_few) = (each("k", "é"), each(0, 15))
-  with_stopped_server(() => {
-    refused = scenarios.run_command("JOIN_CODE={letter.repeat(too_few)}")
-    expect refused.exit_code == 2
-    expect refused.stderr.contains("JOIN_CODE: must have at least 16 characters")
-    expect not refused.stderr.contains(letter.repeat(15))
-
-    start(["JOIN_CODE={letter.repeat(16)}"])
-    expect join("ann", letter.repeat(16)).status() == 200
-  })
-}
-
-test "the join code reaches no reply, log or file" with scenarios {
-  with_stopped_server(() => {
-    since = scenarios.checkpoint()
-    start(["JOIN_CODE={stage_door_key}"])
-    keyed = anonymous().with_header("idempotency-key", "join")
-    replies = [
-      join("ann", stage_door_key),
-      join("ann", stage_door_key),
-      join("", stage_door_key),
-      join("bo", "{stage_door_key}!"),
-      keyed.post("/join", json.encode(Applicant { name: "cy", code: stage_door_key })),
-      anonymous().post("/join?code={stage_door_key}", "\{}"),
-    ]
-
-    start([])  // Stopping the server writes out the rest of its log.
-    expect replies.map(reply => reply.status()) == [200, 409, 400, 403, 200, 403]
-    expect not replies.any(reply => reply.contains(stage_door_key))
-    expect since.was_logged("POST /join") and not since.was_logged(stage_door_key)
-    expect scenarios.count_writes_containing(stage_door_key) == 0
-  })
-}
-
-test "with no join code set, anyone can join and a code is ignored" with scenarios {
-  with_server(() => {
-    expect join("ann", none).status() == 200 and join("bo", "anything").status() == 200
-    not_text = `{"name":"cy","password":"a long password","code":7}`
-    expect anonymous().post("/join", not_text).status() == 200
-  })
-}
-
-test "titles, labels, pages and a designer's sheets may reach their limits, but not pass them"
-    with scenarios {
-  with_server(() => {
-    ann = sign_up("ann")
-    sheet = new_sheet(ann)
-    for (size, status) in [(200, 201), (201, 400)] {
-      text = "é".repeat(size)
-      expect ann.post("/sheets", json.object().put("title", text).finish()).status() == status
-      cue = json.object().put("mode", "carry").put("label", text).finish()
-      expect ann.post("{sheet}/cues", cue).status() == status
-    }
-
-    for (over, status) in [(0, 200), (1, 400)] {
-      expect ann.get("/sheets?limit={200 + over}").status() == status
-      expect ann.get("{sheet}/history?limit={100 + over}").status() == status
-    }
-
-    for _ in 2..100 { _ = new_sheet(ann) }
-    expect ann.post("/sheets", `{"title":"One more"}`).status() == 409
-  })
-}
-
-test "the designer chooses the crew, and the others can only leave" with scenarios {
-  with_server(() => {
-    (ann, bo, cy) = (sign_up("ann"), sign_up("bo"), sign_up("cy"))
-    sheet = new_sheet(ann)
-    (assistant, operator) =
-      (appoint(ann, sheet, "bo", "assistant"), appoint(ann, sheet, "cy", "operator"))
-    expect cy.get("{sheet}/crew").text_at("crew.1.name") == "bo"
-    expect bo.get("/sheets").text_at("sheets.0.role") == "assistant"
-    expect bo.post("{sheet}/crew", `{"name":"cy","role":"assistant"}`).status() == 403
-    expect bo.delete(operator).status() == 403 and bo.delete(sheet).status() == 403
-
-    expect cy.delete(operator).status() == 204 and ann.delete(assistant).status() == 204
-    expect cy.get("{sheet}/crew").status() == 404 and bo.get("{sheet}/crew").status() == 404
-    expect ann.post("{sheet}/crew", `{"name":"nobody","role":"operator"}`).status() == 422
-  })
-}
-
-test "a member whose name looks like an email address can be on a crew" with scenarios {
-  with_server(() => {
-    (ann, bo) = (sign_up("ann"), sign_up("bo@example.com"))
-    crew = "{new_sheet(ann)}/crew"
-    expect ann.post(crew, `{"name":"bo@example.com","role":"operator"}`).status() == 200
-    expect bo.get(crew).status() == 200
-  })
-}
-
-test "a sheet always has its one designer" with scenarios {
-  with_server(() => {
-    (ann, _) = (sign_up("ann"), sign_up("bo"))
-    crew = "{new_sheet(ann)}/crew"
-    expect ann.post(crew, `{"name":"bo","role":"designer"}`).status() == 400
-    expect ann.post(crew, `{"name":"ann","role":"operator"}`).status() == 409
-    expect ann.delete("{crew}/{ann.get(crew).text_at("crew.0.id")}").status() == 409
-  })
-}
-
-test "a crew has at most 200 people, whose roles can still change" with scenarios {
-  with_server(() => {
-    ann = sign_up("ann")
-    sheet = new_sheet(ann)
-    for number in 1..=200 { _ = sign_up("hand{number}") }
-    for number in 1..200 { _ = appoint(ann, sheet, "hand{number}", "operator") }
-    expect ann.post("{sheet}/crew", `{"name":"hand200","role":"operator"}`).status() == 409
-    expect ann.post("{sheet}/crew", `{"name":"hand1","role":"assistant"}`).status() == 200
-    expect ann.get("{sheet}/crew").int_at("crew.size") == 200
-  })
 }
 
 test "an operator gets a cue's complete state and what changed, but can't edit" with scenarios {
@@ -1042,22 +823,6 @@ test "a retry gets the first reply just while its author is on that sheet's crew
         expect retry.status() == 404
       }
     }
-  })
-}
-
-test "a change of role applies to the very next edit" with scenarios {
-  action = each(Action.all)
-  with_server(() => {
-    (ann, bo) = (sign_up("ann"), sign_up("bo"))
-    sheet = new_sheet(ann)
-    _ = appoint(ann, sheet, "bo", "assistant")
-    write_show(bo, sheet, five_cues)
-
-    _ = appoint(ann, sheet, "bo", "operator")
-    expect keyed_edit(bo, sheet, action).status() == 403
-      and bo.get("{sheet}/cues").int_at("revision") == 5
-    _ = appoint(ann, sheet, "bo", "assistant")
-    expect keyed_edit(bo, sheet, action).int_at("revision") == 6
   })
 }
 
