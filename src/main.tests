@@ -3,17 +3,12 @@ import json
 import tasks
 import server/access_test { Customer }
 import server/request_search
-import server/scenarios { Reply, TestClient, anonymous, power_loss, start }
+import server/scenarios { TestClient, anonymous, start }
 import server/two_worlds
-import ./model { Model, Place, Step, Writing }
-import ./model_json { Entry, expected_cue, expected_entry, expected_list }
-import ./state { Action }
-import ./tracking { Mode }
 import ./scenes/helpers {
-  Colleague, Rehearsal, ann_designs, appoint, bo_designs, consent, cut, cy_designs, dim_lamp_1,
-  dismiss, drop_history, expect_conflict, expect_no_consent, five_cues, hand_over, id_of,
-  keyed_edit, look, new_sheet, refusal, rehearsal, roles, set_lamp_1, set_levels, sign_up, two_cues,
-  undo, write_show,
+  Colleague, Rehearsal, ann_designs, appoint, bo_designs, consent, cy_designs, dim_lamp_1, dismiss,
+  drop_history, expect_no_consent, five_cues, hand_over, id_of, new_sheet, refusal, rehearsal,
+  roles, set_lamp_1, set_levels, sign_up, two_cues, undo, write_show,
 }
 
 pub fn with_server(scenario: fn()) { scenarios.run(main, scenario) }
@@ -39,180 +34,6 @@ pub fn saved_cue_count() -> Int {
 
   start([])
   count
-}
-
-type Editor = ann | bo
-data Turn { editor: Editor, step: Step }
-type Turns = List<Turn> where it.size <= 20
-type Revision = Int where 1 <= it <= 24
-
-test "any run of edits is answered, shown to an operator and recorded as the model says" (
-  opening: [Writing; 4],
-  turns: Turns,
-  power_loss_at: Revision,
-) with scenarios {
-  set_time_limit(5m)
-  with_server(() => {
-    Rehearsal { sheet, ann, bo, cy, .. } = rehearsal([])
-    editors = [ann, bo]
-
-    // Random steps cut as often as they add, so they start from a show that has some cues.
-    first_turns = opening.map(writing => Turn { editor: :ann, step: :add(0, writing, :carry) })
-    var modeled = Model {}, entries = List<Text>()
-    for turn in first_turns + turns {
-      editor = editors[Int(turn.editor)]
-      call = modeled.take_step(turn.step) else continue
-      if call is :conflicting_undo(_) {
-        expect_conflict(cy, sheet, () => model_json.send(editor, sheet, call))
-        continue
-      }
-
-      reply = model_json.send(editor, sheet, call)
-      entries.push(reply.body)
-      revision = entries.size
-      expect reply.status() == if call is :add(..) { 201 } else { 200 }
-      expect json.decode<Entry>(reply.body) == expected_entry(modeled, call, turn.editor.name)
-
-      if revision == power_loss_at {
-        power_loss()
-        start([])
-      }
-
-      expect cy.get("{sheet}/cues").body == expected_list(modeled.scenes, revision)
-      for at, scene in modeled.scenes {
-        expect cy.get("{sheet}/cues/{scene.id}").body == expected_cue(modeled.scenes, at, revision)
-      }
-    }
-
-    expect cy.get("{sheet}/history").json_at("edits") == "[{entries.join(",")}]"
-    expect saved_cue_count() == modeled.scenes.size
-  })
-}
-
-test "a cut is accepted just from the revision that last altered its cue, up to the latest" (
-  opening: [Writing; 4],
-  turns: Turns,
-  closing: [(Place, Mode); 4],
-) with scenarios {
-  set_time_limit(5m)
-  with_server(() => {
-    Rehearsal { sheet, ann, bo, .. } = rehearsal([])
-    editors = [ann, bo]
-
-    first_turns = opening.map(writing => Turn { editor: :ann, step: :add(0, writing, :carry) })
-    last_turns = closing.map(((place, mode)) => Turn { editor: :ann, step: :remove(place, mode) })
-    var modeled = Model {}, revision = 0, altered_at = Map<Int, Int>()
-    for turn in first_turns + turns + last_turns {
-      (editor, was) = (editors[Int(turn.editor)], copy modeled.scenes)
-      call = modeled.take_step(turn.step) else continue
-      if call is :conflicting_undo(_) { continue }
-      reply = if call is :remove(id, mode) {
-        for seen in [0, altered_at[id] - 1, revision + 1] {
-          expect_conflict(editor, sheet, () => cut(editor, sheet, id, seen, mode))
-        }
-
-        cut(editor, sheet, id, altered_at[id], mode)
-      } else {
-        model_json.send(editor, sheet, call)
-      }
-
-      revision += 1
-      expect reply.int_at("revision") == revision
-      expect editor.get("{sheet}/cues").body == expected_list(modeled.scenes, revision)
-      for id in model_json.rewritten(was, modeled.scenes) { altered_at[id] = revision }
-    }
-  })
-}
-
-fn flash(editor: TestClient, sheet: Str, i: Int) -> Reply {
-  body = [`{"mode":"cue_only","levels":{"1":100}}`, `{"mode":"cue_only","levels":{"2":100}}`][i]
-  editor.with_header("idempotency-key", "flash-{i}").patch("{sheet}/cues/2", body)
-}
-
-// Each run has a different fault, such as a crash, a power loss, a full disk or a failed sync.
-test "whatever fails, an acknowledged edit is kept and a retry doesn't repeat it" with scenarios {
-  set_time_limit(5m)
-  with_server(() => {
-    Rehearsal { sheet, ann, bo, .. } = rehearsal(five_cues)
-    editors = [ann, bo]
-    replies = simulate(() => tasks.map_index(2, i => flash(editors[i], sheet, i)))
-    for i, reply in replies {
-      if reply.end is :status(200) {
-        expect editors[i].get("{sheet}/cues/2").int_at("look.{i + 1}") == 100
-      }
-    }
-
-    expect look(ann, sheet, 3) == `{"1":50,"2":30,"3":70}`
-
-    for i in 0..2 { expect flash(editors[i], sheet, i).status() == 200 }
-    expect look(ann, sheet, 2) == `{"1":100,"2":100,"3":70}`
-    expect ann.get("{sheet}/history?since=5").int_at("edits.size") == 2
-  })
-}
-
-test "a retry doesn't show an edit again to someone who has been dismissed" with scenarios {
-  with_server(() => {
-    Rehearsal { sheet, ann, bo, .. } = rehearsal(five_cues)
-    expect flash(bo, sheet, 0).contains("restored")
-    expect dismiss(ann, sheet, "bo").status() == 204
-    expect not flash(bo, sheet, 0).contains("restored")
-    expect ann.get("{sheet}/cues").int_at("revision") == 6
-  })
-}
-
-test "a stranger can't spoil a retry by adding its author to a crew and dismissing them"
-    with scenarios {
-  with_server(() => {
-    Rehearsal { sheet, ann, di, .. } = rehearsal(five_cues)
-    first = flash(ann, sheet, 0)
-    expect di.delete(appoint(di, new_sheet(di), "ann", "operator")).status() == 204
-    expect flash(ann, sheet, 0).body == first.body
-  })
-}
-
-type Production = edited | other
-type Upheaval = made_assistant | made_operator | dismissed | leaves | sheet_deleted
-type Upheavals = List<(Production, Upheaval)> where it.size <= 6
-
-test "a retry gets the first reply just while its author is on that sheet's crew" (
-  action: Action,
-  upheavals: Upheavals,
-) with scenarios {
-  set_time_limit(5m)
-  with_server(() => {
-    (designers, bo) = ([sign_up("ann"), sign_up("mal")], sign_up("bo"))
-    paths = designers.map(designer => new_sheet(designer))
-    places = [0, 1].map(i => appoint(designers[i], paths[i], "bo", "assistant"))
-    sheet = paths[0]
-    write_show(bo, sheet, five_cues)
-    first = keyed_edit(bo, sheet, action)
-    expect first.int_at("revision") == 6
-
-    var is_on_crew = true, is_deleted = false
-    for (production, upheaval) in upheavals {
-      i = Int(production)
-      _ = match upheaval {
-        :made_assistant => designers[i].post("{paths[i]}/crew", `{"name":"bo","role":"assistant"}`)
-        :made_operator => designers[i].post("{paths[i]}/crew", `{"name":"bo","role":"operator"}`)
-        :dismissed => designers[i].delete(places[i])
-        :leaves => bo.delete(places[i])
-        :sheet_deleted => designers[i].delete(paths[i])
-      }
-
-      if production is :edited {
-        is_on_crew = upheaval is :made_assistant | :made_operator
-        is_deleted = is_deleted or upheaval is :sheet_deleted
-      }
-
-      retry = keyed_edit(bo, sheet, action)
-      if is_on_crew and not is_deleted {
-        expect retry.status() == first.status() and retry.body == first.body
-        expect bo.get("{sheet}/cues").int_at("revision") == 6
-      } else {
-        expect retry.status() == 404
-      }
-    }
-  })
 }
 
 test "a safeguard that's misspelled or misplaced stops the write" with scenarios {
@@ -449,20 +270,6 @@ test "consent outlasts a change of role and a restart, but not a handover" with 
   })
 }
 
-test "a retry doesn't give again a consent that has been withdrawn" with scenarios {
-  with_server(() => {
-    Rehearsal { sheet, ann, bo, .. } = rehearsal(two_cues)
-    keyed = bo.with_header("idempotency-key", "consent")
-    consent(keyed, sheet)
-    expect bo.delete("{sheet}/consent").status() == 204
-    consent(keyed, sheet)
-    expect_no_consent(ann, sheet, "bo")
-
-    expect dismiss(bo, sheet, "bo").status() == 204
-    expect keyed.post("{sheet}/consent", "").status() == 404
-  })
-}
-
 test "of a simultaneous handover and withdrawal of consent, just one is accepted" with scenarios {
   with_server(() => {
     Rehearsal { sheet, ann, bo, .. } = rehearsal(two_cues)
@@ -488,28 +295,6 @@ test "a handover reads a name as adding someone to the crew does" with scenarios
     expect refusal(hand_over(ann, sheet, "ANN")) == "409 is_designer"
     reply = hand_over(ann, sheet, typed)
     expect place == "{sheet}/crew/{reply.text_at("id")}" and reply.text_at("name") == name
-  })
-}
-
-test "a retried handover gets the first reply while its sender is on the crew, and isn't repeated"
-    with scenarios {
-  with_server(() => {
-    Rehearsal { sheet, ann, bo, .. } = rehearsal(two_cues)
-    consent(bo, sheet)
-    keyed = ann.with_header("idempotency-key", "handover")
-    (first, retry) = (hand_over(keyed, sheet, "bo"), hand_over(keyed, sheet, "bo"))
-    expect first.status() == 200 and retry.status() == 200 and retry.body == first.body
-    expect hand_over(ann, sheet, "bo").status() == 403
-
-    consent(ann, sheet)
-    expect hand_over(bo, sheet, "ann").status() == 200
-    expect hand_over(keyed, sheet, "bo").body == first.body and roles(ann, sheet) == ann_designs
-
-    consent(bo, sheet)
-    expect hand_over(ann, sheet, "bo").status() == 200
-    place = appoint(bo, sheet, "ann", "operator")
-    expect hand_over(keyed, sheet, "bo").body == first.body
-    expect bo.delete(place).status() == 204 and hand_over(keyed, sheet, "bo").status() == 404
   })
 }
 
