@@ -3,8 +3,8 @@ import tasks
 import server/scenarios { start }
 import ../main { with_server }
 import ./helpers {
-  Rehearsal, ann_designs, appoint, bo_designs, consent, dismiss, expect_no_consent, hand_over,
-  new_sheet, refusal, rehearsal, roles, sign_up, two_cues,
+  Rehearsal, ann_designs, appoint, bo_designs, consent, cy_designs, dismiss, expect_no_consent,
+  hand_over, new_sheet, refusal, rehearsal, roles, sign_up, two_cues,
 }
 
 test "a handover needs its receiver's own consent, for that sheet, and still standing"
@@ -85,5 +85,15 @@ test "a member's 100 sheets can't be used up by handing them sheets unasked" wit
     expect_no_consent(di, paths[0], "bo")
     consent(bo, paths[0])
     expect refusal(hand_over(di, paths[0], "bo")) == "409 conflict"
+  })
+}
+
+test "a handover uses up only its receiver's consent" with scenarios {
+  with_server(() => {
+    Rehearsal { sheet, ann, bo, cy, .. } = rehearsal(two_cues)
+    for heir in [bo, cy] { consent(heir, sheet) }
+    expect hand_over(ann, sheet, "bo").status() == 200
+    expect hand_over(bo, sheet, "cy").status() == 200 and roles(ann, sheet) == cy_designs
+    expect_no_consent(cy, sheet, "bo")
   })
 }

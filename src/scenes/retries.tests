@@ -4,8 +4,8 @@ import server/scenarios { Reply, TestClient }
 import ../main { with_server }
 import ../state { Action }
 import ./helpers {
-  Rehearsal, ann_designs, appoint, consent, dismiss, expect_no_consent, five_cues, hand_over,
-  keyed_edit, look, new_sheet, rehearsal, roles, sign_up, two_cues, write_show,
+  Rehearsal, ann_designs, appoint, consent, dismiss, drop_history, expect_no_consent, five_cues,
+  hand_over, keyed_edit, look, new_sheet, refusal, rehearsal, roles, sign_up, two_cues, write_show,
 }
 
 fn flash(editor: TestClient, sheet: Str, i: Int) -> Reply {
@@ -132,5 +132,47 @@ test "a retry doesn't give again a consent that has been withdrawn" with scenari
 
     expect dismiss(bo, sheet, "bo").status() == 204
     expect keyed.post("{sheet}/consent", "").status() == 404
+  })
+}
+
+test "a retried drop gets the first reply while its sender is on the crew" with scenarios {
+  with_server(() => {
+    Rehearsal { sheet, ann, bo, .. } = rehearsal(two_cues)
+    keyed = ann.with_header("idempotency-key", "drop")
+    expect drop_history(keyed, sheet, 1).status() == 204
+    consent(bo, sheet)
+    expect hand_over(ann, sheet, "bo").status() == 200
+    expect drop_history(keyed, sheet, 1).status() == 204
+    expect drop_history(ann, sheet, 1).status() == 403
+
+    expect dismiss(bo, sheet, "ann").status() == 204
+    expect drop_history(keyed, sheet, 1).status() == 404
+  })
+}
+
+test "a retry doesn't start a deleted sheet again, and its key can't start another" with scenarios {
+  with_server(() => {
+    Rehearsal { sheet, ann, .. } = rehearsal(two_cues)
+    keyed = ann.with_header("idempotency-key", "start")
+    first = keyed.post("/sheets", `{"title":"Lear"}`)
+    expect ann.delete("/sheets/{first.text_at("id")}").status() == 204
+
+    retry = keyed.post("/sheets", `{"title":"Lear"}`)
+    expect retry.status() == 201 and retry.body == first.body
+    listed = ann.get("/sheets")
+    expect listed.int_at("sheets.size") == 1 and sheet == "/sheets/{listed.text_at("sheets.0.id")}"
+    expect refusal(keyed.post("/sheets", `{"title":"Macbeth"}`)) == "409 key_reused"
+  })
+}
+
+test "choosing a crew, leaving it and deleting its sheet can be retried from outside the crew"
+    with scenarios {
+  with_server(() => {
+    Rehearsal { sheet, ann, di, .. } = rehearsal(two_cues)
+    for _ in 0..2 {
+      place = appoint(ann.with_header("idempotency-key", "appoint"), sheet, "di", "operator")
+      expect di.with_header("idempotency-key", "leave").delete(place).status() == 204
+      expect ann.with_header("idempotency-key", "delete").delete(sheet).status() == 204
+    }
   })
 }

@@ -4,8 +4,8 @@ import tasks
 import server/scenarios { start }
 import ../main { with_server }
 import ./helpers {
-  Rehearsal, cut, dim_lamp_1, expect_conflict, five_cues, look, order, refusal, rehearsal,
-  relabel_often, three_cues, undo, written,
+  Rehearsal, cut, dim_lamp_1, drop_history, expect_conflict, five_cues, look, order, refusal,
+  rehearsal, relabel_often, three_cues, two_cues, undo, written,
 }
 
 const try_in_one_cue = `{"mode":"cue_only","levels":{"1":80}}`
@@ -313,5 +313,32 @@ test "whatever fails, an undo is saved whole or not at all, and only once" with 
     saved = written(ann, sheet)
     expect saved == show or (saved == tried and reply.end is not :status(200))
     expect undo(keyed, sheet, 4).int_at("revision") == 5 and written(ann, sheet) == show
+  })
+}
+
+test "a cut can be redone after its own entry has been dropped" with scenarios {
+  with_server(() => {
+    Rehearsal { sheet, ann, .. } = rehearsal(two_cues)
+    expect ann.delete("{sheet}/cues/1?mode=cue_only").status() == 200
+    expect undo(ann, sheet, 3).status() == 200 and drop_history(ann, sheet, 3).status() == 204
+    expect refusal(undo(ann, sheet, 3)) == "410 history_gone"
+    expect undo(ann, sheet, 4).int_at("revision") == 5
+    expect written(ann, sheet) == `[{"id":2,"label":"","barrier":false,"levels":{"1":50,"2":70}}]`
+  })
+}
+
+test "an edit that altered nothing can be undone, though a move still needs its neighbors"
+    with scenarios {
+  with_server(() => {
+    Rehearsal { sheet, ann, bo, .. } = rehearsal(two_cues)
+    show = written(ann, sheet)
+    expect ann.patch("{sheet}/cues/1", `{"mode":"carry"}`).int_at("revision") == 3
+    expect ann.post("{sheet}/cues/1/move", `{"before":2}`).int_at("revision") == 4
+    expect [3, 4].map(revision => undo(ann, sheet, revision).int_at("revision")) == [5, 6]
+    expect written(ann, sheet) == show
+
+    expect bo.post("{sheet}/cues", `{"mode":"carry","before":2}`).status() == 201
+    expect_conflict(ann, sheet, () => undo(ann, sheet, 4))
+    expect undo(ann, sheet, 3).int_at("revision") == 8
   })
 }

@@ -1,7 +1,6 @@
 // A write at or under /sheets refuses a query name or a body that it doesn't take.
-import server/scenarios
+import server/scenarios { anonymous, as_user }
 import ../main { saved_files, with_server }
-import ../tracking { Mode }
 import ./helpers { Rehearsal, consent, dim_lamp_1, id_of, refusal, rehearsal, set_lamp_1, two_cues }
 
 test "a safeguard that's misspelled or misplaced stops the write" with scenarios {
@@ -105,5 +104,37 @@ test "no write is carried out with part of its query or its body ignored" with s
     accepted =
       sender.call(write.method, target, if write.body == "" { nothing } else { write.body })
     expect accepted.status() is 200 | 201 | 204
+  })
+}
+
+test "a query or a body that's refused changes nothing, and tells an outsider nothing"
+    with scenarios {
+  with_server(() => {
+    Rehearsal { sheet, ann, di, .. } = rehearsal(two_cues)
+    paths = ["{sheet}/cues", "{sheet}/history"]
+    was = paths.map(path => ann.get(path).body)
+    (real, missing) = (di.delete("{sheet}?cue=1"), di.delete("/sheets/missing?cue=1"))
+    expect refusal(real) == "400 unknown_name"
+    expect missing.status() == 400 and missing.body == real.body
+    expect di.delete(sheet).status() == 404
+
+    for query in ["through=1&through=1", "through=9223372036854775808"] {
+      expect ann.delete("{sheet}/history?{query}").status() == 400
+    }
+
+    expect ann.post("{sheet}/history/2/undo", " ".repeat(65_537)).status() == 413
+    expect paths.map(path => ann.get(path).body) == was
+  })
+}
+
+test "joining, logging in and logging out ignore unknown names" with scenarios {
+  with_server(() => {
+    body = `{"name":"ann","password":"a long password","x":1}`
+    expect anonymous().post("/join?x=1", body).status() == 200
+    login = anonymous().post("/login?x=1", body)
+    expect login.status() == 200
+
+    ann = as_user("ann").with_login(login)
+    expect ann.post("/logout?x=1", "").status() == 204 and ann.get("/sheets").status() == 401
   })
 }
