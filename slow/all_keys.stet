@@ -19,7 +19,7 @@ fn spend_keys(di: web.Client) {
 }
 
 fn main() {
-  server = client.start("data", recommended_memory)
+  server = client.start(recommended_memory)
   (ann, di) = (join("ann"), join("di"))
   spend_keys(di)
   fill_room(di)

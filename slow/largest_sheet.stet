@@ -4,7 +4,7 @@ import /test/support/client { join, recommended_memory, send }
 import /test/support/large_shows
 
 fn check_largest_sheet(folder: Setting, is_keyed: Bool) {
-  server = client.start(folder, recommended_memory)
+  server = client.start(recommended_memory, folder)
   ann = join("ann")
   sheet = large_shows.rehearse_largest_sheet(ann, is_keyed)
 

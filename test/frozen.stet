@@ -1,10 +1,9 @@
 // An assistant fills the designer's room with one small sheet's history, and she gets her show
 // back.
-import json { Json }
 import web
-import ./support/client { cue_setting, join, new_sheet, revision_of, send, until_out_of_room }
-
-data CrewMember is Json { id: Text }
+import ./support/client {
+  appoint, cue_setting, join, new_sheet, revision_of, send, tight_memory, until_out_of_room,
+}
 
 // Returns the revision that cut Ann's cue 20.
 fn freeze(bo: web.Client, sheet: Str) -> Int {
@@ -27,18 +26,18 @@ fn check_frozen(ann: web.Client, sheet: Str) {
 }
 
 fn main() {
-  var server = client.start("data", "512M")
+  var server = client.start(tight_memory)
   (ann, bo) = (join("ann"), join("bo"))
   sheet = new_sheet(ann)
-  place = ann.post_json<CrewMember>("/sheets/{sheet}/crew", `{"name":"bo","role":"assistant"}`)
+  bo_id = appoint(ann, sheet, "bo", "assistant")
   for _ in 0..20 {
     send(ann, "POST", "/sheets/{sheet}/cues", `{"mode":"carry","label":"Scene","levels":{"1":50}}`)
   }
 
   last_cut = freeze(bo, sheet)
-  send(ann, "DELETE", "/sheets/{sheet}/crew/{place.id}")
+  send(ann, "DELETE", "/sheets/{sheet}/crew/{bo_id}")
   client.stop(server)
-  server = client.start("data", "512M")
+  server = client.start(tight_memory)
   check_frozen(ann, sheet)
 
   send(ann, "DELETE", "/sheets/{sheet}/history?through=1000")

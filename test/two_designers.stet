@@ -5,7 +5,7 @@ import ./support/client { Refused, add_full_cues, join, new_sheet, recommended_m
 import ./support/large_shows { change_one_lamp, fill_room, much_changed_sheet }
 
 fn check_edits_go_on(folder: Setting, fill: fn(web.Client) fails Refused | error.Error) {
-  var server = client.start(folder, recommended_memory)
+  var server = client.start(recommended_memory, folder)
   (ann, di) = (join("ann"), join("di"))
   sheet = new_sheet(ann)
   add_full_cues(ann, sheet, 400)
@@ -13,7 +13,7 @@ fn check_edits_go_on(folder: Setting, fill: fn(web.Client) fails Refused | error
   change_one_lamp(ann, sheet, 20)
 
   client.stop(server)
-  server = client.start(folder, recommended_memory)
+  server = client.start(recommended_memory, folder)
   change_one_lamp(ann, sheet, 20)
   client.stop(server)
 }

@@ -1,17 +1,15 @@
 // One member stores all that they can on the built server, and the others have to be left room. A
 // simulation can't show this, since it depends on how much memory the rows really take.
 import web
-import ./client { Refused, add_full_cues, join, new_sheet, revision_of, send }
+import ./client {
+  Refused, add_full_cues, appoint, check_status, join, new_sheet, revision_of, send, tight_memory,
+}
 
 // The hoarder has no room for the sheet, so its designer keeps it.
 fn check_handover_refused(designer: web.Client, hoarder: web.Client, sheet: Str) {
-  send(designer, "POST", "/sheets/{sheet}/crew", `{"name":"mal","role":"assistant"}`)
+  _ = appoint(designer, sheet, "mal", "assistant")
   send(hoarder, "POST", "/sheets/{sheet}/consent")
-  handover = web.Request { method: "POST", body: :json(`{"name":"mal"}`) }
-  if designer.send("/sheets/{sheet}/designer", handover).status() != 409 {
-    panic("a handover took the hoarder past the limit")
-  }
-
+  check_status(409, designer, "POST", "/sheets/{sheet}/designer", `{"name":"mal"}`)
   send(designer, "DELETE", "/sheets/{sheet}")
 }
 
@@ -29,7 +27,7 @@ fn check_room_comes_back(designer: web.Client, sheets: [Text]) {
 }
 
 pub fn check_others_have_room(name: Setting, fill: fn(web.Client, Str) fails Refused) {
-  server = client.start(name, "512M")
+  server = client.start(tight_memory, name)
   (hoarder, other) = (join("mal"), join("ann"))
   sheet = new_sheet(other)
   var hoards = List<Text>()
