@@ -6,6 +6,7 @@ import server/members { Member }
 import server/saved_state { Tx }
 import server/verbs { Verbs }
 import ./access
+import ./refusals
 import ./state { database, Consent, Role, State }
 import ./strict { NoBody, NoQuery }
 
@@ -98,10 +99,7 @@ fn hand_over(
     member = member_named(tx, wanted.name)
     role = state.crew.get((sheet_id, member.id))
       else fail error.conflict("That member isn't on the crew.", code: "not_on_crew")
-    if role is :designer {
-      fail error.conflict("You're already its designer.", code: "is_designer")
-    }
-
+    if role is :designer { fail refusals.already_designer() }
     if not state.consents.has((sheet_id, member.id)) {
       fail error.conflict("That member hasn't agreed to be handed this sheet.", code: "no_consent")
     }
@@ -144,7 +142,7 @@ fn set_consent(
 
   database.write(request, caller, (state, tx) => {
     if access.admit_writer(state, tx, sheet_id, :view).role is :designer {
-      fail error.conflict("You're already its designer.", code: "is_designer")
+      fail refusals.already_designer()
     }
 
     if is_given {
@@ -165,7 +163,5 @@ fn member_named(tx: Tx, name: Str) -> Member {
 
 // Nobody could manage a sheet that had lost its designer.
 fn refuse_designer(state: State, sheet_id: Str, member_id: Str) {
-  if state.crew.get((sheet_id, member_id)) == :designer {
-    fail error.conflict("A sheet keeps its designer.", code: "is_designer")
-  }
+  if state.crew.get((sheet_id, member_id)) == :designer { fail refusals.keeps_designer() }
 }

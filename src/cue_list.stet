@@ -4,6 +4,7 @@ import error
 import ./cue { Channel, Cue, CueId, Label, Level, has_unique_ids, level_in, look_before }
 import ./effects { RestoringLevel, is_edit }
 import ./merge { Conflict, CueChange, Seen }
+import ./refusals { edit_conflict }
 import ./releasing { is_settled }
 import ./tracking {
   Mode, is_only_restored, keep_their_looks, later_cues_follow, new_place, others_stay_as_written,
@@ -245,5 +246,5 @@ fn refusal(conflict: Conflict) -> error.Error {
     :explicit_level(channel) => "Channel {channel}'s explicit level"
   }
 
-  error.conflict("{what} has changed since you saw this cue.", code: "edit_conflict")
+  edit_conflict("{what} has changed since you saw this cue.")
 }

@@ -9,6 +9,7 @@ import ./access { Viewer }
 import ./cue { CueId }
 import ./cue_list { CueList }
 import ./cue_rows
+import ./refusals { edit_conflict }
 import ./state { database, Edit, State, edits_kept }
 import ./strict { NoBody, OnlyNamesOf }
 import ./undo { Original }
@@ -34,14 +35,19 @@ pub fn check_unaltered(state: State, viewer: Viewer, id: CueId, seen: Revision, 
     == (seen <= latest
       and every revision in seen + 1..latest + 1 { shows_unaltered(state, viewer, id, revision) })
 
-  if seen > latest { fail conflict("The sheet hasn't reached revision {seen}.") }
+  if seen > latest {
+    fail edit_conflict("The sheet hasn't reached revision {seen}.")
+  }
+
   for previous in seen..latest {
     is_altered = state.history.read((viewer.sheet_id(), previous + 1), row => {
       entry = viewer.open(row)
       entry.effects.alters(entry.cue, id)
-    }) else fail conflict("The history no longer has every edit since revision {seen}.")
+    }) else fail edit_conflict("The history no longer has every edit since revision {seen}.")
 
-    if is_altered { fail conflict("This cue has changed since revision {seen}.") }
+    if is_altered {
+      fail edit_conflict("This cue has changed since revision {seen}.")
+    }
   }
 }
 
@@ -52,8 +58,6 @@ spec fn shows_unaltered(state: State, viewer: Viewer, id: CueId, revision: Int) 
       and not entry.effects.alters(entry.cue, id)
   }
 }
-
-fn conflict(why: error.Sentence) -> error.Error { error.conflict(why, code: "edit_conflict") }
 
 // Looks up an edit that's to be undone. `list` is the sheet's cues as they are now.
 pub fn original(state: State, viewer: Viewer, revision: Int, list: CueList) -> Original {

@@ -1,7 +1,6 @@
 // Taking back an edit, while keeping what others have done since.
 part proofs/undo
 
-import error
 import ./cue { Channel, Cue, CueId, level_after, level_in }
 import ./cue_list { CueList, looks_the_same }
 import ./effects {
@@ -9,6 +8,7 @@ import ./effects {
   only_adds_or_removes_levels, others_only_gain_levels, place_of, was_gained,
 }
 import ./merge { CueChange, Seen }
+import ./refusals { edit_conflict }
 import ./releasing { makes_no_difference, sets }
 import ./tracking { Mode, is_only_restored, keep_their_looks, new_place, same_looks }
 
@@ -107,7 +107,7 @@ fn Original.cut(self, edit list: CueList, mode: Mode) {
   @check_as_left(cue)
   added = Set.of(@effects.levels.map(level => level.channel))
   if cue.levels.any((channel, _) => not added.has(channel)) {
-    fail conflict("The cue has gained a level since that edit.")
+    fail edit_conflict("The cue has gained a level since that edit.")
   }
 
   list.remove(@cue, mode)
@@ -115,7 +115,7 @@ fn Original.cut(self, edit list: CueList, mode: Mode) {
 
 fn Original.bring_back(self, edit list: CueList, was: Heading, mode: Mode) {
   ids = list.ids()
-  if ids.has(@cue) { fail conflict("Cue {@cue} is already back.") }
+  if ids.has(@cue) { fail edit_conflict("Cue {@cue} is already back.") }
   list.bring_back(@reversal().applied_to(Cue { id: @cue }), @old_gap(was, ids).next, mode)
 }
 
@@ -124,7 +124,7 @@ fn Original.move_back(self, edit list: CueList, was: Heading, now: Heading) {
   var others = list.ids()
   _ = others.remove(at)
   if gap_at(others, at) != gap_at(@others, now.position - 1) {
-    fail conflict("The cue no longer has the neighbors that the move left it with.")
+    fail edit_conflict("The cue no longer has the neighbors that the move left it with.")
   }
 
   list.move(@cue, @old_gap(was, others).next)
@@ -139,29 +139,29 @@ fn gap_at(ids: [CueId], at: Int) -> Gap { Gap { previous: ids.get(at - 1), next:
 fn Original.old_gap(self, was: Heading, others: [CueId]) -> Gap {
   gap = gap_at(@others, was.position - 1)
   if gap != gap_at(others, others.find_where(id => id == gap.next) else others.size) {
-    fail conflict("The cue's old neighbors are no longer next to each other.")
+    fail edit_conflict("The cue's old neighbors are no longer next to each other.")
   }
 
   gap
 }
 
 fn Original.position_in(self, list: CueList) -> Size {
-  list.cues.find_where(cue => cue.id == @cue) else fail conflict("Cue {@cue} has been cut.")
+  list.cues.find_where(cue => cue.id == @cue) else fail edit_conflict("Cue {@cue} has been cut.")
 }
 
 // Fails unless all that the original altered in its cue is as it left it.
 fn Original.check_as_left(self, cue: Cue) {
   Effects { was, now, levels, .. } = @effects
   if was?.label != now?.label and cue.label != now?.label {
-    fail conflict("The label has changed since that edit.")
+    fail edit_conflict("The label has changed since that edit.")
   }
 
   if was?.barrier != now?.barrier and cue.is_barrier != now?.barrier {
-    fail conflict("The barrier has changed since that edit.")
+    fail edit_conflict("The barrier has changed since that edit.")
   }
 
   if levels.first_where(level => cue.levels.get(level.channel) != level.to) is some(level) {
-    fail conflict("Channel {level.channel}'s explicit level has changed since that edit.")
+    fail edit_conflict("Channel {level.channel}'s explicit level has changed since that edit.")
   }
 }
 
@@ -176,8 +176,6 @@ fn Original.reversal(self) -> CueChange {
 
   change
 }
-
-fn conflict(why: error.Sentence) -> error.Error { error.conflict(why, code: "edit_conflict") }
 
 // The cue is back as it was, and others have gained just the restoring levels that they need.
 spec fn Original.is_opposite(self, before: [Cue], after: [Cue]) -> Bool {
