@@ -1,9 +1,10 @@
 // Who may do what. Handlers look inside a sheet's rows only through a Viewer.
 import error
-import server/http { SignedIn }
+import server/http { Request, Response, SignedIn }
 import server/private_rows { Private, Reader }
 import server/saved_state { Tx }
-import ./state { Role, Sheet, State }
+import ./refusals
+import ./state { database, Role, Sheet, State }
 
 pub type Right = view | change_cues | manage
 
@@ -20,7 +21,7 @@ pub fn right_to_dismiss(tx: Tx, member_id: Str) -> Right {
 }
 
 // A member of one sheet's crew.
-pub check Viewer { reader: Reader, pub role: Role }
+pub check Viewer { reader: Reader, role: Role }
 
 pub fn admit(state: State, caller: SignedIn<Text>, sheet_id: Str, right: Right) -> Viewer {
   claim succeeds == has_right(state, caller.id, sheet_id, right)
@@ -43,6 +44,23 @@ pub fn admit_writer(state: State, tx: Tx, sheet_id: Str, right: Right) -> Viewer
   admit_member(state, tx.user_id, sheet_id, right)
 }
 
+// Like `database.write`, but only the sheet's crew can retry it. A retry gets the stored reply, and
+// skips `change` and the `admit_writer` in it, so its sender is checked beforehand. Any role will
+// do, since theirs may have changed, as it does in a handover.
+//
+// Four writes to sheets go without this. Starting one has no crew to check. Whoever deletes a sheet
+// or dismisses themselves is then off its crew, so their retry would get 404. The reply to an
+// appointment shows nothing but the member whom its sender named.
+pub fn write_as_crew(
+  request: Request,
+  caller: SignedIn<Text>,
+  sheet_id: Str,
+  change: saved_state.Edit<State, Response>,
+) -> Response {
+  _ = admit(database.state(), caller, sheet_id, :view)
+  database.write(request, caller, change)
+}
+
 // This doesn't call `may`, or a slip in that table would change the claims too.
 spec fn has_right(state: State, member_id: Str, sheet_id: Str, right: Right) -> Bool {
   role = state.crew.row((sheet_id, member_id)) else return false
@@ -61,6 +79,11 @@ fn admit_member(state: State, member_id: Str, sheet_id: Str, right: Right) -> Vi
   }
 
   Viewer { reader: private_rows.read_as(sheet_id), role }
+}
+
+// Only an assistant or an operator has a consent to give or withdraw.
+pub fn Viewer.check_may_consent(self) {
+  if @role is :designer { fail refusals.already_designer() }
 }
 
 pub fn Viewer.sheet_id(self) -> Str { @reader.owner }

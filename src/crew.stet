@@ -91,10 +91,7 @@ fn hand_over(
   _: NoQuery,
   wanted: Handover,
 ) -> Response {
-  // A retry skips the transaction. Its sender is no longer the designer, but has to be on the crew.
-  _ = access.admit(database.state(), caller, sheet_id, :view)
-
-  database.write(request, caller, (state, tx) => {
+  access.write_as_crew(request, caller, sheet_id, (state, tx) => {
     _ = access.admit_writer(state, tx, sheet_id, :manage)
     member = member_named(tx, wanted.name)
     role = state.crew.get((sheet_id, member.id))
@@ -137,14 +134,8 @@ fn set_consent(
   sheet_id: Str,
   is_given: Bool,
 ) -> Response {
-  // A retry skips the transaction, and the check that's inside it.
-  _ = access.admit(database.state(), caller, sheet_id, :view)
-
-  database.write(request, caller, (state, tx) => {
-    if access.admit_writer(state, tx, sheet_id, :view).role is :designer {
-      fail refusals.already_designer()
-    }
-
+  access.write_as_crew(request, caller, sheet_id, (state, tx) => {
+    access.admit_writer(state, tx, sheet_id, :view).check_may_consent()
     if is_given {
       state.consents.put((sheet_id, tx.user_id), Consent {})
     } else {

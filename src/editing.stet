@@ -12,7 +12,7 @@ import ./effects { is_edit, others_only_gain_levels }
 import ./history { NumberedEdit, Revision }
 import ./levels_json { ChannelKey, by_channel }
 import ./merge { CueChange, Seen }
-import ./state { database, Action, Edit, State }
+import ./state { Action, Edit, State }
 import ./strict { NoBody, NoQuery, OnlyNamesOf }
 import ./tracking { Mode }
 
@@ -170,10 +170,7 @@ fn save_edit(
   sheet_id: Str,
   make_edit: fn(edit CueList, State, Viewer) -> Outline fails error.Error,
 ) -> Response {
-  // A retry gets the stored response, and skips the transaction and the check that's inside it.
-  _ = access.admit(database.state(), caller, sheet_id, :view)
-
-  database.write(request, caller, (state, tx) => {
+  access.write_as_crew(request, caller, sheet_id, (state, tx) => {
     viewer = access.admit_writer(state, tx, sheet_id, :change_cues)
     was = cue_rows.load(state, viewer)
     var now = copy was

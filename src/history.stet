@@ -126,10 +126,7 @@ fn drop_oldest(
   query: Cutoff,
   _: NoBody,
 ) -> Response {
-  // A retry skips the transaction, and the check that's inside it.
-  _ = access.admit(database.state(), caller, sheet_id, :view)
-
-  database.write(request, caller, (state, tx) => {
+  access.write_as_crew(request, caller, sheet_id, (state, tx) => {
     viewer = access.admit_writer(state, tx, sheet_id, :manage)
     if query.through >= cue_rows.running_order(state, viewer).revision {
       fail error.conflict("A history keeps its latest entry.", code: "keeps_latest")

@@ -1,4 +1,4 @@
-// The errors whose codes are given in more than one place.
+// Errors that several routes give, each in its own words.
 import error
 
 pub fn edit_conflict(why: error.Sentence) -> error.Error {
