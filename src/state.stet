@@ -101,12 +101,16 @@ pub State is saved_state.Stored {
     kept_true_owner = tx.keeps_rule("a row belongs to the sheet in its key", true_owner)
     proved require kept_true_owner
 
-    by_designer = sheets.all_changes(before.sheets, (id, _, _) => before.is_run_by(id, tx.user_id))
+    by_designer = sheets.all_changes(
+      before.sheets,
+      (id, _, _) => before.is_absent_or_designed_by(id, tx.user_id),
+    )
     kept_by_designer = tx.keeps_rule("only its designer can change or delete a sheet", by_designer)
     proved require kept_by_designer
 
     by_editor = each_edited_sheet(before, after, id => {
-      before.is_run_by(id, tx.user_id) or before.crew.get((id, tx.user_id)) == :assistant
+      before.is_absent_or_designed_by(id, tx.user_id)
+        or before.crew.get((id, tx.user_id)) == :assistant
     })
 
     kept_by_editor = tx.keeps_rule("only the designer and assistants can change cues", by_editor)
@@ -123,11 +127,13 @@ pub State is saved_state.Stored {
     kept_is_fixed = tx.keeps_rule("the history is never rewritten", is_fixed)
     proved require kept_is_fixed
 
-    edits_no_cue = each_edited_sheet(before, after, _ => false)
+    is_no_edit = edits_no_sheet(before, after)
     loses_oldest = history.all_changes(before.history, ((id, revision), _, now) => {
       if now is not none or not sheets.has(id) { return true }
       if history.has((id, revision + edits_kept)) { return true }
-      before.is_run_by(id, tx.user_id) and edits_no_cue and not history.has((id, revision - 1))
+      before.is_absent_or_designed_by(id, tx.user_id)
+        and is_no_edit
+        and not history.has((id, revision - 1))
     })
 
     kept_loses_oldest = tx.keeps_rule(
@@ -150,7 +156,7 @@ pub State is saved_state.Stored {
     tx.guard_rule("a new entry follows the history's last", is_in_order)
 
     crew_by_designer = crew.all_changes(before.crew, ((id, member_id), _, role) => {
-      before.is_run_by(id, tx.user_id) or (member_id == tx.user_id and role is none)
+      before.is_absent_or_designed_by(id, tx.user_id) or (member_id == tx.user_id and role is none)
     })
 
     kept_crew_by_designer = tx.keeps_rule(
@@ -333,6 +339,12 @@ fn each_edited_sheet(before: State, after: State, rule: fn(Text) -> Bool) -> Boo
     and after.cues.all_changes(before.cues, ((id, _), _, _) => rule(id))
 }
 
+// No sheet's cues or running order have changed. A table only shows its changes by testing each of
+// them, so this uses a test that any change would fail.
+fn edits_no_sheet(before: State, after: State) -> Bool {
+  each_edited_sheet(before, after, _ => false)
+}
+
 // Tests each sheet that has been handed over, with its new designer's id.
 fn each_handover(before: State, after: State, rule: fn(Text, Text) -> Bool) -> Bool {
   after.crew.all_changes(before.crew, ((id, member_id), _, now) => {
@@ -373,8 +385,9 @@ fn State.designer_count(self, sheet_id: Str) -> Int {
   @crew.all().under(sheet_id).to_list().count(((_, role)) => role is :designer)
 }
 
-// Whoever starts a sheet runs it.
-fn State.is_run_by(self, sheet_id: Str, member_id: Str) -> Bool {
+// A sheet that doesn't exist yet has no designer to ask, so this is true of anyone. That lets the
+// change that starts a sheet add its first rows.
+fn State.is_absent_or_designed_by(self, sheet_id: Str, member_id: Str) -> Bool {
   not @sheets.has(sheet_id) or @crew.get((sheet_id, member_id)) == :designer
 }
 
