@@ -2,12 +2,13 @@
 // means the same after somebody else has added, cut or moved a cue.
 import error
 import ./cue { Channel, Cue, CueId, Label, Level, has_unique_ids, level_in, look_before }
-import ./effects { RestoringLevel, is_edit }
+import ./cue_specs { is_edit, looks_the_same, new_place }
+import ./effects { RestoringLevel }
 import ./merge { Conflict, CueChange, Seen }
 import ./refusals { edit_conflict }
 import ./releasing { is_settled }
 import ./tracking {
-  Mode, is_only_restored, keep_their_looks, later_cues_follow, new_place, others_stay_as_written,
+  Mode, is_only_restored, keep_their_looks, later_cues_follow, others_stay_as_written,
 }
 
 const max_cues = 1_000
@@ -33,17 +34,6 @@ pub fn CueList.from_saved(take cues: List<Cue>, revision: Int, next_id: CueId) -
   }
 
   CueList { cues, revision, next_id }
-}
-
-// The cue with this id has every lamp at the level that it had, wherever it now is.
-pub spec fn looks_the_same(was: [Cue], now: [Cue], id: CueId) -> Bool {
-  every from in 0..was.size {
-    every to in 0..now.size {
-      if was[from].id == id and now[to].id == id {
-        every channel: Channel { level_in(now, to, channel) == level_in(was, from, channel) }
-      }
-    }
-  }
 }
 
 spec fn has_cue(cues: [Cue], id: CueId) -> Bool {

@@ -8,7 +8,8 @@ import ./access { Viewer }
 import ./cue { Cue, CueId, Label, Level }
 import ./cue_list { CueList, NewCue }
 import ./cue_rows
-import ./effects { is_edit, others_only_gain_levels }
+import ./cue_specs { is_edit, others_only_gain_levels }
+import ./effects
 import ./history { NumberedEdit, Revision }
 import ./levels_json { ChannelKey, by_channel }
 import ./merge { CueChange, Seen }

@@ -1,6 +1,7 @@
 // Releasing restoring levels that have outlived their cause, and putting them back for a redo.
 import ./cue { Channel, Cue, Look, level_after, level_in, level_over }
-import ./effects { RestoringLevel, only_adds_or_removes_levels }
+import ./cue_specs { only_adds_or_removes_levels, sets }
+import ./effects { RestoringLevel }
 import ./tracking { keep_their_looks, same_looks }
 
 // Removes each level of `to_release` that its cue still has, and adds each of `to_put_back` whose
@@ -45,10 +46,6 @@ pub spec fn is_settled(
         sets(was[at], level)
       }
   }
-}
-
-pub spec fn sets(cue: Cue, level: RestoringLevel) -> Bool {
-  cue.id == level.cue and cue.levels.get(level.channel) == level.level
 }
 
 // The cue has the lamp at this level, and would have whether or not it set it.

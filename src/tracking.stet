@@ -3,6 +3,7 @@ part proofs/tracking
 
 import json { Json }
 import ./cue { Channel, Cue, Look, level_after, level_in, level_over, look_before, max_channel }
+import ./cue_specs { new_place, only_adds_levels }
 
 pub type Mode = carry | cue_only
 pub Mode is Json
@@ -62,12 +63,6 @@ pub fn move_cue(edit cues: List<Cue>, from: Size, to: Size) {
   splice(edit cues, from, from + 1, [], :cue_only)
   moved = restored(cue, inherited, look_before(cues, to))
   splice(edit cues, to, to, [moved], :cue_only)
-}
-
-// Where the cue at `at` is, once the one at `from` has moved to `to`.
-pub spec fn new_place(at: Int, from: Int, to: Int) -> Int {
-  if at == from { return to }
-  if from < at <= to { at - 1 } else if to <= at < from { at + 1 } else { at }
 }
 
 // In the rules below, `was` and `now` are the cues before and after an edit, and the cues in
@@ -161,15 +156,6 @@ fn splice(edit cues: List<Cue>, from: Size, to: Size, added: [Cue], mode: Mode) 
   prove if mode is :carry { carry_until_stopped(cues, edited, to, shift) }
 
   cues = edited
-}
-
-pub spec fn only_adds_levels(was: Cue, now: Cue) -> Bool {
-  now.id == was.id
-    and now.label == was.label
-    and now.is_barrier == was.is_barrier
-    and every channel: Channel {
-      if was.levels.has(channel) { now.levels.get(channel) == was.levels.get(channel) }
-    }
 }
 
 // Adds the restoring levels that a cue needs to look the same after `now` as it did after `was`.

@@ -2,15 +2,16 @@
 part proofs/undo
 
 import ./cue { Channel, Cue, CueId, level_after, level_in }
-import ./cue_list { CueList, looks_the_same }
-import ./effects {
-  Effects, Heading, LevelEdit, RestoringLevel, explicit_level, is_edit, is_heading,
-  only_adds_or_removes_levels, others_only_gain_levels, place_of, was_gained,
+import ./cue_list { CueList }
+import ./cue_specs {
+  explicit_level, holds, is_edit, looks_the_same, new_place, only_adds_or_removes_levels,
+  others_only_gain_levels, place_of, sets, was_gained,
 }
+import ./effects { Effects, Heading, LevelEdit, RestoringLevel, is_heading }
 import ./merge { CueChange, Seen }
 import ./refusals { edit_conflict }
-import ./releasing { makes_no_difference, sets }
-import ./tracking { Mode, is_only_restored, keep_their_looks, new_place, same_looks }
+import ./releasing { makes_no_difference }
+import ./tracking { Mode, is_only_restored, keep_their_looks, same_looks }
 
 // The edit that's to be undone.
 pub data Original {
@@ -248,10 +249,6 @@ spec fn Original.has_neighbors(self, heading: Heading, cues: [Cue], at: Int) -> 
 
 spec fn Original.has_old_gap(self, was: Heading, others: [Cue]) -> Bool {
   any at in 0..others.size + 1 { @was_between(was, others.get(at - 1), others.get(at)) }
-}
-
-spec fn holds(cues: [Cue], level: RestoringLevel) -> Bool {
-  explicit_level(cues, level.cue, level.channel) == level.level
 }
 
 // The original gave this level, to its own cue or to another.
