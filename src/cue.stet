@@ -20,6 +20,9 @@ pub data Cue {
   levels: Map<Channel, Level> = Map(),  // Its explicit levels.
 }
 
+// A level that a cue sets for a lamp, whether an editor wrote it or it's a restoring level.
+pub data ExplicitLevel { cue: CueId, channel: Channel, level: Level }
+
 pub spec fn has_unique_ids(cues: [Cue]) -> Bool {
   every second in 0..cues.size {
     every first in 0..second { cues[first].id != cues[second].id }

@@ -1,9 +1,10 @@
 // A sheet's cues, in running order. Edits name cues by id and not by position, so that each still
 // means the same after somebody else has added, cut or moved a cue.
 import error
-import ./cue { Channel, Cue, CueId, Label, Level, has_unique_ids, level_in, look_before }
+import ./cue {
+  Channel, Cue, CueId, ExplicitLevel, Label, Level, has_unique_ids, level_in, look_before,
+}
 import ./cue_specs { is_edit, looks_the_same, new_place }
-import ./effects { RestoringLevel }
 import ./merge { Conflict, CueChange, Seen }
 import ./refusals { edit_conflict }
 import ./releasing { is_settled }
@@ -218,7 +219,7 @@ pub fn CueList.move(edit self, id: CueId, before: CueId?) {
 }
 
 // This finishes an undo, whose opposite edit has already been counted in the revision.
-pub fn CueList.settle(edit self, to_release: [RestoringLevel], to_put_back: [RestoringLevel]) {
+pub fn CueList.settle(edit self, to_release: [ExplicitLevel], to_put_back: [ExplicitLevel]) {
   claim @revision == old @revision and @next_id == old @next_id
   claim @cues.size == old @cues.size and keep_their_looks(old @cues, @cues, 0, @cues.size, 0)
   claim every at in 0..@cues.size {

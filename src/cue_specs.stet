@@ -1,7 +1,6 @@
 // The terms that claims use to find things in a list of cues, and to compare two lists. `was` and
 // `now` are from before and after an edit. None of this runs.
-import ./cue { Channel, Cue, CueId, Level, has_unique_ids, level_in }
-import ./effects { RestoringLevel }
+import ./cue { Channel, Cue, CueId, ExplicitLevel, Level, has_unique_ids, level_in }
 import ./tracking { Mode }
 
 // It's `cues.size` if there's no such cue.
@@ -20,11 +19,11 @@ pub spec fn explicit_level(cues: [Cue], id: CueId, channel: Channel) -> Level? {
   cue.levels.get(channel)
 }
 
-pub spec fn sets(cue: Cue, level: RestoringLevel) -> Bool {
+pub spec fn sets(cue: Cue, level: ExplicitLevel) -> Bool {
   cue.id == level.cue and cue.levels.get(level.channel) == level.level
 }
 
-pub spec fn holds(cues: [Cue], level: RestoringLevel) -> Bool {
+pub spec fn holds(cues: [Cue], level: ExplicitLevel) -> Bool {
   explicit_level(cues, level.cue, level.channel) == level.level
 }
 
@@ -48,7 +47,7 @@ pub spec fn only_adds_or_removes_levels(was: Cue, now: Cue) -> Bool {
     }
 }
 
-pub spec fn was_gained(was: [Cue], now: [Cue], gained: RestoringLevel) -> Bool {
+pub spec fn was_gained(was: [Cue], now: [Cue], gained: ExplicitLevel) -> Bool {
   explicit_level(was, gained.cue, gained.channel) is none
     and explicit_level(now, gained.cue, gained.channel) == gained.level
 }

@@ -1,26 +1,27 @@
 // What an edit did. This compares the cues before and after it, so it reports what really happened
 // and not what was asked for.
-import ./cue { Channel, Cue, CueId, Level, Look, has_unique_ids, level_after, level_in }
+import ./cue {
+  Channel, Cue, CueId, ExplicitLevel, Level, Look, has_unique_ids, level_after, level_in,
+}
 import ./cue_specs {
   explicit_level, is_rewritten, looks_different, others_line_up, others_only_gain_levels,
   others_only_gain_or_lose_levels, place_of, was_gained,
 }
 
 pub data Effects {
-  was: Heading?,                   // None for a cue that was added.
-  now: Heading?,                   // None for a cue that was cut.
-  levels: List<LevelEdit>,         // The edited cue's own explicit levels.
-  restored: List<RestoringLevel>,  // Those that other cues were given.
-  carried_to: List<CueId>,         // The other cues that now look different.
+  was: Heading?,                  // None for a cue that was added.
+  now: Heading?,                  // None for a cue that was cut.
+  levels: List<LevelEdit>,        // The edited cue's own explicit levels.
+  restored: List<ExplicitLevel>,  // The restoring levels that other cues were given.
+  carried_to: List<CueId>,        // The other cues that now look different.
   // The levels that other cues lost. Only an undo has this list.
-  released: List<RestoringLevel>? = none,
+  released: List<ExplicitLevel>? = none,
 }
 
 // The first cue's position is 1.
 pub data Heading { position: Int, label: Text, barrier: Bool }
 
 pub data LevelEdit { channel: Channel, from: Level?, to: Level? }
-pub data RestoringLevel { cue: CueId, channel: Channel, level: Level }
 
 pub fn of_edit(was: [Cue], now: [Cue], edited: CueId, is_undo: Bool = false) -> Effects {
   proved require others_line_up(was, now, edited)
@@ -34,13 +35,13 @@ pub fn of_edit(was: [Cue], now: [Cue], edited: CueId, is_undo: Bool = false) -> 
         and level.from != level.to)
   }
 
-  claim every level: RestoringLevel {
+  claim every level: ExplicitLevel {
     result.restored.has(level) == (level.cue != edited and was_gained(was, now, level))
   }
 
   claim (result.released is not none) == is_undo
   claim if result.released is some(lost) {
-    every level: RestoringLevel {
+    every level: ExplicitLevel {
       lost.has(level) == (level.cue != edited and was_gained(now, was, level))
     }
   }
@@ -49,7 +50,7 @@ pub fn of_edit(was: [Cue], now: [Cue], edited: CueId, is_undo: Bool = false) -> 
     result.carried_to.has(id) == (id != edited and looks_different(was, now, id))
   }
 
-  var restored = List<RestoringLevel>(), released = List<RestoringLevel>()
+  var restored = List<ExplicitLevel>(), released = List<ExplicitLevel>()
   var carried_to = List<CueId>()
   var old_look = Look.dark(), new_look = Look.dark(), old_at = 0
   for at, cue in now {
@@ -66,13 +67,13 @@ pub fn of_edit(was: [Cue], now: [Cue], edited: CueId, is_undo: Bool = false) -> 
         == (id != edited and place_of(now, id) < at and looks_different(was, now, id))
     }
 
-    invariant every level: RestoringLevel {
+    invariant every level: ExplicitLevel {
       restored.has(level)
         == (level.cue != edited and place_of(now, level.cue) < at and was_gained(was, now, level))
     }
 
     invariant if is_undo {
-      every level: RestoringLevel {
+      every level: ExplicitLevel {
         released.has(level)
           == (level.cue != edited and place_of(now, level.cue) < at and was_gained(now, was, level))
       }
@@ -151,9 +152,9 @@ pub proof fn alters_just_what_differs(
       or if id == edited {
         effects.levels.has(LevelEdit { channel, from, to })
       } else if to is some(level) {
-        effects.restored.has(RestoringLevel { cue: id, channel, level })
+        effects.restored.has(ExplicitLevel { cue: id, channel, level })
       } else {
-        from is some(level) and released.has(RestoringLevel { cue: id, channel, level })
+        from is some(level) and released.has(ExplicitLevel { cue: id, channel, level })
       }
   }
 }
@@ -195,8 +196,8 @@ fn level_edits(was: Map<Channel, Level>, now: Map<Channel, Level>) -> List<Level
     .filter(level => level.from != level.to)
 }
 
-fn added_levels(was: Cue, now: Cue) -> List<RestoringLevel> {
-  claim every added: RestoringLevel {
+fn added_levels(was: Cue, now: Cue) -> List<ExplicitLevel> {
+  claim every added: ExplicitLevel {
     result.has(added)
       == (added.cue == now.id
         and not was.levels.has(added.channel)
@@ -208,5 +209,5 @@ fn added_levels(was: Cue, now: Cue) -> List<RestoringLevel> {
     channels.has(channel) == (now.levels.has(channel) and not was.levels.has(channel))
   }
 
-  channels.map(channel => RestoringLevel { cue: now.id, channel, level: now.levels[channel] })
+  channels.map(channel => ExplicitLevel { cue: now.id, channel, level: now.levels[channel] })
 }

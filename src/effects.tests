@@ -24,7 +24,7 @@ test "a change to one cue only lists its restoring levels" {
   changed = Cue { ..sets([(2, 60), (1, 80)]), id: 2 }
   effects = effects_of(cues => tracking.replace_cue(edit cues, 1, changed, :cue_only))
   expect effects.levels == [LevelEdit { channel: 1, from: none, to: 80 }]
-  expect effects.restored == [RestoringLevel { cue: 3, channel: 1, level: 50 }]
+  expect effects.restored == [ExplicitLevel { cue: 3, channel: 1, level: 50 }]
   expect effects.carried_to.is_empty()
 }
 
@@ -57,7 +57,7 @@ test "a new barrier changes none of its own levels, but darkens later cues or re
     was: Heading { position: 2, label: "", barrier: false },
     now: Heading { position: 2, label: "", barrier: true },
     levels: [],
-    restored: if mode is :carry { [] } else { [RestoringLevel { cue: 3, channel: 1, level: 50 }] },
+    restored: if mode is :carry { [] } else { [ExplicitLevel { cue: 3, channel: 1, level: 50 }] },
     carried_to: if mode is :carry { [3, 4] } else { [] },
   }
 }

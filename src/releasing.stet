@@ -1,12 +1,11 @@
 // Releasing restoring levels that have outlived their cause, and putting them back for a redo.
-import ./cue { Channel, Cue, Look, level_after, level_in, level_over }
+import ./cue { Channel, Cue, ExplicitLevel, Look, level_after, level_in, level_over }
 import ./cue_specs { only_adds_or_removes_levels, sets }
-import ./effects { RestoringLevel }
 import ./tracking { keep_their_looks, same_looks }
 
 // Removes each level of `to_release` that its cue still has, and adds each of `to_put_back` whose
 // cue doesn't set that lamp. It skips any that would make a cue look different.
-pub fn settle(edit cues: List<Cue>, to_release: [RestoringLevel], to_put_back: [RestoringLevel]) {
+pub fn settle(edit cues: List<Cue>, to_release: [ExplicitLevel], to_put_back: [ExplicitLevel]) {
   claim cues.size == old cues.size and keep_their_looks(old cues, cues, 0, cues.size, 0)
   claim every at in 0..cues.size { is_settled(old cues, at, cues[at], to_release, to_put_back) }
 
@@ -35,10 +34,10 @@ pub spec fn is_settled(
   was: [Cue],
   at: Int,
   now: Cue,
-  to_release: [RestoringLevel],
-  to_put_back: [RestoringLevel],
+  to_release: [ExplicitLevel],
+  to_put_back: [ExplicitLevel],
 ) -> Bool {
-  only_adds_or_removes_levels(was[at], now) and every level: RestoringLevel {
+  only_adds_or_removes_levels(was[at], now) and every level: ExplicitLevel {
     sets(now, level)
       == if makes_no_difference(level, was[at], level_after(was, at, level.channel)) {
         to_put_back.has(level) or (sets(was[at], level) and not to_release.has(level))
@@ -49,7 +48,7 @@ pub spec fn is_settled(
 }
 
 // The cue has the lamp at this level, and would have whether or not it set it.
-pub spec fn makes_no_difference(level: RestoringLevel, cue: Cue, inherited: Int) -> Bool {
+pub spec fn makes_no_difference(level: ExplicitLevel, cue: Cue, inherited: Int) -> Bool {
   level.cue == cue.id
     and level.level == level_over(cue, inherited, level.channel)
     and level.level == if cue.is_barrier { 0 } else { inherited }
@@ -62,9 +61,9 @@ spec fn keeps_its_look(was: Cue, now: Cue, inherited: Look) -> Bool {
   }
 }
 
-fn release(edit cue: Cue, inherited: Look, levels: [RestoringLevel]) {
+fn release(edit cue: Cue, inherited: Look, levels: [ExplicitLevel]) {
   claim keeps_its_look(old cue, cue, inherited)
-  claim every level: RestoringLevel {
+  claim every level: ExplicitLevel {
     is_released =
       levels.has(level) and makes_no_difference(level, old cue, inherited.level(level.channel))
     sets(cue, level) == (sets(old cue, level) and not is_released)
@@ -77,9 +76,9 @@ fn release(edit cue: Cue, inherited: Look, levels: [RestoringLevel]) {
   }
 }
 
-fn put_back(edit cue: Cue, inherited: Look, levels: [RestoringLevel]) {
+fn put_back(edit cue: Cue, inherited: Look, levels: [ExplicitLevel]) {
   claim keeps_its_look(old cue, cue, inherited)
-  claim every level: RestoringLevel {
+  claim every level: ExplicitLevel {
     is_put_back =
       levels.has(level) and makes_no_difference(level, old cue, inherited.level(level.channel))
     sets(cue, level) == (sets(old cue, level) or is_put_back)
@@ -93,7 +92,7 @@ fn put_back(edit cue: Cue, inherited: Look, levels: [RestoringLevel]) {
 }
 
 // The level is for this cue, whose lamp would be at that level even if the cue didn't set it.
-fn is_needless(level: RestoringLevel, cue: Cue, inherited: Look) -> Bool {
+fn is_needless(level: ExplicitLevel, cue: Cue, inherited: Look) -> Bool {
   level.cue == cue.id
     and level.level == if cue.is_barrier { 0 } else { inherited.level(level.channel) }
 }

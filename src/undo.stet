@@ -1,13 +1,13 @@
 // Taking back an edit, while keeping what others have done since.
 part proofs/undo
 
-import ./cue { Channel, Cue, CueId, level_after, level_in }
+import ./cue { Channel, Cue, CueId, ExplicitLevel, level_after, level_in }
 import ./cue_list { CueList }
 import ./cue_specs {
   explicit_level, holds, is_edit, looks_the_same, new_place, only_adds_or_removes_levels,
   others_only_gain_levels, place_of, sets, was_gained,
 }
-import ./effects { Effects, Heading, LevelEdit, RestoringLevel, is_heading }
+import ./effects { Effects, Heading, LevelEdit, is_heading }
 import ./merge { CueChange, Seen }
 import ./refusals { edit_conflict }
 import ./releasing { makes_no_difference }
@@ -49,7 +49,7 @@ pub fn Original.undo(self, edit list: CueList) {
       and (cue.is_barrier == kept?.is_barrier or cue.is_barrier == left?.barrier)
   }
 
-  claim every level: RestoringLevel {
+  claim every level: ExplicitLevel {
     if holds(old list.cues, level) { holds(list.cues, level) or @wrote(level) }
   }
 
@@ -78,23 +78,23 @@ fn Original.make_opposite(self, edit list: CueList) {
 }
 
 // The restoring levels that the original gave. Any that a moved cue gained are among them.
-fn Original.given_levels(self) -> List<RestoringLevel> {
-  claim every level: RestoringLevel { result.has(level) == @gave(level) }
+fn Original.given_levels(self) -> List<ExplicitLevel> {
+  claim every level: ExplicitLevel { result.has(level) == @gave(level) }
 
   if @mode is not none { return @effects.restored }
   @effects.restored + @effects.levels.filter_map(level => {
-    RestoringLevel { cue: @cue, channel: level.channel, level: try level.to }
+    ExplicitLevel { cue: @cue, channel: level.channel, level: try level.to }
   })
 }
 
 // If the original was an undo, the levels that it released, including those of a moved cue.
-fn Original.released_levels(self) -> List<RestoringLevel> {
-  claim every level: RestoringLevel { result.has(level) == @released(level) }
+fn Original.released_levels(self) -> List<ExplicitLevel> {
+  claim every level: ExplicitLevel { result.has(level) == @released(level) }
 
   released = @effects.released else []
   if @mode is not none { return released }
   released + @effects.levels.filter_map(level => {
-    RestoringLevel { cue: @cue, channel: level.channel, level: try level.from }
+    ExplicitLevel { cue: @cue, channel: level.channel, level: try level.from }
   })
 }
 
@@ -252,17 +252,17 @@ spec fn Original.has_old_gap(self, was: Heading, others: [Cue]) -> Bool {
 }
 
 // The original gave this level, to its own cue or to another.
-spec fn Original.wrote(self, level: RestoringLevel) -> Bool {
+spec fn Original.wrote(self, level: ExplicitLevel) -> Bool {
   @effects.restored.has(level)
     or (level.cue == @cue
       and any own in @effects.levels { own.channel == level.channel and own.to == level.level })
 }
 
-spec fn Original.gave(self, level: RestoringLevel) -> Bool {
+spec fn Original.gave(self, level: ExplicitLevel) -> Bool {
   if @mode is none { @wrote(level) } else { @effects.restored.has(level) }
 }
 
-spec fn Original.released(self, level: RestoringLevel) -> Bool {
+spec fn Original.released(self, level: ExplicitLevel) -> Bool {
   is_own = level.cue == @cue
     and any own in @effects.levels { own.channel == level.channel and own.from == level.level }
   (@effects.released is some(lost) and lost.has(level)) or (@mode is none and is_own)
@@ -273,7 +273,7 @@ spec fn Original.released(self, level: RestoringLevel) -> Bool {
 spec fn Original.settles(self, before: [Cue], after: [Cue]) -> Bool {
   if @mode == :carry { return identical(after, before) }
   after.size == before.size and every at, cue in before {
-    only_adds_or_removes_levels(cue, after[at]) and every level: RestoringLevel {
+    only_adds_or_removes_levels(cue, after[at]) and every level: ExplicitLevel {
       sets(after[at], level)
         == if makes_no_difference(level, cue, level_after(before, at, level.channel)) {
           @released(level) or (sets(cue, level) and not @gave(level))

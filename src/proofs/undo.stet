@@ -50,7 +50,7 @@ spec fn Original.describes(self, was: [Cue], now: [Cue]) -> Bool {
           and level.to == explicit_level(now, @cue, level.channel)
           and level.from != level.to)
     })
-    and every level: RestoringLevel {
+    and every level: ExplicitLevel {
       @effects.restored.has(level) == (level.cue != @cue and was_gained(was, now, level))
         and (@effects.released is some(lost) and lost.has(level))
           == (level.cue != @cue and was_gained(now, was, level))
@@ -173,7 +173,7 @@ proof fn gives_back_level(
   prove level_after(midway, at, channel) == level_after(was, at, channel)
   prove level_in(midway, at, channel) == level_in(was, at, channel)
   if (was[at].levels.get(channel) else undone[at].levels.get(channel)) is some(value) {
-    level = RestoringLevel { cue: id, channel, level: value }
+    level = ExplicitLevel { cue: id, channel, level: value }
     if id == original.cue and original.mode is not none {
       prove not original.gave(level) and not original.released(level)
     } else {
