@@ -21,7 +21,19 @@ pub data Original {
   others: List<CueId>,  // The sheet's other cues at the time, in running order.
 }
 
+type Kind =
+  | change(Mode)
+  | add(Mode)
+  | cut(was: Heading, mode: Mode)
+  | move(was: Heading, now: Heading)
+
 // This goes by what the original did and not by its action, so an undo can be undone too.
+fn Original.kind(self) -> Kind? {
+  mode = @mode else return :move(was: try @effects.was, now: try @effects.now)
+  if @effects.now is none { return :cut(was: try @effects.was, mode: mode) }
+  if @effects.was is none { :add(mode) } else { :change(mode) }
+}
+
 pub fn Original.undo(self, edit list: CueList) {
   claim succeeds == @can_be_undone(old list.cues)
   claim if fails { identical(list, old list) } else { list.revision == old list.revision + 1 }
@@ -37,7 +49,7 @@ pub fn Original.undo(self, edit list: CueList) {
     every id: CueId { id == @cue or looks_the_same(old list.cues, list.cues, id) }
   }
 
-  claim if @mode is none {
+  claim if @is_move() {
     every id: CueId { looks_the_same(old list.cues, list.cues, id) }
   }
 
@@ -68,12 +80,12 @@ fn Original.make_opposite(self, edit list: CueList) {
   claim if fails { identical(list, old list) } else { list.revision == old list.revision + 1 }
   claim if succeeds { @is_opposite(old list.cues, list.cues) }
 
-  match (@mode, @effects.was, @effects.now) {
-    (some(mode), some(_), some(_)) => @change_back(edit list, mode)
-    (some(mode), none, some(_)) => @cut(edit list, mode)
-    (some(mode), some(was), none) => @bring_back(edit list, was, mode)
-    (none, some(was), some(now)) => @move_back(edit list, was, now)
-    else => panic("an edit changes, adds, cuts or moves its cue")
+  kind = @kind() else panic("an edit changes, adds, cuts or moves its cue")
+  match kind {
+    :change(mode) => @change_back(edit list, mode)
+    :add(mode) => @cut(edit list, mode)
+    :cut(was, mode) => @bring_back(edit list, was, mode)
+    :move(was, now) => @move_back(edit list, was, now)
   }
 }
 
@@ -178,12 +190,27 @@ fn Original.reversal(self) -> CueChange {
   change
 }
 
+// The claims use these and not `kind`, or a slip in that would change them too.
+spec fn Original.is_move(self) -> Bool { @mode is none }
+
+spec fn Original.is_change(self) -> Bool {
+  not @is_move() and @effects.was is not none and @effects.now is not none
+}
+
+spec fn Original.is_add(self) -> Bool {
+  not @is_move() and @effects.was is none and @effects.now is not none
+}
+
+spec fn Original.is_cut(self) -> Bool {
+  not @is_move() and @effects.was is not none and @effects.now is none
+}
+
 // The cue is back as it was, and others have gained just the restoring levels that they need.
 spec fn Original.is_opposite(self, before: [Cue], after: [Cue]) -> Bool {
   (from, to) = (place_of(before, @cue), place_of(after, @cue))
   is_edit(before, after, @cue, @mode) and @is_back(before, after) and every at in 0..before.size {
     @mode == :carry
-      or (at == from and @mode is not none)
+      or (at == from and not @is_move())
       or is_only_restored(before, at, after, new_place(at, from, to))
   }
 }
@@ -191,10 +218,9 @@ spec fn Original.is_opposite(self, before: [Cue], after: [Cue]) -> Bool {
 spec fn Original.is_back(self, before: [Cue], after: [Cue]) -> Bool {
   (from, to) = (place_of(before, @cue), place_of(after, @cue))
   was = @effects.was else return to == after.size
-  is_change = @mode is not none and @effects.now is not none
   to < after.size
-    and (if is_change { to == from } else { @has_neighbors(was, after, to) })
-    and (@mode is none or @is_reverted(was, before.get(from) else Cue { id: @cue }, after[to]))
+    and (if @is_change() { to == from } else { @has_neighbors(was, after, to) })
+    and (@is_move() or @is_reverted(was, before.get(from) else Cue { id: @cue }, after[to]))
 }
 
 // What the original altered is back as it was, and the rest of the cue stays.
@@ -216,17 +242,24 @@ spec fn Original.is_reverted(self, was: Heading, before: Cue, after: Cue) -> Boo
 
 spec fn Original.can_be_undone(self, cues: [Cue]) -> Bool {
   at = place_of(cues, @cue)
-  match (@mode, @effects.was, @effects.now) {
-    (some(_), some(_), some(_)) => at < cues.size and @is_as_left(cues[at])
-    (some(_), none, some(_)) => at < cues.size
-      and @is_as_left(cues[at])
-      and every channel, _ in cues[at].levels {
-        any added in @effects.levels { added.channel == channel }
-      }
-    (some(_), some(was), none) => at == cues.size and @has_old_gap(was, cues) and cues.size < 1_000
-    (none, some(was), some(now)) =>
-      at < cues.size and @has_neighbors(now, cues, at) and @has_old_gap(was, cues.without(at))
-    else => false
+  is_there = at < cues.size
+  if @is_change() { return is_there and @is_as_left(cues[at]) }
+  if @is_add() {
+    return is_there and @is_as_left(cues[at]) and @added_every_level(cues[at])
+  }
+
+  was = @effects.was else return false
+  if @is_cut() {
+    return not is_there and @has_old_gap(was, cues) and cues.size < 1_000
+  }
+
+  now = @effects.now else return false
+  @is_move() and is_there and @has_neighbors(now, cues, at) and @has_old_gap(was, cues.without(at))
+}
+
+spec fn Original.added_every_level(self, cue: Cue) -> Bool {
+  every channel, _ in cue.levels {
+    any added in @effects.levels { added.channel == channel }
   }
 }
 
@@ -259,13 +292,13 @@ spec fn Original.wrote(self, level: ExplicitLevel) -> Bool {
 }
 
 spec fn Original.gave(self, level: ExplicitLevel) -> Bool {
-  if @mode is none { @wrote(level) } else { @effects.restored.has(level) }
+  if @is_move() { @wrote(level) } else { @effects.restored.has(level) }
 }
 
 spec fn Original.released(self, level: ExplicitLevel) -> Bool {
   is_own = level.cue == @cue
     and any own in @effects.levels { own.channel == level.channel and own.from == level.level }
-  (@effects.released is some(lost) and lost.has(level)) or (@mode is none and is_own)
+  (@effects.released is some(lost) and lost.has(level)) or (@is_move() and is_own)
 }
 
 // Of the levels that make no difference to a look, those that the original gave go, and those that
