@@ -105,7 +105,8 @@ pub fn CueList.add(edit self, new: NewCue, before: CueId?, mode: Mode) -> CueId 
 
 // Adds a cue that was cut, under the id that it had.
 pub fn CueList.bring_back(edit self, cue: Cue, before: CueId?, mode: Mode) {
-  require cue.id < @next_id, every other in @cues { other.id != cue.id }
+  require cue.id < @next_id
+  proved require every other in @cues { other.id != cue.id }
   claim succeeds == (has_gap(old @cues, before) and old @cues.size < max_cues)
   claim if fails { identical(self, old self) } else { @revision == old @revision + 1 }
   claim if succeeds { @cues.size == old @cues.size + 1 }
