@@ -44,8 +44,6 @@ Neither SPEC.md nor README.md gives these.
 ### History and undo
 - An edit that changes nothing still gets a revision and an entry in the history. It can be undone while
   its cue is there, and if it was a move, while the cue has those neighbors.
-- A sheet's history keeps its latest 5,000 edits, so an editor can push one out with 5,000 more.
-  Asking `since` an earlier revision gets 410.
 - An undo that would both conflict and overfill the sheet gets `edit_conflict`, since making room wouldn't help.
 - A level that a redo puts back is a restoring level that the redo gave, so undoing the redo releases it.
 
@@ -58,21 +56,11 @@ Neither SPEC.md nor README.md gives these.
 - A designer can't leave or be replaced until they hand the sheet over, even if they forget their password.
 - Several of a crew can consent at once. A handover to one of them leaves the others' consent standing,
   and one that's refused uses up nobody's. No read shows who has consented.
+- A sheet that has never been edited takes none of its designer's 250 MB, so it can be handed to someone
+  who has no room left.
 - Someone who isn't on a sheet's crew gets 404, and someone whose role is too low gets 403.
 
 ### Requests
 - A write's query and body are checked before its sender's role, so even an outsider gets that 400. A body
   of only spaces isn't empty, and one of over 64 KiB gets 413.
 - A `seen_revision` or a `through` that's empty, or 2^63 or more, gets 400.
-- For a day, a retry of an edit, a drop of history, a handover, or giving or withdrawing consent gets its
-  first reply while its author is on the sheet's crew, and otherwise 404. A retry of starting a sheet or
-  choosing its crew gets its first reply even if its sender has since left.
-  If memory was over half full, or the disk nearly full, a reply of over 2,000 bytes becomes 409 `already_done`.
-
-### Limits
-- A sheet that has never been edited takes none of its designer's 250 MB.
-- A member designs at most 100 sheets, each with at most 1,000 cues and 200 crew. Going over gets 409.
-- An edit that would grow a designer's sheets past 250 MB gets 409, whoever makes it, until the designer
-  drops history, deletes a sheet or hands one over. That's room for 1,000 full cues and 5,000 history
-  entries of 1,024 levels each.
-- A title or a label has at most 200 characters. A page has 50 items, or up to 200 sheets or 100 edits.
