@@ -4,13 +4,15 @@ import server/scenarios { start }
 import ../main { with_server }
 import ./helpers {
   Rehearsal, ann_designs, appoint, bo_designs, consent, cy_designs, dismiss, expect_no_consent,
-  hand_over, new_sheet, refusal, rehearsal, roles, sign_up, two_cues,
+  hand_over, new_sheet, recruit, refusal, rehearsal, roles, sign_up, two_cues,
 }
 
 test "a handover needs its receiver's own consent, for that sheet, and still standing"
     with scenarios {
   with_server(() => {
-    Rehearsal { sheet, ann, bo, cy, di } = rehearsal(two_cues)
+    Rehearsal { sheet, ann, bo } = rehearsal(two_cues)
+    cy = recruit(ann, sheet, "cy", "operator")
+    di = sign_up("di")
     expect_no_consent(ann, sheet, "bo")
     consent(cy, sheet)
     expect_no_consent(ann, sheet, "bo")
@@ -42,7 +44,7 @@ test "a handover needs its receiver's own consent, for that sheet, and still sta
 
 test "consent outlasts a change of role and a restart, but not a handover" with scenarios {
   with_server(() => {
-    Rehearsal { sheet, ann, bo, .. } = rehearsal(two_cues)
+    Rehearsal { sheet, ann, bo } = rehearsal(two_cues)
     consent(bo, sheet)
     _ = appoint(ann, sheet, "bo", "operator")
     start([])
@@ -56,7 +58,8 @@ test "consent outlasts a change of role and a restart, but not a handover" with 
 
 test "of a simultaneous handover and withdrawal of consent, just one is accepted" with scenarios {
   with_server(() => {
-    Rehearsal { sheet, ann, bo, .. } = rehearsal(two_cues)
+    Rehearsal { sheet, ann, bo } = rehearsal(two_cues)
+    _ = recruit(ann, sheet, "cy", "operator")
     consent(bo, sheet)
     calls = [
       ann.new_request("POST", "{sheet}/designer", `{"name":"bo"}`),
@@ -90,7 +93,8 @@ test "a member's 100 sheets can't be used up by handing them sheets unasked" wit
 
 test "a handover uses up only its receiver's consent" with scenarios {
   with_server(() => {
-    Rehearsal { sheet, ann, bo, cy, .. } = rehearsal(two_cues)
+    Rehearsal { sheet, ann, bo } = rehearsal(two_cues)
+    cy = recruit(ann, sheet, "cy", "operator")
     for heir in [bo, cy] { consent(heir, sheet) }
     expect hand_over(ann, sheet, "bo").status() == 200
     expect hand_over(bo, sheet, "cy").status() == 200 and roles(ann, sheet) == cy_designs

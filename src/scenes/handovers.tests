@@ -5,13 +5,14 @@ import server/scenarios { start }
 import ../main { with_server }
 import ./helpers {
   Colleague, Rehearsal, ann_designs, appoint, bo_designs, consent, cy_designs, dismiss, hand_over,
-  id_of, new_sheet, refusal, rehearsal, roles, sign_up, two_cues, undo,
+  id_of, new_sheet, recruit, refusal, rehearsal, roles, sign_up, two_cues, undo,
 }
 
 test "a handover changes two roles and nothing else, and outlasts a restart" with scenarios {
   restarts = each(false, true)
   with_server(() => {
-    Rehearsal { sheet, ann, bo, cy, .. } = rehearsal(two_cues)
+    Rehearsal { sheet, ann, bo } = rehearsal(two_cues)
+    cy = recruit(ann, sheet, "cy", "operator")
     consent(bo, sheet)
     paths = ["{sheet}/cues", "{sheet}/history"]
     was = paths.map(path => cy.get(path).body)
@@ -35,7 +36,9 @@ test "a handover changes two roles and nothing else, and outlasts a restart" wit
 
 test "the former designer has an assistant's rights, and the new one a designer's" with scenarios {
   with_server(() => {
-    Rehearsal { sheet, ann, bo, .. } = rehearsal(two_cues)
+    Rehearsal { sheet, ann, bo } = rehearsal(two_cues)
+    _ = recruit(ann, sheet, "cy", "operator")
+    _ = sign_up("di")
     consent(bo, sheet)
     add_di = `{"name":"di","role":"operator"}`
     expect hand_over(ann, sheet, "bo").status() == 200
@@ -52,7 +55,7 @@ test "the former designer has an assistant's rights, and the new one a designer'
 
 test "the former designer can leave, and keeps their other sheets" with scenarios {
   with_server(() => {
-    Rehearsal { sheet, ann, bo, .. } = rehearsal(two_cues)
+    Rehearsal { sheet, ann, bo } = rehearsal(two_cues)
     consent(bo, sheet)
     other = new_sheet(ann)
     _ = appoint(ann, other, "bo", "assistant")
@@ -65,7 +68,8 @@ test "the former designer can leave, and keeps their other sheets" with scenario
 
 test "an operator can be handed a sheet, and hand it back" with scenarios {
   with_server(() => {
-    Rehearsal { sheet, ann, cy, .. } = rehearsal(two_cues)
+    Rehearsal { sheet, ann, .. } = rehearsal(two_cues)
+    cy = recruit(ann, sheet, "cy", "operator")
     consent(cy, sheet)
     expect hand_over(ann, sheet, "cy").status() == 200
     expect cy.post("{sheet}/cues", `{"mode":"carry"}`).status() == 201
@@ -77,7 +81,9 @@ test "an operator can be handed a sheet, and hand it back" with scenarios {
 
 test "only the designer can hand a sheet over, and only to another of its crew" with scenarios {
   with_server(() => {
-    Rehearsal { sheet, ann, bo, cy, di } = rehearsal(two_cues)
+    Rehearsal { sheet, ann, bo } = rehearsal(two_cues)
+    cy = recruit(ann, sheet, "cy", "operator")
+    di = sign_up("di")
     for name in ["ann", "bo", "cy", "di", "nobody", ""] {
       expect [bo, cy, di].map(sender => hand_over(sender, sheet, name).status()) == [403, 403, 404]
     }
@@ -94,7 +100,7 @@ test "only the designer can hand a sheet over, and only to another of its crew" 
 test "a handover reads a name as adding someone to the crew does" with scenarios {
   (typed, name) = each(("BO", "bo"), (" bo ", "bo"), ("Eve@Example.com", "eve@example.com"))
   with_server(() => {
-    Rehearsal { sheet, ann, bo, .. } = rehearsal(two_cues)
+    Rehearsal { sheet, ann, bo } = rehearsal(two_cues)
     eve = sign_up("eve@example.com")
     place = appoint(ann, sheet, typed, "operator")
     consent(if name == "bo" { bo } else { eve }, sheet)
@@ -106,7 +112,8 @@ test "a handover reads a name as adding someone to the crew does" with scenarios
 
 test "of simultaneous handovers, just one is accepted" with scenarios {
   with_server(() => {
-    Rehearsal { sheet, ann, bo, cy, .. } = rehearsal(two_cues)
+    Rehearsal { sheet, ann, bo } = rehearsal(two_cues)
+    cy = recruit(ann, sheet, "cy", "operator")
     for heir in [bo, cy] { consent(heir, sheet) }
     statuses = simulate(
       only: [],
@@ -120,7 +127,8 @@ test "of simultaneous handovers, just one is accepted" with scenarios {
 test "a handover can't give its new designer more than 100 sheets, and frees a place for the former"
     with scenarios {
   with_server(() => {
-    Rehearsal { sheet, ann, bo, .. } = rehearsal(two_cues)
+    Rehearsal { sheet, ann, bo } = rehearsal(two_cues)
+    _ = recruit(ann, sheet, "cy", "operator")
     consent(bo, sheet)
     spare = new_sheet(bo)
     for _ in 1..100 { _ = (new_sheet(ann), new_sheet(bo)) }
@@ -154,7 +162,8 @@ test "of simultaneous handovers to someone with room for one sheet, just one is 
 
 test "a sheet keeps a designer if it's handed to someone just as they leave" with scenarios {
   with_server(() => {
-    Rehearsal { sheet, ann, bo, .. } = rehearsal(two_cues)
+    Rehearsal { sheet, ann, bo } = rehearsal(two_cues)
+    _ = recruit(ann, sheet, "cy", "operator")
     consent(bo, sheet)
     calls = [
       ann.new_request("POST", "{sheet}/designer", `{"name":"bo"}`),
@@ -171,7 +180,8 @@ test "a sheet keeps a designer if it's handed to someone just as they leave" wit
 test "whatever fails, a handover is saved whole or not at all, and can be retried" with scenarios {
   set_time_limit(5m)
   with_server(() => {
-    Rehearsal { sheet, ann, bo, .. } = rehearsal(two_cues)
+    Rehearsal { sheet, ann, bo } = rehearsal(two_cues)
+    _ = recruit(ann, sheet, "cy", "operator")
     consent(bo, sheet)
     keyed = ann.with_header("idempotency-key", "handover")
     reply = simulate(() => hand_over(keyed, sheet, "bo"))

@@ -39,16 +39,23 @@ pub fn write_show(editor: TestClient, sheet: Str, show: [Text]) {
   for cue in show { expect editor.post("{sheet}/cues", cue).status() == 201 }
 }
 
-// Ann designs the sheet, Bo assists her, Cy is its operator, and Di isn't on the crew.
-pub data Rehearsal { sheet: Text, ann: TestClient, bo: TestClient, cy: TestClient, di: TestClient }
+// Signs a member up, and puts them on the crew.
+pub fn recruit(designer: TestClient, sheet: Str, name: Str, role: Str) -> TestClient {
+  member = sign_up(name)
+  _ = appoint(designer, sheet, name, role)
+  member
+}
+
+// Ann designs the sheet, and Bo assists her. A test adds anyone else that it needs, since a longer
+// setup would leave each race fewer orders to try.
+pub data Rehearsal { sheet: Text, ann: TestClient, bo: TestClient }
 
 pub fn rehearsal(show: [Text]) -> Rehearsal {
-  (ann, bo, cy, di) = (sign_up("ann"), sign_up("bo"), sign_up("cy"), sign_up("di"))
+  ann = sign_up("ann")
   sheet = new_sheet(ann)
-  _ = appoint(ann, sheet, "bo", "assistant")
-  _ = appoint(ann, sheet, "cy", "operator")
+  bo = recruit(ann, sheet, "bo", "assistant")
   write_show(ann, sheet, show)
-  Rehearsal { sheet, ann, bo, cy, di }
+  Rehearsal { sheet, ann, bo }
 }
 
 pub fn look(client: TestClient, sheet: Str, id: Int) -> Text {

@@ -3,13 +3,13 @@ import tasks
 import server/scenarios { start, wait }
 import ../main { with_server }
 import ./helpers {
-  Rehearsal, cut, drop_history, expect_conflict, five_cues, look, new_sheet, order, refusal,
-  rehearsal, set_lamp_1, two_cues, undo,
+  Rehearsal, cut, drop_history, expect_conflict, five_cues, look, new_sheet, order, recruit,
+  refusal, rehearsal, set_lamp_1, sign_up, two_cues, undo,
 }
 
 test "the history says who changed what, a page at a time" with scenarios {
   with_server(() => {
-    Rehearsal { sheet, ann, bo, .. } = rehearsal(five_cues)
+    Rehearsal { sheet, ann, bo } = rehearsal(five_cues)
     path = "{sheet}/history"
     wait(1h)
     saved = bo.patch("{sheet}/cues/2", `{"mode":"cue_only","levels":{"3":40}}`)
@@ -51,7 +51,9 @@ test "entries that the designer drops count as having dropped out of the history
 
 test "only the designer drops history, and never its latest entry" with scenarios {
   with_server(() => {
-    Rehearsal { sheet, ann, bo, cy, di } = rehearsal(two_cues)
+    Rehearsal { sheet, ann, bo } = rehearsal(two_cues)
+    cy = recruit(ann, sheet, "cy", "operator")
+    di = sign_up("di")
     was = ann.get("{sheet}/history").body
     expect [bo, cy, di].map(sender => drop_history(sender, sheet, 1).status()) == [403, 403, 404]
     for through in [2, 3, Int.max_value()] {
@@ -70,7 +72,7 @@ test "only the designer drops history, and never its latest entry" with scenario
 test "an undo that races a drop of its original is either made whole or told that it's gone"
     with scenarios {
   with_server(() => {
-    Rehearsal { sheet, ann, bo, .. } = rehearsal(two_cues)
+    Rehearsal { sheet, ann, bo } = rehearsal(two_cues)
     statuses = simulate(only: [], () => tasks.map_index(2, i => match i {
       0 => drop_history(ann, sheet, 1).status()
       else => undo(bo, sheet, 1).status()

@@ -9,7 +9,7 @@ import ./helpers {
 
 test "simultaneous changes to different lamps of one cue are both kept" with scenarios {
   with_server(() => {
-    Rehearsal { sheet, ann, bo, .. } = rehearsal(five_cues)
+    Rehearsal { sheet, ann, bo } = rehearsal(five_cues)
     editors = [ann, bo]
     changes = [
       `{"mode":"cue_only","levels":{"1":11},"seen":{"look":{"1":50,"2":30,"3":70}}}`,
@@ -28,7 +28,7 @@ test "simultaneous changes to different lamps of one cue are both kept" with sce
 
 test "of simultaneous changes to one lamp, the one that's out of date is refused" with scenarios {
   with_server(() => {
-    Rehearsal { sheet, ann, bo, .. } = rehearsal(five_cues)
+    Rehearsal { sheet, ann, bo } = rehearsal(five_cues)
     editors = [ann, bo]
     changes = [
       `{"mode":"carry","levels":{"4":10},"seen":{"look":{"4":100}}}`,
@@ -47,7 +47,7 @@ test "of simultaneous changes to one lamp, the one that's out of date is refused
 
 test "a cue that was seen dark is out of date once somebody lights it" with scenarios {
   with_server(() => {
-    Rehearsal { sheet, ann, bo, .. } = rehearsal(five_cues)
+    Rehearsal { sheet, ann, bo } = rehearsal(five_cues)
     blackout = "{sheet}/cues/6"
     expect ann.post("{sheet}/cues", `{"mode":"carry","barrier":true}`).status() == 201
     expect ann.patch(blackout, `{"mode":"carry","levels":{"1":10}}`).status() == 200
@@ -58,7 +58,7 @@ test "a cue that was seen dark is out of date once somebody lights it" with scen
 
 test "a label or a barrier that has changed since it was seen isn't overwritten" with scenarios {
   with_server(() => {
-    Rehearsal { sheet, ann, bo, .. } = rehearsal(five_cues)
+    Rehearsal { sheet, ann, bo } = rehearsal(five_cues)
     ghost = "{sheet}/cues/2"
     expect ann.patch(ghost, `{"mode":"carry","label":"Storm","barrier":true}`).status() == 200
     after_ann = bo.get("{sheet}/cues").body
@@ -88,7 +88,7 @@ test "a label or a barrier that has changed since it was seen isn't overwritten"
 
 test "a stale null doesn't remove a level that was fixed at its inherited value" with scenarios {
   with_server(() => {
-    Rehearsal { sheet, ann, bo, .. } = rehearsal(three_cues)
+    Rehearsal { sheet, ann, bo } = rehearsal(three_cues)
     (cue, stale) = ("{sheet}/cues/2", `{"2":70}`)
     expect bo.patch(cue, `{"mode":"carry","levels":{"1":50}}`).status() == 200
     expect_conflict(ann, sheet, () => set_levels(ann, sheet, 2, `{"1":null}`, stale))
@@ -101,7 +101,7 @@ test "a stale null doesn't remove a level that was fixed at its inherited value"
 
 test "a lamp that's missing from the levels that were seen had no explicit level" with scenarios {
   with_server(() => {
-    Rehearsal { sheet, ann, bo, .. } = rehearsal(three_cues)
+    Rehearsal { sheet, ann, bo } = rehearsal(three_cues)
     expect bo.patch("{sheet}/cues/2", `{"mode":"carry","levels":{"2":null}}`).status() == 200
     expect_conflict(ann, sheet, () => set_levels(ann, sheet, 2, `{"2":60}`, seen: `{"2":70}`))
     expect set_levels(ann, sheet, 2, `{"2":60}`, seen: `{}`).status() == 200
@@ -113,7 +113,7 @@ test "either the levels or the look that was seen can refuse a change" with scen
   id = each(1, 2)
   with_server(() => {
     // In cue 1, this alters only cue 2's look. In cue 2, it alters only its explicit levels.
-    Rehearsal { sheet, ann, bo, .. } = rehearsal(three_cues)
+    Rehearsal { sheet, ann, bo } = rehearsal(three_cues)
     levels = if id == 1 { `{"1":80}` } else { `{"1":50}` }
     expect bo.patch("{sheet}/cues/{id}", `{"mode":"carry","levels":` + levels + "}").status() == 200
     stale = `{"mode":"carry","levels":{"1":10},"seen":{"levels":{"2":70},"look":{"1":50,"2":70}}}`
@@ -123,7 +123,7 @@ test "either the levels or the look that was seen can refuse a change" with scen
 
 test "a cut is refused until its author has seen the cue's latest work" with scenarios {
   with_server(() => {
-    Rehearsal { sheet, ann, bo, .. } = rehearsal(three_cues)
+    Rehearsal { sheet, ann, bo } = rehearsal(three_cues)
     expect bo.patch("{sheet}/cues/2", `{"mode":"carry","levels":{"4":90}}`).status() == 200
     for seen in [0, 3, 5, Int.max_value()] {
       expect_conflict(ann, sheet, () => cut(ann, sheet, 2, seen))
@@ -143,7 +143,7 @@ test "a restoring level stops a cut that hasn't seen it, but inherited light doe
     with scenarios {
   (mode, status) = each(("carry", 200), ("cue_only", 409))
   with_server(() => {
-    Rehearsal { sheet, ann, bo, .. } = rehearsal(three_cues)
+    Rehearsal { sheet, ann, bo } = rehearsal(three_cues)
     expect bo.patch("{sheet}/cues/1", `{"levels":{"1":80},"mode":"` + mode + `"}`).status() == 200
     expect cut(ann, sheet, 2, seen: 3).status() == status
   })
@@ -151,7 +151,7 @@ test "a restoring level stops a cut that hasn't seen it, but inherited light doe
 
 test "a cut has to have seen its cue added, and a label that was put back" with scenarios {
   with_server(() => {
-    Rehearsal { sheet, ann, bo, .. } = rehearsal(three_cues)
+    Rehearsal { sheet, ann, bo } = rehearsal(three_cues)
     expect bo.patch("{sheet}/cues/2", `{"mode":"carry","label":"Storm"}`).status() == 200
     expect bo.patch("{sheet}/cues/2", `{"mode":"carry","label":""}`).status() == 200
     expect_conflict(ann, sheet, () => cut(ann, sheet, 2, seen: 3))
@@ -164,7 +164,7 @@ test "a cut is refused once the history has lost an edit that it hasn't seen" wi
   set_time_limit(5m)
   (edits, status) = each((5_000, 200), (5_001, 409))
   with_server(() => {
-    Rehearsal { sheet, ann, bo, .. } = rehearsal(three_cues)
+    Rehearsal { sheet, ann, bo } = rehearsal(three_cues)
     relabel_often(bo, sheet, edits)
     expect cut(ann, sheet, 2, seen: 3).status() == status
   })
@@ -172,7 +172,7 @@ test "a cut is refused once the history has lost an edit that it hasn't seen" wi
 
 test "of a simultaneous change and cut of one cue, just one is accepted" with scenarios {
   with_server(() => {
-    Rehearsal { sheet, ann, bo, .. } = rehearsal(three_cues)
+    Rehearsal { sheet, ann, bo } = rehearsal(three_cues)
     calls = [
       bo.new_request("PATCH", "{sheet}/cues/2", `{"mode":"carry","levels":{"4":90}}`),
       ann.new_request("DELETE", "{sheet}/cues/2?mode=carry&seen_revision=3", ""),

@@ -3,7 +3,8 @@ import json
 import server/scenarios
 import ../main { with_server }
 import ./helpers {
-  Rehearsal, appoint, consent, hand_over, id_of, new_sheet, rehearsal, roles, two_cues,
+  Rehearsal, appoint, consent, hand_over, id_of, new_sheet, recruit, rehearsal, roles, sign_up,
+  two_cues,
 }
 
 type Person = ann | bo | cy | di
@@ -54,7 +55,9 @@ test "any run of handovers and crew changes goes as the model says, and touches 
 ) with scenarios {
   set_time_limit(5m)
   with_server(() => {
-    Rehearsal { sheet, ann, bo, cy, di } = rehearsal(two_cues)
+    Rehearsal { sheet, ann, bo } = rehearsal(two_cues)
+    cy = recruit(ann, sheet, "cy", "operator")
+    di = sign_up("di")
     other = new_sheet(ann)
     for name in ["bo", "cy", "di"] { _ = appoint(ann, other, name, "operator") }
     ids = Person.all.map(person => id_of(ann, other, person.name))

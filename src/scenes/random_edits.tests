@@ -5,7 +5,7 @@ import ../main { saved_cue_count, with_server }
 import ../model { Model, Place, Step, Writing }
 import ../model_json { Entry, expected_cue, expected_entry, expected_list }
 import ../tracking { Mode }
-import ./helpers { Rehearsal, cut, expect_conflict, rehearsal }
+import ./helpers { Rehearsal, cut, expect_conflict, recruit, rehearsal }
 
 type Editor = ann | bo
 data Turn { editor: Editor, step: Step }
@@ -19,7 +19,8 @@ test "any run of edits is answered, shown to an operator and recorded as the mod
 ) with scenarios {
   set_time_limit(5m)
   with_server(() => {
-    Rehearsal { sheet, ann, bo, cy, .. } = rehearsal([])
+    Rehearsal { sheet, ann, bo } = rehearsal([])
+    cy = recruit(ann, sheet, "cy", "operator")
     editors = [ann, bo]
 
     // Random steps cut as often as they add, so they start from a show that has some cues.
@@ -62,7 +63,7 @@ test "a cut is accepted just from the revision that last altered its cue, up to 
 ) with scenarios {
   set_time_limit(5m)
   with_server(() => {
-    Rehearsal { sheet, ann, bo, .. } = rehearsal([])
+    Rehearsal { sheet, ann, bo } = rehearsal([])
     editors = [ann, bo]
 
     first_turns = opening.map(writing => Turn { editor: :ann, step: :add(0, writing, :carry) })

@@ -5,7 +5,8 @@ import ../main { with_server }
 import ../state { Action }
 import ./helpers {
   Rehearsal, ann_designs, appoint, consent, dismiss, drop_history, expect_no_consent, five_cues,
-  hand_over, keyed_edit, look, new_sheet, refusal, rehearsal, roles, sign_up, two_cues, write_show,
+  hand_over, keyed_edit, look, new_sheet, recruit, refusal, rehearsal, roles, sign_up, two_cues,
+  write_show,
 }
 
 fn flash(editor: TestClient, sheet: Str, i: Int) -> Reply {
@@ -17,7 +18,7 @@ fn flash(editor: TestClient, sheet: Str, i: Int) -> Reply {
 test "whatever fails, an acknowledged edit is kept and a retry doesn't repeat it" with scenarios {
   set_time_limit(5m)
   with_server(() => {
-    Rehearsal { sheet, ann, bo, .. } = rehearsal(five_cues)
+    Rehearsal { sheet, ann, bo } = rehearsal(five_cues)
     editors = [ann, bo]
     replies = simulate(() => tasks.map_index(2, i => flash(editors[i], sheet, i)))
     for i, reply in replies {
@@ -36,7 +37,7 @@ test "whatever fails, an acknowledged edit is kept and a retry doesn't repeat it
 
 test "a retry doesn't show an edit again to someone who has been dismissed" with scenarios {
   with_server(() => {
-    Rehearsal { sheet, ann, bo, .. } = rehearsal(five_cues)
+    Rehearsal { sheet, ann, bo } = rehearsal(five_cues)
     expect flash(bo, sheet, 0).contains("restored")
     expect dismiss(ann, sheet, "bo").status() == 204
     expect not flash(bo, sheet, 0).contains("restored")
@@ -47,7 +48,8 @@ test "a retry doesn't show an edit again to someone who has been dismissed" with
 test "a stranger can't spoil a retry by adding its author to a crew and dismissing them"
     with scenarios {
   with_server(() => {
-    Rehearsal { sheet, ann, di, .. } = rehearsal(five_cues)
+    Rehearsal { sheet, ann, .. } = rehearsal(five_cues)
+    di = sign_up("di")
     first = flash(ann, sheet, 0)
     expect di.delete(appoint(di, new_sheet(di), "ann", "operator")).status() == 204
     expect flash(ann, sheet, 0).body == first.body
@@ -102,7 +104,8 @@ test "a retry gets the first reply just while its author is on that sheet's crew
 test "a retried handover gets the first reply while its sender is on the crew, and isn't repeated"
     with scenarios {
   with_server(() => {
-    Rehearsal { sheet, ann, bo, .. } = rehearsal(two_cues)
+    Rehearsal { sheet, ann, bo } = rehearsal(two_cues)
+    _ = recruit(ann, sheet, "cy", "operator")
     consent(bo, sheet)
     keyed = ann.with_header("idempotency-key", "handover")
     (first, retry) = (hand_over(keyed, sheet, "bo"), hand_over(keyed, sheet, "bo"))
@@ -123,7 +126,7 @@ test "a retried handover gets the first reply while its sender is on the crew, a
 
 test "a retry doesn't give again a consent that has been withdrawn" with scenarios {
   with_server(() => {
-    Rehearsal { sheet, ann, bo, .. } = rehearsal(two_cues)
+    Rehearsal { sheet, ann, bo } = rehearsal(two_cues)
     keyed = bo.with_header("idempotency-key", "consent")
     consent(keyed, sheet)
     expect bo.delete("{sheet}/consent").status() == 204
@@ -137,7 +140,7 @@ test "a retry doesn't give again a consent that has been withdrawn" with scenari
 
 test "a retried drop gets the first reply while its sender is on the crew" with scenarios {
   with_server(() => {
-    Rehearsal { sheet, ann, bo, .. } = rehearsal(two_cues)
+    Rehearsal { sheet, ann, bo } = rehearsal(two_cues)
     keyed = ann.with_header("idempotency-key", "drop")
     expect drop_history(keyed, sheet, 1).status() == 204
     consent(bo, sheet)
@@ -168,7 +171,8 @@ test "a retry doesn't start a deleted sheet again, and its key can't start anoth
 test "choosing a crew, leaving it and deleting its sheet can be retried from outside the crew"
     with scenarios {
   with_server(() => {
-    Rehearsal { sheet, ann, di, .. } = rehearsal(two_cues)
+    Rehearsal { sheet, ann, .. } = rehearsal(two_cues)
+    di = sign_up("di")
     for _ in 0..2 {
       place = appoint(ann.with_header("idempotency-key", "appoint"), sheet, "di", "operator")
       expect di.with_header("idempotency-key", "leave").delete(place).status() == 204

@@ -4,8 +4,8 @@ import tasks
 import server/scenarios { start }
 import ../main { with_server }
 import ./helpers {
-  Rehearsal, cut, dim_lamp_1, drop_history, expect_conflict, five_cues, look, order, refusal,
-  rehearsal, relabel_often, three_cues, two_cues, undo, written,
+  Rehearsal, cut, dim_lamp_1, drop_history, expect_conflict, five_cues, look, order, recruit,
+  refusal, rehearsal, relabel_often, sign_up, three_cues, two_cues, undo, written,
 }
 
 const try_in_one_cue = `{"mode":"cue_only","levels":{"1":80}}`
@@ -13,7 +13,7 @@ const try_in_one_cue = `{"mode":"cue_only","levels":{"1":80}}`
 test "a change is undone once what it altered is as it left it, and the rest of its cue stays"
     with scenarios {
   with_server(() => {
-    Rehearsal { sheet, ann, bo, .. } = rehearsal(three_cues)
+    Rehearsal { sheet, ann, bo } = rehearsal(three_cues)
     cue = "{sheet}/cues/2"
     expect ann.patch(cue, `{"mode":"carry","label":"Storm","levels":{"2":40}}`).status() == 200
     expect bo.patch(cue, `{"mode":"carry","levels":{"5":90}}`).status() == 200
@@ -35,7 +35,7 @@ test "a later change stops an undo just if it altered the same thing, and so doe
   originals = [`"label":"Storm"`, `"barrier":true`, `"levels":{"2":null}`]
   later = [`"label":"Rain"`, `"barrier":false`, `"levels":{"2":0}`]
   with_server(() => {
-    Rehearsal { sheet, ann, bo, .. } = rehearsal(three_cues)
+    Rehearsal { sheet, ann, bo } = rehearsal(three_cues)
     for part in [originals[first], later[second]] {
       expect bo.patch("{sheet}/cues/2", `{"mode":"carry",` + part + "}").status() == 200
     }
@@ -49,7 +49,7 @@ test "a later change stops an undo just if it altered the same thing, and so doe
 
 test "an add is undone only while its cue is as it was added" with scenarios {
   with_server(() => {
-    Rehearsal { sheet, ann, bo, .. } = rehearsal(three_cues)
+    Rehearsal { sheet, ann, bo } = rehearsal(three_cues)
     expect bo.patch("{sheet}/cues/2", `{"mode":"carry","levels":{"4":90}}`).status() == 200
     expect_conflict(ann, sheet, () => undo(ann, sheet, 2))
     expect undo(ann, sheet, 1).json_at("effects.carried_to") == "[2,3]"
@@ -73,7 +73,7 @@ test "a cut cue returns as it was, but only once" with scenarios {
 test "a cue returns between its old neighbors wherever they are, but not if they've swapped"
     with scenarios {
   with_server(() => {
-    Rehearsal { sheet, ann, bo, .. } = rehearsal(three_cues)
+    Rehearsal { sheet, ann, bo } = rehearsal(three_cues)
     expect ann.delete("{sheet}/cues/2?mode=carry").status() == 200
     expect bo.post("{sheet}/cues", `{"mode":"carry","before":1}`).status() == 201
     expect bo.post("{sheet}/cues/1/move", `{}`).status() == 200
@@ -86,7 +86,7 @@ test "a cue returns between its old neighbors wherever they are, but not if they
 test "each end of the sheet counts as a neighbor" with scenarios {
   (id, added) = each((1, `{"mode":"carry","before":2}`), (3, `{"mode":"carry"}`))
   with_server(() => {
-    Rehearsal { sheet, ann, bo, .. } = rehearsal(three_cues)
+    Rehearsal { sheet, ann, bo } = rehearsal(three_cues)
     expect ann.delete("{sheet}/cues/{id}?mode=carry").status() == 200
     expect bo.post("{sheet}/cues", added).status() == 201
     expect_conflict(ann, sheet, () => undo(ann, sheet, 4))
@@ -155,7 +155,7 @@ test "an undo gives restoring levels to a cue that has been added since" with sc
 test "a needless level is released only if the original gave it, with that value" with scenarios {
   (level, expected) = each((50, `{"2":70,"3":20}`), (30, `{"1":30,"2":70,"3":20}`))
   with_server(() => {
-    Rehearsal { sheet, ann, bo, .. } = rehearsal(three_cues)
+    Rehearsal { sheet, ann, bo } = rehearsal(three_cues)
     expect ann.patch("{sheet}/cues/2", try_in_one_cue).status() == 200
     fixed = `{"mode":"carry","levels":{"2":70,"1":` + "{level}}}"
     for id in [1, 3] { expect bo.patch("{sheet}/cues/{id}", fixed).status() == 200 }
@@ -193,7 +193,7 @@ test "a redo puts back a level that it doesn't need, unless the cue has one or w
   )
 
   with_server(() => {
-    Rehearsal { sheet, ann, bo, .. } = rehearsal(three_cues)
+    Rehearsal { sheet, ann, bo } = rehearsal(three_cues)
     expect ann.patch("{sheet}/cues/2", try_in_one_cue).status() == 200
     expect undo(ann, sheet, 4).status() == 200
     expect bo.post("{sheet}/cues", `{"mode":"carry","before":3}`).status() == 201
@@ -205,7 +205,7 @@ test "a redo puts back a level that it doesn't need, unless the cue has one or w
 
 test "a moved cue gets back its own level too, and loses it if the redo is undone" with scenarios {
   with_server(() => {
-    Rehearsal { sheet, ann, bo, .. } = rehearsal(three_cues)
+    Rehearsal { sheet, ann, bo } = rehearsal(three_cues)
     expect ann.post("{sheet}/cues/1/move", `{}`).status() == 200
       and undo(ann, sheet, 4).status() == 200
     expect bo.patch("{sheet}/cues/3", `{"mode":"carry","levels":{"3":0}}`).status() == 200
@@ -236,7 +236,7 @@ test "a cut is undone after a restart, once the cue that took its place is gone"
 test "a cue can't return to a full sheet" with scenarios {
   set_time_limit(5m)
   with_server(() => {
-    Rehearsal { sheet, ann, bo, .. } = rehearsal(three_cues)
+    Rehearsal { sheet, ann, bo } = rehearsal(three_cues)
     expect ann.delete("{sheet}/cues/2?mode=carry").status() == 200
     for _ in 0..998 {
       expect bo.post("{sheet}/cues", `{"mode":"carry"}`).status() == 201
@@ -255,7 +255,9 @@ test "a cue can't return to a full sheet" with scenarios {
 test "only an editor can undo, only an edit that was made, and a retry doesn't repeat it"
     with scenarios {
   with_server(() => {
-    Rehearsal { sheet, ann, bo, cy, di } = rehearsal(three_cues)
+    Rehearsal { sheet, ann, bo } = rehearsal(three_cues)
+    cy = recruit(ann, sheet, "cy", "operator")
+    di = sign_up("di")
     expect undo(di, sheet, 3).status() == 404
     expect undo(cy, sheet, 3).status() == 403
     for revision in [Int.min_value(), -1, 0, 4, Int.max_value()] {
@@ -272,7 +274,7 @@ test "only an editor can undo, only an edit that was made, and a retry doesn't r
 test "an edit can be undone until it drops out of the history" with scenarios {
   set_time_limit(5m)
   with_server(() => {
-    Rehearsal { sheet, ann, bo, .. } = rehearsal(three_cues)
+    Rehearsal { sheet, ann, bo } = rehearsal(three_cues)
     relabel_often(bo, sheet, 4_999)
     gone = undo(ann, sheet, 2)
     expect refusal(gone) == "410 history_gone"
@@ -288,7 +290,7 @@ test "an edit can be undone until it drops out of the history" with scenarios {
 test "of simultaneous undos just one is accepted, and neither loses a change that's made meanwhile"
     with scenarios {
   with_server(() => {
-    Rehearsal { sheet, ann, bo, .. } = rehearsal(three_cues)
+    Rehearsal { sheet, ann, bo } = rehearsal(three_cues)
     expect ann.patch("{sheet}/cues/2", try_in_one_cue).status() == 200
     statuses = simulate(only: [], () => tasks.map_index(3, i => match i {
       0 => undo(ann, sheet, 4).status()
@@ -330,7 +332,7 @@ test "a cut can be redone after its own entry has been dropped" with scenarios {
 test "an edit that altered nothing can be undone, though a move still needs its neighbors"
     with scenarios {
   with_server(() => {
-    Rehearsal { sheet, ann, bo, .. } = rehearsal(two_cues)
+    Rehearsal { sheet, ann, bo } = rehearsal(two_cues)
     show = written(ann, sheet)
     expect ann.patch("{sheet}/cues/1", `{"mode":"carry"}`).int_at("revision") == 3
     expect ann.post("{sheet}/cues/1/move", `{"before":2}`).int_at("revision") == 4

@@ -1,11 +1,13 @@
 // A write at or under /sheets refuses a query name or a body that it doesn't take.
 import server/scenarios { anonymous, as_user }
 import ../main { saved_files, with_server }
-import ./helpers { Rehearsal, consent, dim_lamp_1, id_of, refusal, rehearsal, set_lamp_1, two_cues }
+import ./helpers {
+  Rehearsal, consent, dim_lamp_1, id_of, recruit, refusal, rehearsal, set_lamp_1, sign_up, two_cues,
+}
 
 test "a safeguard that's misspelled or misplaced stops the write" with scenarios {
   with_server(() => {
-    Rehearsal { sheet, ann, bo, .. } = rehearsal(two_cues)
+    Rehearsal { sheet, ann, bo } = rehearsal(two_cues)
     expect set_lamp_1(bo, sheet, 80).status() == 200
     for (method, path, body) in [
       ("DELETE", "/cues/1?mode=carry&seenRevision=2", ""),
@@ -75,7 +77,9 @@ test "no write is carried out with part of its query or its body ignored" with s
   set_time_limit(5m)
   (write, nothing) = (each(writes), each("", `{}`, " \{ }\n"))
   with_server(() => {
-    Rehearsal { sheet, ann, bo, .. } = rehearsal(two_cues)
+    Rehearsal { sheet, ann, bo } = rehearsal(two_cues)
+    _ = recruit(ann, sheet, "cy", "operator")
+    _ = sign_up("di")
     consent(bo, sheet)
     sender = if write.route.ends_with("/consent") { bo } else { ann }
     path = write.route
@@ -110,7 +114,8 @@ test "no write is carried out with part of its query or its body ignored" with s
 test "a query or a body that's refused changes nothing, and tells an outsider nothing"
     with scenarios {
   with_server(() => {
-    Rehearsal { sheet, ann, di, .. } = rehearsal(two_cues)
+    Rehearsal { sheet, ann, .. } = rehearsal(two_cues)
+    di = sign_up("di")
     paths = ["{sheet}/cues", "{sheet}/history"]
     was = paths.map(path => ann.get(path).body)
     (real, missing) = (di.delete("{sheet}?cue=1"), di.delete("/sheets/missing?cue=1"))
